@@ -1,0 +1,29 @@
+// A small deal that the tests start from.
+
+import time { YearMonth }
+import ./contract { Contract, Terms }
+import ./request { Request, Title }
+
+pub fn month(text: Str) -> YearMonth { YearMonth.parse(text) else panic("that's a month") }
+
+// The package costs 2,100 in 2025, 2,310 in 2026 and 2,541 in 2027.
+pub fn sample() -> Request {
+  Request {
+    as_of: month("2026-12"),
+    contract: Contract {
+      years: [
+        Terms { year: 2025, allowance: :amount(700) },
+        Terms { year: 2026, increase_percent: 10, allowance: :amount(700) },
+        Terms { year: 2027, increase_percent: 10, allowance: :amount(700) },
+      ],
+    },
+    titles: [
+      Title { id: "algae", name: "Algae", price: 1200 },
+      Title { id: "birds", name: "Birds", price: 600 },
+      Title { id: "coral", name: "Coral", price: 300 },
+      Title { id: "dunes", name: "Dunes", price: 500, status: :offered },
+      Title { id: "earth", name: "Earth", price: 800, status: :upcoming },
+      Title { id: "ferns", name: "Ferns", price: 100, status: :elsewhere },
+    ],
+  }
+}
