@@ -1,21 +1,63 @@
 // The library's entry point. It uses no files and no clock, so a request always has one answer.
 
+import time { YearMonth }
+import ./catalog { Catalog }
 import ./plan { Plan }
 import ./request { Problem, Request }
-import ./statement { Invoice, Statement }
+import ./rights { Rights }
+import ./statement { Holding, Invoice, Statement }
+import ./years { Span }
 
 // Plays the contract through from its first month to its last.
 pub fn adjust(request: Request) -> Statement fails Problem {
   request.check()
-  var plan = Plan.new(request.contract, request.titles), invoices = List<Invoice>()
-  for _ in request.contract.years {
-    invoices.push(Invoice.of(plan.this_year(), request.as_of))
-    plan.close_year()
+  var deal = Deal.new(request), rights = Rights.new(request.titles)
+  var invoices = List<Invoice>(), holdings = deal.holdings(rights)
+  last_month = YearMonth { year: request.contract.term().last, month: 12 }
+  for terms in request.contract.years {
+    for month in 1..=12 {
+      now = YearMonth { year: terms.year, month }
+      if month == 1 {
+        invoices.push(Invoice.of(deal.plan.this_year(), request.as_of))
+      }
+
+      deal.earn_volumes(edit rights)
+      if now == min(request.as_of, last_month) { holdings = deal.holdings(rights) }
+    }
+
+    if terms.year < last_month.year { deal.plan.start_next_year() }
   }
 
   Statement {
     as_of: request.as_of,
     future_fees: invoices.filter(invoice => not invoice.is_paid).sum(invoice => invoice.total),
     invoices,
+    holdings,
+    holdings_at_end: deal.holdings(rights),
   }
+}
+
+// The package and its journals, as they are in one month of the contract.
+type Deal { plan: Plan, catalog: Catalog }
+
+fn Deal.new(request: Request) -> Deal fails Problem {
+  Deal { plan: Plan.new(request.contract, request.titles), catalog: Catalog.new(request.titles) }
+}
+
+// One paid month earns the year's volume.
+fn Deal.earn_volumes(self, edit rights: Rights) {
+  budget = @plan.this_year()
+  for title, _ in budget.fees {
+    rights.add(title, Span { first: budget.year, last: budget.year })
+  }
+}
+
+fn Deal.holdings(self, rights: Rights) -> List<Holding> {
+  @catalog.journals.map((title, journal) => Holding {
+    title,
+    name: journal.name,
+    is_in_package: @plan.this_year().fees.has(title),
+    availability: journal.availability,
+    permanent: rights.spans(title),
+  })
 }

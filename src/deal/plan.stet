@@ -5,7 +5,7 @@ import ./contract { Contract }
 import ./money { Money }
 import ./request { Problem, Title, TitleId }
 
-pub type Plan { pub readonly budgets: List<Budget> }
+pub type Plan { pub readonly budgets: List<Budget> } where budgets.size > 0
 
 pub fn Plan.new(contract: Contract, titles: [Title]) -> Plan fails Problem {
   schedules = titles.map(title => {
@@ -30,4 +30,8 @@ pub fn Plan.new(contract: Contract, titles: [Title]) -> Plan fails Problem {
 
 pub fn Plan.this_year(self) -> read Budget { @budgets[0] }
 
-pub fn Plan.close_year(edit self) { _ = @budgets.remove(0) }
+pub fn Plan.start_next_year(edit self) {
+  require @budgets.size > 1
+
+  _ = @budgets.remove(0)
+}

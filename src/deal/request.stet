@@ -4,7 +4,7 @@ import json { Json }
 import time { YearMonth }
 import ./contract { Contract }
 import ./money { Money }
-import ./years { Year }
+import ./years { Span, Year }
 
 pub data Request {
   as_of: YearMonth,  // The invoices up to this month count as paid, and later ones as future fees.
@@ -24,6 +24,7 @@ pub data Title {
   price: Money,
   price_year: Year? = none,  // If it's none, the price is before the first year's increase.
   status: StartingStatus = :subscribed,
+  owned: List<Span> = [],  // volumes that the library bought outside this contract
 }
 
 pub type StartingStatus =

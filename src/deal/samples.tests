@@ -3,6 +3,8 @@
 import time { YearMonth }
 import ./contract { Contract, Terms }
 import ./request { Request, Title }
+import ./statement { Holding }
+import ./years { Span }
 
 pub fn month(text: Str) -> YearMonth { YearMonth.parse(text) else panic("that's a month") }
 
@@ -18,8 +20,8 @@ pub fn sample() -> Request {
       ],
     },
     titles: [
-      Title { id: "algae", name: "Algae", price: 1200 },
-      Title { id: "birds", name: "Birds", price: 600 },
+      Title { id: "algae", name: "Algae", price: 1200, owned: [Span { first: 2010, last: 2014 }] },
+      Title { id: "birds", name: "Birds", price: 600, owned: [Span { first: 2020, last: 2024 }] },
       Title { id: "coral", name: "Coral", price: 300 },
       Title { id: "dunes", name: "Dunes", price: 500, status: :offered },
       Title { id: "earth", name: "Earth", price: 800, status: :upcoming },
@@ -27,3 +29,12 @@ pub fn sample() -> Request {
     ],
   }
 }
+
+// Writes each title that has permanent volumes, as in "algae 2010-2014 2025".
+pub fn permanent(holdings: [Holding]) -> List<Text> {
+  holdings
+    .filter(holding => not holding.permanent.is_empty())
+    .map(holding => "{holding.title} {written(holding.permanent)}")
+}
+
+pub fn written(spans: [Span]) -> Text { spans.map(span => "{span}").join(" ") }

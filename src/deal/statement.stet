@@ -3,14 +3,17 @@
 import json { Json }
 import time { YearMonth }
 import ./budget { Budget }
+import ./catalog { Availability }
 import ./money { Amount, Money }
-import ./request { TitleId }
-import ./years { Year }
+import ./request { Name, TitleId }
+import ./years { Span, Year }
 
 pub data Statement {
   as_of: YearMonth,
   future_fees: Amount,  // the total of the invoices that aren't paid yet
   invoices: List<Invoice>,
+  holdings: List<Holding>,         // at the end of the month `as_of`
+  holdings_at_end: List<Holding>,  // when the contract ends, if the future fees are paid
 }
 
 pub Statement is Json
@@ -28,6 +31,15 @@ pub data Invoice {
 }
 
 pub data InvoiceLine { title: TitleId, fee: Money }
+
+// A journal, and the years of it that patrons may read.
+pub data Holding {
+  title: TitleId,
+  name: Name,
+  is_in_package: Bool,
+  availability: Availability,
+  permanent: List<Span>,
+}
 
 pub fn Invoice.of(budget: Budget, as_of: YearMonth) -> Invoice {
   Invoice {

@@ -1,0 +1,23 @@
+import ./deal { adjust }
+import ./request { Request }
+import ./samples { month, permanent, sample }
+
+test "paid years are added to those that were owned, and a gap stays a gap" {
+  expect permanent(adjust(sample()).holdings_at_end)
+    == ["algae 2010-2014 2025-2027", "birds 2020-2027", "coral 2025-2027"]
+}
+
+test "a volume isn't owned before it's paid for" {
+  var request = sample()
+  request.as_of = month("2024-12")
+  expect permanent(adjust(request).holdings) == ["algae 2010-2014", "birds 2020-2024"]
+  request.as_of = month(each("2025-01", "2025-12"))
+  expect permanent(adjust(request).holdings)
+    == ["algae 2010-2014 2025", "birds 2020-2025", "coral 2025"]
+}
+
+test "nothing more is earned after the contract ends" {
+  statement = adjust(Request { ..sample(), as_of: month("9999-12") })
+  expect statement.holdings == statement.holdings_at_end
+  expect permanent(statement.holdings)[2] == "coral 2025-2027"
+}
