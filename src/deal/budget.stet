@@ -37,3 +37,11 @@ pub fn Budget.top_up(self) -> Amount { max(@minimum - @spend, 0) }
 
 // What the year costs, if the package stays as it is.
 pub fn Budget.total(self) -> Amount { @spend + @top_up() }
+
+// The publisher takes a title out. The minimum falls with the fees, and the allowance isn't
+// touched.
+pub fn Budget.release(edit self, title: TitleId) {
+  fee = @fees.swap_remove(title) else return
+  @spend -= fee
+  @minimum = max(@minimum - fee, 0)
+}

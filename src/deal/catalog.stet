@@ -1,11 +1,11 @@
 // What each journal is called, and whether the publisher sells it.
 
-import ./request { Name, StartingStatus, Title, TitleId }
+import ./request { Event, Name, Problem, StartingStatus, Title, TitleId }
 
 // Every title in the package is `on_offer`, and any other that's `on_offer` can be swapped in.
-pub type Availability = on_offer | upcoming | elsewhere
+pub type Availability = on_offer | upcoming | elsewhere | withdrawn
 
-pub data Journal { name: Name, availability: Availability }
+pub data Journal { name: Name, availability: Availability, moved_to: Name? = none }
 
 pub type Catalog { pub readonly journals: Map<TitleId, Journal> }
 
@@ -21,4 +21,24 @@ table at_start(status: StartingStatus) -> Availability {
   :subscribed or :offered => :on_offer
   :upcoming               => :upcoming
   :elsewhere              => :elsewhere
+}
+
+pub fn Catalog.is_on_offer(self, title: TitleId) -> Bool {
+  @journals[title].availability is :on_offer
+}
+
+pub fn Catalog.apply(edit self, event: Event) fails Problem {
+  edit journal = @journals[event.title]
+  match event.change {
+    :withdrawn => journal.availability = :withdrawn
+    :moved_to(publisher) => {
+      journal.availability = :elsewhere
+      journal.moved_to = publisher
+    }
+    :arrived => {
+      if journal.availability is :on_offer { fail :already_with_publisher(event) }
+      journal.availability = :on_offer
+      journal.moved_to = none
+    }
+  }
 }

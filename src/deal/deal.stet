@@ -2,21 +2,27 @@
 
 import time { YearMonth }
 import ./catalog { Catalog }
+import ./money { Money }
 import ./plan { Plan }
-import ./request { Problem, Request }
+import ./request { Event, Problem, Request }
 import ./rights { Rights }
-import ./statement { Holding, Invoice, Statement }
+import ./statement { Credit, Holding, Invoice, Statement }
 import ./years { Span }
 
 // Plays the contract through from its first month to its last.
 pub fn adjust(request: Request) -> Statement fails Problem {
   request.check()
   var deal = Deal.new(request), rights = Rights.new(request.titles)
-  var invoices = List<Invoice>(), holdings = deal.holdings(rights)
+  var invoices = List<Invoice>(), credits = List<Credit>(), holdings = deal.holdings(rights)
   last_month = YearMonth { year: request.contract.term().last, month: 12 }
+  events = request.events.group_by(event => event.from)
   for terms in request.contract.years {
     for month in 1..=12 {
       now = YearMonth { year: terms.year, month }
+      for event in events.get(now) else [] {
+        if deal.apply(event) is some(credit) { credits.push(credit) }
+      }
+
       if month == 1 {
         invoices.push(Invoice.of(deal.plan.this_year(), request.as_of))
       }
@@ -31,7 +37,9 @@ pub fn adjust(request: Request) -> Statement fails Problem {
   Statement {
     as_of: request.as_of,
     future_fees: invoices.filter(invoice => not invoice.is_paid).sum(invoice => invoice.total),
+    total_credits: credits.sum(credit => credit.amount),
     invoices,
+    credits,
     holdings,
     holdings_at_end: deal.holdings(rights),
   }
@@ -42,6 +50,20 @@ type Deal { plan: Plan, catalog: Catalog }
 
 fn Deal.new(request: Request) -> Deal fails Problem {
   Deal { plan: Plan.new(request.contract, request.titles), catalog: Catalog.new(request.titles) }
+}
+
+fn Deal.apply(edit self, event: Event) -> Credit? fails Problem {
+  @catalog.apply(event)
+  spend_before = @plan.this_year().spend
+  match event.change {
+    :withdrawn | :moved_to(_) => @plan.release(event.title)
+    :arrived => {}
+  }
+
+  // January's events come before the invoice, so nothing has been paid that could be refunded.
+  if event.from.month == 1 { return none }
+  amount = money.rest_of_year(Money(spend_before - @plan.this_year().spend), event.from.month)
+  if amount > 0 { Credit { event, amount } } else { none }
 }
 
 // One paid month earns the year's volume.
@@ -58,6 +80,7 @@ fn Deal.holdings(self, rights: Rights) -> List<Holding> {
     name: journal.name,
     is_in_package: @plan.this_year().fees.has(title),
     availability: journal.availability,
+    moved_to: journal.moved_to,
     permanent: rights.spans(title),
   })
 }

@@ -1,5 +1,7 @@
 // Exact amounts of money, all in the contract's one currency.
 
+import time { Month }
+
 // A sum or a difference of amounts.
 pub type Amount = Decimal(2)
 
@@ -26,6 +28,13 @@ pub fn portion_of(whole: Money, portion: Portion) -> Money {
   Amount(whole).mul_div(portion.units, hundred_percent.units, :down) else never
 }
 
+// The part of a year's fee that pays for `month` and the months after it, to the nearest cent.
+pub fn rest_of_year(fee: Money, month: Month) -> Money {
+  claim result <= fee
+
+  Amount(fee).mul_div(13 - month, 12, :half_up) else never
+}
+
 test "an increase is rounded to the nearest cent" {
   expect raised(1000, 3.5) == 1035
   expect raised(0.10, 5) == 0.11
@@ -38,4 +47,10 @@ test "an increase is rounded to the nearest cent" {
 test "a portion is rounded down" {
   expect portion_of(199.99, 5) == 9.99
   expect portion_of(max_money, 100) == max_money
+}
+
+test "the rest of a year is counted in whole months" {
+  expect rest_of_year(100, 2) == 91.67
+  expect rest_of_year(100, 7) == 50
+  expect rest_of_year(100, 12) == 8.33
 }

@@ -35,3 +35,7 @@ pub fn Plan.start_next_year(edit self) {
 
   _ = @budgets.remove(0)
 }
+
+pub fn Plan.release(edit self, title: TitleId) {
+  for edit budget in @budgets { budget.release(title) }
+}

@@ -10,6 +10,7 @@ pub data Request {
   as_of: YearMonth,  // The invoices up to this month count as paid, and later ones as future fees.
   contract: Contract,
   titles: List<Title>,
+  events: List<Event> = [],  // in any order, but those of one month happen as they're listed
 }
 
 pub Request is Json
@@ -33,16 +34,29 @@ pub type StartingStatus =
   | upcoming    // not published yet, as with a journal that a merger will create
   | elsewhere   // sold by another publisher
 
+// Something that the publisher does, which holds from the first day of the month `from`.
+pub data Event { from: YearMonth, title: TitleId, change: Change }
+
+pub type Change =
+  | withdrawn
+  | moved_to(Name)  // another publisher
+  | arrived         // from another publisher, or back on sale
+
 // Why a request can't be worked out. A wish that the contract refuses isn't one of these.
 pub type Problem =
   | repeated_id(TitleId)
+  | unknown_title(TitleId)
   | outside_contract(title: TitleId, year: Int)
   | prices_too_large
+  | already_with_publisher(Event)
 
 pub Problem is Shown {
   fn text(self) -> Text {
     match self {
       :repeated_id(title) => "two titles have the id '{title}'"
+      :unknown_title(title) => "no title has the id '{title}'"
+      :already_with_publisher(event) =>
+        "'{event.title}' can't arrive in {event.from}, since it's already with the publisher"
       :outside_contract(title, year) =>
         "the year {year}, given for '{title}', isn't in the contract"
       :prices_too_large =>
@@ -59,8 +73,17 @@ pub fn Request.check(self) fails Problem {
     ids.add(title.id)
     if title.price_year is some(year) { @check_year(title.id, year) }
   }
+
+  for event in @events {
+    check_known(ids, event.title)
+    @check_year(event.title, event.from.year)
+  }
 }
 
 fn Request.check_year(self, title: TitleId, year: Int) fails Problem {
   if not @contract.term().has(year) { fail :outside_contract(title, year) }
+}
+
+fn check_known(ids: Set<TitleId>, title: TitleId) fails Problem {
+  if not ids.has(title) { fail :unknown_title(title) }
 }

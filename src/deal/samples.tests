@@ -2,8 +2,9 @@
 
 import time { YearMonth }
 import ./contract { Contract, Terms }
-import ./request { Request, Title }
-import ./statement { Holding }
+import ./money { Amount }
+import ./request { Change, Event, Request, Title, TitleId }
+import ./statement { Holding, Statement }
 import ./years { Span }
 
 pub fn month(text: Str) -> YearMonth { YearMonth.parse(text) else panic("that's a month") }
@@ -28,6 +29,16 @@ pub fn sample() -> Request {
       Title { id: "ferns", name: "Ferns", price: 100, status: :elsewhere },
     ],
   }
+}
+
+pub fn event(from: Str, title: TitleId, take change: Change) -> Event {
+  Event { from: month(from), title, change }
+}
+
+pub fn with_events(take events: List<Event>) -> Request { Request { ..sample(), events } }
+
+pub fn totals(statement: Statement) -> List<Amount> {
+  statement.invoices.map(invoice => invoice.total)
 }
 
 // Writes each title that has permanent volumes, as in "algae 2010-2014 2025".

@@ -5,13 +5,15 @@ import time { YearMonth }
 import ./budget { Budget }
 import ./catalog { Availability }
 import ./money { Amount, Money }
-import ./request { Name, TitleId }
+import ./request { Event, Name, TitleId }
 import ./years { Span, Year }
 
 pub data Statement {
   as_of: YearMonth,
   future_fees: Amount,  // the total of the invoices that aren't paid yet
+  total_credits: Amount,
   invoices: List<Invoice>,
+  credits: List<Credit>,
   holdings: List<Holding>,         // at the end of the month `as_of`
   holdings_at_end: List<Holding>,  // when the contract ends, if the future fees are paid
 }
@@ -32,12 +34,16 @@ pub data Invoice {
 
 pub data InvoiceLine { title: TitleId, fee: Money }
 
+// A refund of the months that were paid for in January and lost to a later event.
+pub data Credit { event: Event, amount: Money }
+
 // A journal, and the years of it that patrons may read.
 pub data Holding {
   title: TitleId,
   name: Name,
   is_in_package: Bool,
   availability: Availability,
+  moved_to: Name?,
   permanent: List<Span>,
 }
 
