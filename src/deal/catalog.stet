@@ -1,11 +1,17 @@
 // What each journal is called, and whether the publisher sells it.
 
 import ./request { Event, Name, Problem, StartingStatus, Title, TitleId }
+import ./years { Span, Year, YearSet }
 
 // Every title in the package is `on_offer`, and any other that's `on_offer` can be swapped in.
-pub type Availability = on_offer | upcoming | elsewhere | withdrawn
+pub type Availability = on_offer | upcoming | elsewhere | withdrawn | free
 
-pub data Journal { name: Name, availability: Availability, moved_to: Name? = none }
+pub data Journal {
+  name: Name,
+  availability: Availability,
+  moved_to: Name? = none,
+  free: YearSet = YearSet.of([]),  // the volumes that anyone may read
+}
 
 pub type Catalog { pub readonly journals: Map<TitleId, Journal> }
 
@@ -36,9 +42,21 @@ pub fn Catalog.apply(edit self, event: Event) fails Problem {
       journal.moved_to = publisher
     }
     :arrived => {
-      if journal.availability is :on_offer { fail :already_with_publisher(event) }
+      if journal.availability is :on_offer | :free { fail :already_with_publisher(event) }
       journal.availability = :on_offer
       journal.moved_to = none
     }
+    :free => journal.availability = :free
+    :free_back_to(first) => {
+      journal.availability = :free
+      journal.free.add(Span { first, last: Year(event.from.year) })
+    }
+  }
+}
+
+// A journal that's free in any month of a year has that year's volume free.
+pub fn Catalog.open_free_volumes(edit self, year: Year) {
+  for _, edit journal in @journals {
+    if journal.availability is :free { journal.free.add(Span { first: year, last: year }) }
   }
 }

@@ -7,7 +7,7 @@ import ./plan { Plan }
 import ./request { Event, Problem, Request }
 import ./rights { Rights }
 import ./statement { Credit, Holding, Invoice, Statement }
-import ./years { Span }
+import ./years { Span, YearSet }
 
 // Plays the contract through from its first month to its last.
 pub fn adjust(request: Request) -> Statement fails Problem {
@@ -28,6 +28,7 @@ pub fn adjust(request: Request) -> Statement fails Problem {
       }
 
       deal.earn_volumes(edit rights)
+      deal.catalog.open_free_volumes(terms.year)
       if now == min(request.as_of, last_month) { holdings = deal.holdings(rights) }
     }
 
@@ -56,7 +57,7 @@ fn Deal.apply(edit self, event: Event) -> Credit? fails Problem {
   @catalog.apply(event)
   spend_before = @plan.this_year().spend
   match event.change {
-    :withdrawn | :moved_to(_) => @plan.release(event.title)
+    :withdrawn | :moved_to(_) | :free | :free_back_to(_) => @plan.release(event.title)
     :arrived => {}
   }
 
@@ -82,5 +83,7 @@ fn Deal.holdings(self, rights: Rights) -> List<Holding> {
     availability: journal.availability,
     moved_to: journal.moved_to,
     permanent: rights.spans(title),
+    free: journal.free.spans,
+    readable: YearSet.of(rights.spans(title) + journal.free.spans).spans,
   })
 }

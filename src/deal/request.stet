@@ -39,8 +39,10 @@ pub data Event { from: YearMonth, title: TitleId, change: Change }
 
 pub type Change =
   | withdrawn
-  | moved_to(Name)  // another publisher
-  | arrived         // from another publisher, or back on sale
+  | moved_to(Name)      // another publisher
+  | arrived             // from another publisher, or back on sale
+  | free                // free to read, starting with that year's volume
+  | free_back_to(Year)  // the same, along with the older volumes back to this one
 
 // Why a request can't be worked out. A wish that the contract refuses isn't one of these.
 pub type Problem =
@@ -48,6 +50,7 @@ pub type Problem =
   | unknown_title(TitleId)
   | outside_contract(title: TitleId, year: Int)
   | prices_too_large
+  | back_to_later_year(Event)
   | already_with_publisher(Event)
 
 pub Problem is Shown {
@@ -55,6 +58,8 @@ pub Problem is Shown {
     match self {
       :repeated_id(title) => "two titles have the id '{title}'"
       :unknown_title(title) => "no title has the id '{title}'"
+      :back_to_later_year(event) =>
+        "'{event.title}' becomes free in {event.from}, so it can't be free back to a later year"
       :already_with_publisher(event) =>
         "'{event.title}' can't arrive in {event.from}, since it's already with the publisher"
       :outside_contract(title, year) =>
@@ -77,6 +82,9 @@ pub fn Request.check(self) fails Problem {
   for event in @events {
     check_known(ids, event.title)
     @check_year(event.title, event.from.year)
+    if event.change is :free_back_to(first) and first > event.from.year {
+      fail :back_to_later_year(event)
+    }
   }
 }
 

@@ -44,7 +44,9 @@ pub data Holding {
   is_in_package: Bool,
   availability: Availability,
   moved_to: Name?,
-  permanent: List<Span>,
+  permanent: List<Span>,  // paid for, and kept for good
+  free: List<Span>,
+  readable: List<Span>,  // permanent or free
 }
 
 pub fn Invoice.of(budget: Budget, as_of: YearMonth) -> Invoice {
