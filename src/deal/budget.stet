@@ -2,7 +2,7 @@
 
 import ./contract { Terms }
 import ./money { Amount, Money }
-import ./request { TitleId }
+import ./request { TitleId, Wish }
 import ./years { Year }
 
 pub type Budget {
@@ -12,8 +12,10 @@ pub type Budget {
   pub readonly spend: Amount,
   pub readonly minimum: Money,
   pub readonly allowance: Money,
+  pub readonly allowance_used: Amount = 0,
 }
   claim @spend == @fees.values().sum()
+  claim 0 <= @allowance_used <= @allowance
 
 // `fees` is the package as it was signed. Its total has to be an amount of Money.
 pub fn Budget.new(
@@ -44,4 +46,37 @@ pub fn Budget.release(edit self, title: TitleId) {
   fee = @fees.swap_remove(title) else return
   @spend -= fee
   @minimum = max(@minimum - fee, 0)
+}
+
+pub fn Budget.allowance_left(self) -> Amount { @allowance - @allowance_used }
+
+// How much less the titles would cost. It's negative for a swap to dearer titles.
+pub fn Budget.saving(self, wish: Wish) -> Amount {
+  wish.drop.sum(title => @fees[title]) - wish.add.sum(title => @prices[title])
+}
+
+// How far under the minimum the wish would leave the fees, or 0 if it causes no breach.
+pub fn Budget.shortfall(self, wish: Wish) -> Amount {
+  saving = @saving(wish)
+  if saving > 0 { max(@minimum - (@spend - saving), 0) } else { 0 }
+}
+
+pub fn Budget.use_allowance(edit self, amount: Amount) {
+  require 0 <= amount <= @allowance_left()
+
+  @allowance_used += amount
+}
+
+// The titles to drop have to be in the package, and those to add outside it.
+pub fn Budget.exchange(edit self, wish: Wish) {
+  for title in wish.drop {
+    fee = @fees.swap_remove(title) else panic("a dropped title is in the package")
+    @spend -= fee
+  }
+
+  for title in wish.add {
+    if @fees.has(title) { panic("an added title isn't in the package") }
+    @fees[title] = @prices[title]
+    @spend += @prices[title]
+  }
 }

@@ -29,9 +29,7 @@ table at_start(status: StartingStatus) -> Availability {
   :elsewhere              => :elsewhere
 }
 
-pub fn Catalog.is_on_offer(self, title: TitleId) -> Bool {
-  @journals[title].availability is :on_offer
-}
+pub fn Catalog.availability(self, title: TitleId) -> Availability { @journals[title].availability }
 
 pub fn Catalog.apply(edit self, event: Event) fails Problem {
   edit journal = @journals[event.title]

@@ -4,16 +4,19 @@ import time { YearMonth }
 import ./catalog { Catalog }
 import ./money { Money }
 import ./plan { Plan }
-import ./request { Event, Problem, Request }
+import ./request { Event, Problem, Request, Wish }
 import ./rights { Rights }
-import ./statement { Credit, Holding, Invoice, Statement }
+import ./statement { Credit, Decision, Holding, Invoice, Statement }
+import ./verdict { Obstacle, Verdict }
 import ./years { Span, YearSet }
 
-// Plays the contract through from its first month to its last.
+// Plays the contract through from its first month to its last. Each month starts with the
+// publisher's events. In January the year's wishes come next, and then its invoice.
 pub fn adjust(request: Request) -> Statement fails Problem {
   request.check()
   var deal = Deal.new(request), rights = Rights.new(request.titles)
-  var invoices = List<Invoice>(), credits = List<Credit>(), holdings = deal.holdings(rights)
+  var invoices = List<Invoice>(), credits = List<Credit>(), decisions = List<Decision>()
+  var holdings = deal.holdings(rights)
   last_month = YearMonth { year: request.contract.term().last, month: 12 }
   events = request.events.group_by(event => event.from)
   for terms in request.contract.years {
@@ -24,6 +27,10 @@ pub fn adjust(request: Request) -> Statement fails Problem {
       }
 
       if month == 1 {
+        for wish in request.wishes.filter(wish => wish.year == terms.year) {
+          decisions.push(Decision { wish, verdict: deal.decide(wish) })
+        }
+
         invoices.push(Invoice.of(deal.plan.this_year(), request.as_of))
       }
 
@@ -41,6 +48,7 @@ pub fn adjust(request: Request) -> Statement fails Problem {
     total_credits: credits.sum(credit => credit.amount),
     invoices,
     credits,
+    decisions,
     holdings,
     holdings_at_end: deal.holdings(rights),
   }
@@ -65,6 +73,28 @@ fn Deal.apply(edit self, event: Event) -> Credit? fails Problem {
   if event.from.month == 1 { return none }
   amount = money.rest_of_year(Money(spend_before - @plan.this_year().spend), event.from.month)
   if amount > 0 { Credit { event, amount } } else { none }
+}
+
+fn Deal.decide(edit self, wish: Wish) -> Verdict {
+  if @obstacle_to(wish) is some(refusal) { refusal } else { @plan.decide(wish) }
+}
+
+// Finds a title that can't be dropped or added. A swap whose title has already left is refused, and
+// not treated as an order, since the desk may have listed several swaps of it as alternatives.
+fn Deal.obstacle_to(self, wish: Wish) -> Verdict? {
+  package = @plan.this_year().fees
+  for title in wish.drop {
+    availability = @catalog.availability(title)
+    if not package.has(title) { return :not_in_package(Obstacle { title, availability }) }
+  }
+
+  for title in wish.add {
+    availability = @catalog.availability(title)
+    if package.has(title) { return :already_in_package(Obstacle { title, availability }) }
+    if availability is not :on_offer { return :not_on_offer(Obstacle { title, availability }) }
+  }
+
+  none
 }
 
 // One paid month earns the year's volume.

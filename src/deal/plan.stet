@@ -3,7 +3,8 @@
 import ./budget { Budget }
 import ./contract { Contract }
 import ./money { Money }
-import ./request { Problem, Title, TitleId }
+import ./request { Problem, Title, TitleId, Wish }
+import ./verdict { Breach, Excess, Grant, Shortfall, Verdict }
 
 pub type Plan { pub readonly budgets: List<Budget> } where budgets.size > 0
 
@@ -38,4 +39,24 @@ pub fn Plan.start_next_year(edit self) {
 
 pub fn Plan.release(edit self, title: TitleId) {
   for edit budget in @budgets { budget.release(title) }
+}
+
+// Grants the wish if the contract's figures allow it. The minimum is tested first, so that a wish
+// that breaks both limits is still told its shortfall.
+pub fn Plan.decide(edit self, wish: Wish) -> Verdict {
+  // A later year counts too, since its minimum may have risen faster than the prices.
+  shortfalls = @budgets.filter_map(budget => {
+    amount = budget.shortfall(wish)
+    if amount > 0 { Shortfall { year: budget.year, amount } } else { none }
+  })
+
+  if not shortfalls.is_empty() { return :below_minimum(Breach { shortfalls }) }
+
+  needed = max(@this_year().saving(wish), 0)
+  left = @this_year().allowance_left()
+  if needed > left { return :over_allowance(Excess { needed, left }) }
+
+  @budgets[0].use_allowance(needed)
+  for edit budget in @budgets { budget.exchange(wish) }
+  :granted(Grant { allowance_used: needed })
 }

@@ -11,6 +11,7 @@ pub data Request {
   contract: Contract,
   titles: List<Title>,
   events: List<Event> = [],  // in any order, but those of one month happen as they're listed
+  wishes: List<Wish> = [],   // Those of one year are tried as they're listed.
 }
 
 pub Request is Json
@@ -43,6 +44,15 @@ pub type Change =
   | arrived             // from another publisher, or back on sale
   | free                // free to read, starting with that year's volume
   | free_back_to(Year)  // the same, along with the older volumes back to this one
+
+// A cancellation, or a swap if it adds titles. It's granted whole or not at all, from January on.
+pub data Wish { year: Year, drop: List<TitleId>, add: List<TitleId> = [] }
+  where not drop.is_empty(), "needs a title to drop",
+    are_distinct(drop + add), "names a title twice"
+
+pub Wish is Json
+
+fn are_distinct(titles: [TitleId]) -> Bool { Set.of(titles).size == titles.size }
 
 // Why a request can't be worked out. A wish that the contract refuses isn't one of these.
 pub type Problem =
@@ -85,6 +95,11 @@ pub fn Request.check(self) fails Problem {
     if event.change is :free_back_to(first) and first > event.from.year {
       fail :back_to_later_year(event)
     }
+  }
+
+  for wish in @wishes {
+    for title in wish.drop + wish.add { check_known(ids, title) }
+    @check_year(wish.drop[0], wish.year)
   }
 }
 

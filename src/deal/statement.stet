@@ -5,7 +5,8 @@ import time { YearMonth }
 import ./budget { Budget }
 import ./catalog { Availability }
 import ./money { Amount, Money }
-import ./request { Event, Name, TitleId }
+import ./request { Event, Name, TitleId, Wish }
+import ./verdict { Verdict }
 import ./years { Span, Year }
 
 pub data Statement {
@@ -14,6 +15,7 @@ pub data Statement {
   total_credits: Amount,
   invoices: List<Invoice>,
   credits: List<Credit>,
+  decisions: List<Decision>,       // one for each wish, in the order that they were tried
   holdings: List<Holding>,         // at the end of the month `as_of`
   holdings_at_end: List<Holding>,  // when the contract ends, if the future fees are paid
 }
@@ -29,6 +31,7 @@ pub data Invoice {
   top_up: Amount,
   total: Amount,
   allowance: Money,
+  allowance_used: Amount,
   lines: List<InvoiceLine>,
 }
 
@@ -36,6 +39,8 @@ pub data InvoiceLine { title: TitleId, fee: Money }
 
 // A refund of the months that were paid for in January and lost to a later event.
 pub data Credit { event: Event, amount: Money }
+
+pub data Decision { wish: Wish, verdict: Verdict }
 
 // A journal, and the years of it that patrons may read.
 pub data Holding {
@@ -58,6 +63,7 @@ pub fn Invoice.of(budget: Budget, as_of: YearMonth) -> Invoice {
     top_up: budget.top_up(),
     total: budget.total(),
     allowance: budget.allowance,
+    allowance_used: budget.allowance_used,
     lines: budget.prices.filter_map((title, _) => InvoiceLine {
       title,
       fee: try budget.fees.get(title),
