@@ -48,6 +48,19 @@ pub fn Budget.release(edit self, title: TitleId) {
   @minimum = max(@minimum - fee, 0)
 }
 
+// The publisher merges a title into one that it sells. The subscription passes to that successor,
+// at its own price or at what the two were costing, whichever is less.
+pub fn Budget.merge(edit self, title: TitleId, successor: TitleId) {
+  fee = @fees.swap_remove(title) else return
+  both = Amount(fee) + (@fees.get(successor) else 0)
+  merged_fee = Money(min(both, @prices[successor]))
+  @fees[successor] = merged_fee
+
+  saving = both - merged_fee
+  @spend -= saving
+  @minimum = max(@minimum - saving, 0)
+}
+
 pub fn Budget.allowance_left(self) -> Amount { @allowance - @allowance_used }
 
 // How much less the titles would cost. It's negative for a swap to dearer titles.

@@ -1,15 +1,19 @@
 // What each journal is called, and whether the publisher sells it.
 
+import time { YearMonth }
 import ./request { Event, Name, Problem, StartingStatus, Title, TitleId }
 import ./years { Span, Year, YearSet }
 
 // Every title in the package is `on_offer`, and any other that's `on_offer` can be swapped in.
-pub type Availability = on_offer | upcoming | elsewhere | withdrawn | free
+pub type Availability = on_offer | upcoming | elsewhere | withdrawn | free | merged
 
 pub data Journal {
   name: Name,
+  former_names: List<Name> = [],  // oldest first
   availability: Availability,
   moved_to: Name? = none,
+  merged_into: TitleId? = none,
+  absorbed: List<TitleId> = [],    // the titles that merged into this one
   free: YearSet = YearSet.of([]),  // the volumes that anyone may read
 }
 
@@ -32,6 +36,12 @@ table at_start(status: StartingStatus) -> Availability {
 pub fn Catalog.availability(self, title: TitleId) -> Availability { @journals[title].availability }
 
 pub fn Catalog.apply(edit self, event: Event) fails Problem {
+  @check_not_merged(event.title, event.from)
+  if event.change is :merged_into(successor) {
+    @check_not_merged(successor, event.from)
+    @journals[successor].absorb(event.title)
+  }
+
   edit journal = @journals[event.title]
   match event.change {
     :withdrawn => journal.availability = :withdrawn
@@ -49,7 +59,25 @@ pub fn Catalog.apply(edit self, event: Event) fails Problem {
       journal.availability = :free
       journal.free.add(Span { first, last: Year(event.from.year) })
     }
+    :renamed_to(name) => if name != journal.name {
+      journal.former_names.push(replace(edit journal.name, name))
+    }
+    :merged_into(successor) => {
+      journal.availability = :merged
+      journal.merged_into = successor
+    }
   }
+}
+
+// A title that has merged no longer exists, so an event that names it is a mistake.
+fn Catalog.check_not_merged(self, title: TitleId, month: YearMonth) fails Problem {
+  if @availability(title) is :merged { fail :already_merged(title, month) }
+}
+
+// A merger is one of the ways in which an upcoming title begins.
+fn Journal.absorb(edit self, title: TitleId) {
+  @absorbed.push(title)
+  if @availability is :upcoming { @availability = :on_offer }
 }
 
 // A journal that's free in any month of a year has that year's volume free.

@@ -66,7 +66,12 @@ fn Deal.apply(edit self, event: Event) -> Credit? fails Problem {
   spend_before = @plan.this_year().spend
   match event.change {
     :withdrawn | :moved_to(_) | :free | :free_back_to(_) => @plan.release(event.title)
-    :arrived => {}
+    :merged_into(successor) => if @catalog.availability(successor) is :on_offer {
+      @plan.merge(event.title, successor)
+    } else {
+      @plan.release(event.title)
+    }
+    :arrived | :renamed_to(_) => {}
   }
 
   // January's events come before the invoice, so nothing has been paid that could be refunded.
@@ -109,9 +114,12 @@ fn Deal.holdings(self, rights: Rights) -> List<Holding> {
   @catalog.journals.map((title, journal) => Holding {
     title,
     name: journal.name,
+    former_names: journal.former_names,
     is_in_package: @plan.this_year().fees.has(title),
     availability: journal.availability,
     moved_to: journal.moved_to,
+    merged_into: journal.merged_into,
+    absorbed: journal.absorbed,
     permanent: rights.spans(title),
     free: journal.free.spans,
     readable: YearSet.of(rights.spans(title) + journal.free.spans).spans,

@@ -41,6 +41,10 @@ pub fn Plan.release(edit self, title: TitleId) {
   for edit budget in @budgets { budget.release(title) }
 }
 
+pub fn Plan.merge(edit self, title: TitleId, successor: TitleId) {
+  for edit budget in @budgets { budget.merge(title, successor) }
+}
+
 // Grants the wish if the contract's figures allow it. The minimum is tested first, so that a wish
 // that breaks both limits is still told its shortfall.
 pub fn Plan.decide(edit self, wish: Wish) -> Verdict {

@@ -44,6 +44,8 @@ pub type Change =
   | arrived             // from another publisher, or back on sale
   | free                // free to read, starting with that year's volume
   | free_back_to(Year)  // the same, along with the older volumes back to this one
+  | renamed_to(Name)
+  | merged_into(TitleId)  // If several titles merge, each has its own event.
 
 // A cancellation, or a swap if it adds titles. It's granted whole or not at all, from January on.
 pub data Wish { year: Year, drop: List<TitleId>, add: List<TitleId> = [] }
@@ -62,6 +64,8 @@ pub type Problem =
   | prices_too_large
   | back_to_later_year(Event)
   | already_with_publisher(Event)
+  | merged_into_itself(TitleId)
+  | already_merged(title: TitleId, month: YearMonth)
 
 pub Problem is Shown {
   fn text(self) -> Text {
@@ -70,6 +74,9 @@ pub Problem is Shown {
       :unknown_title(title) => "no title has the id '{title}'"
       :back_to_later_year(event) =>
         "'{event.title}' becomes free in {event.from}, so it can't be free back to a later year"
+      :merged_into_itself(title) => "'{title}' can't merge into itself"
+      :already_merged(title, month) =>
+        "an event in {month} names '{title}', which has already merged into another title"
       :already_with_publisher(event) =>
         "'{event.title}' can't arrive in {event.from}, since it's already with the publisher"
       :outside_contract(title, year) =>
@@ -94,6 +101,11 @@ pub fn Request.check(self) fails Problem {
     @check_year(event.title, event.from.year)
     if event.change is :free_back_to(first) and first > event.from.year {
       fail :back_to_later_year(event)
+    }
+
+    if event.change is :merged_into(successor) {
+      check_known(ids, successor)
+      if successor == event.title { fail :merged_into_itself(successor) }
     }
   }
 

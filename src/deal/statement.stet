@@ -46,10 +46,13 @@ pub data Decision { wish: Wish, verdict: Verdict }
 pub data Holding {
   title: TitleId,
   name: Name,
+  former_names: List<Name>,
   is_in_package: Bool,
   availability: Availability,
   moved_to: Name?,
-  permanent: List<Span>,  // paid for, and kept for good
+  merged_into: TitleId?,
+  absorbed: List<TitleId>,  // Their volumes stay in their own holdings.
+  permanent: List<Span>,    // paid for, and kept for good
   free: List<Span>,
   readable: List<Span>,  // permanent or free
 }
