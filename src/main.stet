@@ -5,12 +5,16 @@ import json
 import system
 import ./deal/deal
 import ./deal/request { Request }
+import ./report
 
 // Works out a journal deal's credits, fees and reading rights. FILE describes the deal in JSON.
 // Without it, the deal is read from standard input.
-data Options { file: cli.File? }
+data Options {
+  file: cli.File?,
+  as_json: Bool,  // print the whole statement as JSON
+}
 
-Options is cli.Cli { file as "FILE" }
+Options is cli.Cli { file as "FILE", as_json as "--json" }
 
 const bad_deal: u8 = 1
 const unreadable_input: u8 = 2
@@ -25,7 +29,13 @@ fn main() -> u8 {
   // Strict, because a misspelled "minimum_spend" would otherwise mean that there's no minimum.
   request = json.decode_strict<Request>(input) catch e { return complain(bad_deal, "{e}") }
   statement = deal.adjust(request) catch e { return complain(bad_deal, "{e}") }
-  io.write_stdout(json.pretty(json.encode(statement)) + "\n") catch e {
+  output = if options.as_json {
+    json.pretty(json.encode(statement)) + "\n"
+  } else {
+    report.write(statement)
+  }
+
+  io.write_stdout(output) catch e {
     return complain(lost_output, "the output is incomplete: {e}")
   }
 

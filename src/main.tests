@@ -20,9 +20,25 @@ fn complaint(exit_code: u8, message: Str) -> CommandResult {
 
 test "a deal is read from a file or from standard input" with scenarios {
   with_tool(() => {
-    result = run_command("small.json")
+    result = run_command("small.json --json")
     expect json.decode<Statement>(result.stdout).future_fees == 104.50
-    expect run_command("", input: small_deal) == result
+    expect run_command("--json", input: small_deal) == result
+  })
+}
+
+const example: [u8] = embed "../examples/riverside.json"
+const example_report: [u8] = embed "../examples/riverside.txt"
+
+test "the example's report" with scenarios {
+  with_tool(() => {
+    expect run_command("", input: example) == CommandResult { stdout: example_report.utf8_lossy() }
+  })
+}
+
+test "a name can't send control characters to the terminal" with scenarios {
+  with_tool(() => {
+    report = run_command("", input: small_deal.replace("Algae", `Al\u001bgae`)).stdout
+    expect report.contains("Al\u{FFFD}gae")
   })
 }
 

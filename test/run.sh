@@ -10,9 +10,9 @@ cat > deal.json <<'END'
 }
 END
 
-"$PROGRAM" deal.json > out
+"$PROGRAM" --json deal.json > out
 grep -qF '"future_fees": 104.50' out
-cat deal.json | "$PROGRAM" | diff out -
+cat deal.json | "$PROGRAM" --json | diff out -
 
 code=0
 echo '{' | "$PROGRAM" > out 2> err || code=$?

@@ -1,0 +1,145 @@
+// Writes a statement for people to read.
+
+import unicode { Align }
+import ./deal/catalog { Availability }
+import ./deal/money { Amount }
+import ./deal/request { Change, Wish }
+import ./deal/statement { Credit, Decision, Holding, Invoice, Statement }
+import ./deal/verdict { Verdict }
+import ./deal/years { Span }
+
+pub fn write(statement: Statement) -> Text {
+  [
+    invoices(statement.invoices) + "Future fees: {figure(statement.future_fees)}\n",
+    credits(statement.credits) + "Total credits: {figure(statement.total_credits)}\n",
+    decisions(statement.decisions),
+    holdings(statement),
+  ].join("\n")
+}
+
+fn invoices(items: [Invoice]) -> Text {
+  rows: List<List<Text>> = items.map(invoice => [
+    "{invoice.year}",
+    if invoice.is_paid { "paid" } else { "future" },
+    figure(invoice.title_fees),
+    figure(invoice.minimum_spend),
+    figure(invoice.top_up),
+    figure(invoice.total),
+    figure(invoice.allowance),
+    figure(invoice.allowance_used),
+  ])
+
+  "FEES\n"
+    + columns(
+      ["Year", "Invoice", "Titles", "Minimum", "Top-up", "Total", "Allowance", "Used"],
+      rows,
+      [:left, :left, :right, :right, :right, :right, :right, :right],
+    )
+}
+
+fn credits(items: [Credit]) -> Text {
+  rows: List<List<Text>> = items.map(credit => [
+    "{credit.event.from}",
+    "{credit.event.title} {what_happened(credit.event.change)}",
+    figure(credit.amount),
+  ])
+
+  "CREDITS\n" + columns(["From", "Reason", "Amount"], rows, [:left, :left, :right])
+}
+
+fn what_happened(change: Change) -> Text {
+  match change {
+    :withdrawn => "was withdrawn"
+    :moved_to(publisher) => "moved to {publisher}"
+    :arrived => "arrived"
+    :free | :free_back_to(_) => "became free"
+    :renamed_to(name) => "was renamed {name}"
+    :merged_into(successor) => "merged into {successor}"
+  }
+}
+
+fn decisions(items: [Decision]) -> Text {
+  rows: List<List<Text>> = items.map(decision => [
+    "{decision.wish.year}",
+    what_was_asked(decision.wish),
+    answer(decision.verdict),
+  ])
+
+  "WISHES\n" + columns(["Year", "Wish", "Answer"], rows)
+}
+
+fn what_was_asked(wish: Wish) -> Text {
+  dropped = wish.drop.join(", ")
+  if wish.add.is_empty() { "cancel {dropped}" } else { "swap {dropped} for {wish.add.join(", ")}" }
+}
+
+fn answer(verdict: Verdict) -> Text {
+  match verdict {
+    :granted(grant) => "granted, using {figure(grant.allowance_used)} of the allowance"
+    :not_in_package(obstacle) => if obstacle.availability is :on_offer {
+      "refused: {obstacle.title} isn't in the package"
+    } else {
+      "refused, using no allowance: {obstacle.title} is {standing(obstacle.availability)}"
+    }
+    :already_in_package(obstacle) => "refused: {obstacle.title} is in the package already"
+    :not_on_offer(obstacle) => "refused: {obstacle.title} is {standing(obstacle.availability)}"
+    :below_minimum(breach) => {
+      shortfalls = breach.shortfalls.map(each => "{figure(each.amount)} in {each.year}")
+      "refused: short of the minimum spend by {shortfalls.join(" and ")}"
+    }
+    :over_allowance(excess) =>
+      "refused: needs {figure(excess.needed)} of the allowance, and {figure(excess.left)} is left"
+  }
+}
+
+table standing(availability: Availability) -> Str {
+  :on_offer  => "on offer"
+  :upcoming  => "not published yet"
+  :elsewhere => "with another publisher"
+  :withdrawn => "withdrawn"
+  :free      => "free to read"
+  :merged    => "merged"
+}
+
+fn holdings(statement: Statement) -> Text {
+  var rows = List<List<Text>>()
+  for at, now in statement.holdings {
+    rows.push([
+      now.title,
+      full_name(now),
+      status(now),
+      years(now.readable),
+      years(now.permanent),
+      years(statement.holdings_at_end[at].permanent),
+    ])
+  }
+
+  "READING RIGHTS AS OF {statement.as_of}\n"
+    + columns(["Id", "Journal", "Status", "Readable", "Permanent", "Permanent at end"], rows)
+}
+
+fn full_name(holding: Holding) -> Text {
+  if holding.former_names.is_empty() { return holding.name }
+  "{holding.name} (was {holding.former_names.join(", ")})"
+}
+
+fn status(holding: Holding) -> Text {
+  if holding.is_in_package { return "in the package" }
+  if holding.merged_into is some(successor) { return "merged into {successor}" }
+  if holding.availability is :elsewhere and holding.moved_to is some(publisher) {
+    return "moved to {publisher}"
+  }
+
+  standing(holding.availability)
+}
+
+fn years(spans: [Span]) -> Text {
+  if spans.is_empty() { "-" } else { spans.map(span => "{span}").join(", ") }
+}
+
+fn figure(amount: Amount) -> Text { amount.text().with_commas() }
+
+// format_table also replaces any control characters in the desk's names.
+fn columns(take headings: List<Text>, rows: [List<Text>], alignments: [Align] = []) -> Text {
+  if rows.is_empty() { "None.\n" } else { unicode.format_table([headings] + rows, alignments) }
+}
