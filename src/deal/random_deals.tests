@@ -1,0 +1,108 @@
+// Makes small, crowded deals in which events and wishes often meet on the same title.
+
+import random { Rng }
+import time { YearMonth }
+import ./contract { Contract, Terms }
+import ./money { Amount, Money, Rate }
+import ./request { Change, Event, Request, StartingStatus, Title, TitleId, Wish }
+import ./years { Span }
+
+const ids: List<TitleId> = ["a", "b", "c", "d", "e", "f"]
+
+// The request has no mistakes: no event names a merged title, and only absent titles arrive.
+pub fn random_deal(edit rng: Rng) -> Request {
+  years = List.filled_by(1 + rng.below(4), at => random_terms(edit rng, 2025 + at))
+  titles = ids.map(id => random_title(edit rng, id, years.size))
+  Request {
+    as_of: YearMonth { year: 2024 + rng.below(years.size + 2), month: 1 + rng.below(12) },
+    events: random_events(edit rng, titles, years.size),
+    wishes: List.filled_by(rng.below(8), _ => random_wish(edit rng, years.size)),
+    contract: Contract { years },
+    titles,
+  }
+}
+
+// Half are round, so that ties are common.
+fn random_money(edit rng: Rng, most: Int) -> Money {
+  if rng.below(2) == 0 {
+    Amount(100 * rng.below(most / 100 + 1))
+  } else {
+    Amount.units(rng.below(most * 100))
+  }
+}
+
+fn random_terms(edit rng: Rng, year: Int) -> Terms {
+  Terms {
+    year,
+    increase_percent: Rate.units(rng.below(2) * rng.below(150_000)),
+    allowance: if rng.below(2) == 0 {
+      :amount(random_money(edit rng, 600))
+    } else {
+      :percent(Rate.units(rng.below(600_000)))
+    },
+    minimum_spend: random_money(edit rng, 1000),
+  }
+}
+
+fn random_title(edit rng: Rng, id: TitleId, year_count: Int) -> Title {
+  Title {
+    id,
+    name: id.upper_ascii(),
+    price: random_money(edit rng, 400),
+    price_year: if rng.below(4) == 0 { 2025 + rng.below(year_count) } else { none },
+    status: if rng.below(2) == 0 { :subscribed } else { StartingStatus.all[rng.below(4)] },
+    owned: List.filled_by(rng.below(3), _ => {
+      first = 2015 + rng.below(10)
+      Span { first, last: first + rng.below(3) }
+    }),
+  }
+}
+
+fn random_wish(edit rng: Rng, year_count: Int) -> Wish {
+  var shuffled = copy ids
+  rng.shuffle(edit shuffled)
+  dropped = 1 + rng.below(4) / 3
+  added = rng.below(6) / 3 + rng.below(6) / 5
+  Wish {
+    year: 2025 + rng.below(year_count),
+    drop: shuffled[..dropped],
+    add: shuffled[dropped..dropped + added],
+  }
+}
+
+fn random_events(edit rng: Rng, titles: [Title], year_count: Int) -> List<Event> {
+  months = List.filled_by(rng.below(7), _ => YearMonth {
+    year: 2025 + rng.below(year_count),
+    month: [1, 1, 2, 7, 7, 12][rng.below(6)],
+  })
+
+  var events = List<Event>(), living = copy ids
+  var absent =
+    Set.of(titles.filter(title => title.status is :upcoming | :elsewhere).map(title => title.id))
+  for from in months.sorted() {
+    rng.shuffle(edit living)
+    title = living[0]
+    change: Change = match rng.below(8) {
+      0 => :withdrawn
+      1 => :moved_to("Other Press")
+      2 => :free
+      3 => :free_back_to(from.year - rng.below(8))
+      4 | 5 if absent.has(title) => :arrived
+      5..=7 if living.size > 1 => :merged_into(living[1])
+      else => :renamed_to("{title} {events.size}")
+    }
+
+    match change {
+      :withdrawn | :moved_to(_) => absent.extend([title])
+      :arrived | :free | :free_back_to(_) => absent.retain(id => id != title)
+      :merged_into(successor) => absent.retain(id => id != successor)
+      :renamed_to(_) => {}
+    }
+
+    events.push(Event { from, title, change })
+    if change is :merged_into(_) { _ = living.remove(0) }
+  }
+
+  // Latest first, which keeps the order within a month.
+  events.sorted_by(event => (-event.from.year, -event.from.month))
+}
