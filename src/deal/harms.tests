@@ -1,0 +1,57 @@
+// What must never happen to a library, whatever the rules say.
+
+import random
+import ./deal { adjust }
+import ./random_deals { random_deal }
+import ./request { Request }
+import ./samples { month }
+
+fn deal_from(seed: u64) -> Request {
+  var rng = random.new(seed)
+  random_deal(edit rng)
+}
+
+test "a year's credits are never more than its titles' fees" (seed: u64) {
+  statement = adjust(deal_from(seed))
+  for invoice in statement.invoices {
+    credits = statement.credits.filter(credit => credit.event.from.year == invoice.year)
+    expect credits.sum(credit => credit.amount) <= invoice.title_fees
+  }
+}
+
+test "the publisher's events raise no invoice, and change no allowance" (seed: u64) {
+  request = Request { ..deal_from(seed), wishes: [] }
+  undisturbed = adjust(Request { ..request, events: [] }).invoices
+  for at, invoice in adjust(request).invoices {
+    expect invoice.total <= undisturbed[at].total
+    expect invoice.allowance == undisturbed[at].allowance and invoice.allowance_used == 0
+  }
+}
+
+test "no wish or event causes a top-up" (seed: u64) {
+  request = deal_from(seed)
+  as_signed = adjust(Request { ..request, events: [], wishes: [] }).invoices
+  for at, invoice in adjust(request).invoices { expect invoice.top_up <= as_signed[at].top_up }
+}
+
+test "later news never changes a paid invoice, or what could be read" (seed: u64) {
+  request = Request { ..deal_from(seed), as_of: month("2026-02") }
+  then = adjust(Request {
+    ..request,
+    events: request.events.filter(event => event.from <= request.as_of),
+    wishes: request.wishes.filter(wish => wish.year <= 2026),
+  })
+
+  now = adjust(request)
+  expect now.invoices.first_items(2) == then.invoices.first_items(2)
+  expect now.holdings == then.holdings
+}
+
+test "a refused wish might as well not have been made" (seed: u64) {
+  request = deal_from(seed)
+  statement = adjust(request)
+  granted = statement.decisions.filter(decision => decision.verdict is :granted(_))
+  without = adjust(Request { ..request, wishes: granted.map(decision => decision.wish) })
+  expect without.invoices == statement.invoices
+  expect without.holdings_at_end == statement.holdings_at_end
+}
