@@ -17,6 +17,29 @@ pub type Budget {
   claim @spend == @fees.values().sum()
   claim 0 <= @allowance_used <= @allowance
 
+// What holds of anything that the publisher does to a title.
+pub spec fn Budget.is_no_worse_than(self, before: Budget) -> Bool {
+  @allowance == before.allowance
+    and @allowance_used == before.allowance_used
+    and @spend <= before.spend
+    and @under_minimum() <= before.under_minimum()
+}
+
+pub spec fn Budget.under_minimum(self) -> Amount { max(@minimum - @spend, 0) }
+
+// What the titles would cost after a wish.
+pub spec fn Budget.spend_after(self, wish: Wish) -> Amount {
+  @spend - sum_for(wish.drop, @fees) + sum_for(wish.add, @prices)
+}
+
+pub spec fn Budget.is_breached_by(self, wish: Wish) -> Bool {
+  @spend_after(wish) < @minimum and @spend_after(wish) < @spend
+}
+
+spec fn sum_for(titles: [TitleId], amounts: Map<TitleId, Money>) -> Amount {
+  titles.sum(title => amounts.get(title) else 0)
+}
+
 // `fees` is the package as it was signed. Its total has to be an amount of Money.
 pub fn Budget.new(
   terms: Terms,
@@ -43,6 +66,9 @@ pub fn Budget.total(self) -> Amount { @spend + @top_up() }
 // The publisher takes a title out. The minimum falls with the fees, and the allowance isn't
 // touched.
 pub fn Budget.release(edit self, title: TitleId) {
+  claim @is_no_worse_than(old self) and not @fees.has(title)
+  claim every other: TitleId { other == title or @fees.get(other) == (old @fees).get(other) }
+
   fee = @fees.swap_remove(title) else return
   @spend -= fee
   @minimum = max(@minimum - fee, 0)
@@ -51,6 +77,9 @@ pub fn Budget.release(edit self, title: TitleId) {
 // The publisher merges a title into one that it sells. The subscription passes to that successor,
 // at its own price or at what the two were costing, whichever is less.
 pub fn Budget.merge(edit self, title: TitleId, successor: TitleId) {
+  claim @is_no_worse_than(old self)
+  claim title == successor or not @fees.has(title)
+
   fee = @fees.swap_remove(title) else return
   both = Amount(fee) + (@fees.get(successor) else 0)
   merged_fee = Money(min(both, @prices[successor]))
@@ -65,11 +94,15 @@ pub fn Budget.allowance_left(self) -> Amount { @allowance - @allowance_used }
 
 // How much less the titles would cost. It's negative for a swap to dearer titles.
 pub fn Budget.saving(self, wish: Wish) -> Amount {
+  claim result == @spend - @spend_after(wish)
+
   wish.drop.sum(title => @fees[title]) - wish.add.sum(title => @prices[title])
 }
 
 // How far under the minimum the wish would leave the fees, or 0 if it causes no breach.
 pub fn Budget.shortfall(self, wish: Wish) -> Amount {
+  claim result == if @is_breached_by(wish) { @minimum - @spend_after(wish) } else { 0 }
+
   saving = @saving(wish)
   if saving > 0 { max(@minimum - (@spend - saving), 0) } else { 0 }
 }
@@ -82,12 +115,21 @@ pub fn Budget.use_allowance(edit self, amount: Amount) {
 
 // The titles to drop have to be in the package, and those to add outside it.
 pub fn Budget.exchange(edit self, wish: Wish) {
-  for title in wish.drop {
+  claim @spend == (old self).spend_after(wish)
+  claim identical(self, Budget { ..old self, fees: @fees, spend: @spend })
+
+  for at, title in wish.drop {
+    invariant @spend == old @spend - sum_for(wish.drop[..at], old @fees)
+    invariant every kept, fee in @fees { (old @fees).get(kept) == fee }
+
     fee = @fees.swap_remove(title) else panic("a dropped title is in the package")
     @spend -= fee
   }
 
-  for title in wish.add {
+  for at, title in wish.add {
+    invariant @spend
+      == old @spend - sum_for(wish.drop, old @fees) + sum_for(wish.add[..at], @prices)
+
     if @fees.has(title) { panic("an added title isn't in the package") }
     @fees[title] = @prices[title]
     @spend += @prices[title]

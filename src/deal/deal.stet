@@ -62,6 +62,16 @@ fn Deal.new(request: Request) -> Deal fails Problem {
 }
 
 fn Deal.apply(edit self, event: Event) -> Credit? fails Problem {
+  claim @plan.is_no_worse_than(old @plan)
+  claim if succeeds and event.change is :withdrawn | :moved_to(_) | :free | :free_back_to(_) {
+    @plan.never_bills(event.title)
+  }
+
+  // A credit is never for more than the fees that the event took away.
+  claim if succeeds and result is some(credit) {
+    credit.amount <= (old @plan).budgets[0].spend - @plan.budgets[0].spend
+  }
+
   @catalog.apply(event)
   spend_before = @plan.this_year().spend
   match event.change {
@@ -81,6 +91,11 @@ fn Deal.apply(edit self, event: Event) -> Credit? fails Problem {
 }
 
 fn Deal.decide(edit self, wish: Wish) -> Verdict {
+  // A wish to drop a title that has already left uses no allowance.
+  claim if any title in wish.drop { not (old @plan).budgets[0].fees.has(title) } {
+    result is :not_in_package(_) and identical(self, old self)
+  }
+
   if @obstacle_to(wish) is some(refusal) { refusal } else { @plan.decide(wish) }
 }
 

@@ -8,6 +8,15 @@ import ./verdict { Breach, Excess, Grant, Shortfall, Verdict }
 
 pub type Plan { pub readonly budgets: List<Budget> } where budgets.size > 0
 
+pub spec fn Plan.is_no_worse_than(self, before: Plan) -> Bool {
+  @budgets.size == before.budgets.size
+    and every at in 0..@budgets.size { @budgets[at].is_no_worse_than(before.budgets[at]) }
+}
+
+pub spec fn Plan.never_bills(self, title: TitleId) -> Bool {
+  every budget in @budgets { not budget.fees.has(title) }
+}
+
 pub fn Plan.new(contract: Contract, titles: [Title]) -> Plan fails Problem {
   schedules = titles.map(title => {
     contract.prices(title.price, title.price_year) else fail Problem.prices_too_large
@@ -38,16 +47,38 @@ pub fn Plan.start_next_year(edit self) {
 }
 
 pub fn Plan.release(edit self, title: TitleId) {
+  claim @is_no_worse_than(old self) and @never_bills(title)
+
   for edit budget in @budgets { budget.release(title) }
 }
 
 pub fn Plan.merge(edit self, title: TitleId, successor: TitleId) {
+  claim @is_no_worse_than(old self)
+  claim title == successor or @never_bills(title)
+
   for edit budget in @budgets { budget.merge(title, successor) }
 }
 
 // Grants the wish if the contract's figures allow it. The minimum is tested first, so that a wish
 // that breaks both limits is still told its shortfall.
 pub fn Plan.decide(edit self, wish: Wish) -> Verdict {
+  spec before = old @budgets
+  spec is_breach = any budget in before { budget.is_breached_by(wish) }
+  spec saving = before[0].spend - before[0].spend_after(wish)
+
+  claim (result is :below_minimum(_)) == is_breach
+  claim if result is :below_minimum(breach) { are_shortfalls(breach.shortfalls, before, wish) }
+  claim (result is :granted(_))
+    == (not is_breach and before[0].allowance_used + saving <= before[0].allowance)
+  claim result is :granted(_) or identical(self, old self)
+
+  // A wish never costs the library a top-up, and all that it saves counts against the allowance.
+  claim @budgets.size == before.size
+  claim every at in 0..before.size { @budgets[at].under_minimum() <= before[at].under_minimum() }
+  claim @budgets[0].allowance == before[0].allowance
+  claim @budgets[0].allowance_used
+    == before[0].allowance_used + max(before[0].spend - @budgets[0].spend, 0)
+
   // A later year counts too, since its minimum may have risen faster than the prices.
   shortfalls = @budgets.filter_map(budget => {
     amount = budget.shortfall(wish)
@@ -63,4 +94,22 @@ pub fn Plan.decide(edit self, wish: Wish) -> Verdict {
   @budgets[0].use_allowance(needed)
   for edit budget in @budgets { budget.exchange(wish) }
   :granted(Grant { allowance_used: needed })
+}
+
+// Each year that the wish would breach is listed with its exact shortfall, and no other is.
+spec fn are_shortfalls(stated: [Shortfall], budgets: [Budget], wish: Wish) -> Bool {
+  (every budget in budgets {
+    if budget.is_breached_by(wish) {
+      any each in stated { is_shortfall(each, budget, wish) }
+    }
+  })
+    and (every each in stated {
+      any budget in budgets { is_shortfall(each, budget, wish) }
+    })
+}
+
+spec fn is_shortfall(stated: Shortfall, budget: Budget, wish: Wish) -> Bool {
+  budget.is_breached_by(wish)
+    and stated.year == budget.year
+    and budget.spend_after(wish) + stated.amount == budget.minimum
 }
