@@ -18,8 +18,18 @@ pub data Journal {
 }
 
 pub type Catalog { pub readonly journals: Map<TitleId, Journal> }
+  // A journal stays listed after it has left or merged, since its volumes can still be read.
+  claim every method {
+    every title: TitleId { @journals.has(title) == (old @journals).has(title) }
+  }
+
+pub spec fn Catalog.lists(self, titles: [Title]) -> Bool {
+  every title in titles { @journals.has(title.id) }
+}
 
 pub fn Catalog.new(titles: [Title]) -> Catalog {
+  claim result.lists(titles)
+
   Catalog {
     journals: Map.of(titles, title => {
       (title.id, Journal { name: title.name, availability: at_start(title.status) })

@@ -4,15 +4,36 @@ import time { YearMonth }
 import ./catalog { Catalog }
 import ./money { Money }
 import ./plan { Plan }
-import ./request { Event, Problem, Request, Wish }
-import ./rights { Rights }
+import ./request { Event, Problem, Request, TitleId, Wish }
+import ./rights { Rights, was_bought }
 import ./statement { Credit, Decision, Holding, Invoice, Statement }
 import ./verdict { Obstacle, Verdict }
-import ./years { Span, YearSet }
+import ./years { Span, YearSet, covers }
 
 // Plays the contract through from its first month to its last. Each month starts with the
 // publisher's events. In January the year's wishes come next, and then its invoice.
 pub fn adjust(request: Request) -> Statement fails Problem {
+  claim if succeeds {
+    every invoice in result.invoices { invoice.is_within_terms() }
+  }
+
+  // Whatever happens to a journal, it's still listed, with every volume that was bought or billed.
+  claim if succeeds {
+    every title in request.titles {
+      any holding in result.holdings_at_end { holding.title == title.id }
+    }
+  }
+
+  claim if succeeds {
+    every holding in result.holdings_at_end {
+      every year: Int {
+        if is_paid_for(request, result.invoices, holding.title, year) {
+          covers(holding.permanent, year)
+        }
+      }
+    }
+  }
+
   request.check()
   var deal = Deal.new(request), rights = Rights.new(request.titles)
   var invoices = List<Invoice>(), credits = List<Credit>(), decisions = List<Decision>()
@@ -20,7 +41,11 @@ pub fn adjust(request: Request) -> Statement fails Problem {
   last_month = YearMonth { year: request.contract.term().last, month: 12 }
   events = request.events.group_by(event => event.from)
   for terms in request.contract.years {
-    for month in 1..=12 {
+    invariant is_settled(request, invoices, rights) and deal.catalog.lists(request.titles)
+
+    for month in 1..13 {
+      invariant is_settled(request, invoices, rights) and deal.catalog.lists(request.titles)
+
       now = YearMonth { year: terms.year, month }
       for event in events.get(now) else [] {
         if deal.apply(event) is some(credit) { credits.push(credit) }
@@ -51,6 +76,20 @@ pub fn adjust(request: Request) -> Statement fails Problem {
     decisions,
     holdings,
     holdings_at_end: deal.holdings(rights),
+  }
+}
+
+spec fn is_paid_for(request: Request, invoices: [Invoice], title: TitleId, year: Int) -> Bool {
+  was_bought(request.titles, title, year) or any invoice in invoices {
+    invoice.year == year and any line in invoice.lines { line.title == title }
+  }
+}
+
+spec fn is_settled(request: Request, invoices: [Invoice], rights: Rights) -> Bool {
+  (every invoice in invoices { invoice.is_within_terms() }) and every title: TitleId {
+    every year: Int {
+      if is_paid_for(request, invoices, title, year) { rights.owns(title, year) }
+    }
   }
 }
 
@@ -119,24 +158,56 @@ fn Deal.obstacle_to(self, wish: Wish) -> Verdict? {
 
 // One paid month earns the year's volume.
 fn Deal.earn_volumes(self, edit rights: Rights) {
+  claim every title: TitleId {
+    every year: Int {
+      rights.owns(title, year)
+        == ((old rights).owns(title, year)
+          or (year == @plan.budgets[0].year and @plan.budgets[0].fees.has(title)))
+    }
+  }
+
   budget = @plan.this_year()
   for title, _ in budget.fees {
+    invariant every id: TitleId {
+      every year: Int {
+        rights.owns(id, year)
+          == ((old rights).owns(id, year)
+            or (year == budget.year and budget.fees.has(id) and not _rest.has(id)))
+      }
+    }
+
     rights.add(title, Span { first: budget.year, last: budget.year })
   }
 }
 
 fn Deal.holdings(self, rights: Rights) -> List<Holding> {
-  @catalog.journals.map((title, journal) => Holding {
-    title,
-    name: journal.name,
-    former_names: journal.former_names,
-    is_in_package: @plan.this_year().fees.has(title),
-    availability: journal.availability,
-    moved_to: journal.moved_to,
-    merged_into: journal.merged_into,
-    absorbed: journal.absorbed,
-    permanent: rights.spans(title),
-    free: journal.free.spans,
-    readable: YearSet.of(rights.spans(title) + journal.free.spans).spans,
-  })
+  claim every title, _ in @catalog.journals {
+    any holding in result { holding.title == title }
+  }
+
+  claim every holding in result {
+    every year: Int {
+      covers(holding.permanent, year) == rights.owns(holding.title, year)
+    }
+  }
+
+  var holdings = List<Holding>()
+  for title, journal in @catalog.journals {
+    permanent = rights.spans(title)
+    holdings.push(Holding {
+      title,
+      name: journal.name,
+      former_names: journal.former_names,
+      is_in_package: @plan.this_year().fees.has(title),
+      availability: journal.availability,
+      moved_to: journal.moved_to,
+      merged_into: journal.merged_into,
+      absorbed: journal.absorbed,
+      permanent,
+      free: journal.free.spans,
+      readable: YearSet.of(permanent + journal.free.spans).spans,
+    })
+  }
+
+  holdings
 }

@@ -13,11 +13,33 @@ pub spec fn Rights.owns(self, title: TitleId, year: Int) -> Bool {
   @volumes.get(title) is some(owned) and covers(owned.spans, year)
 }
 
+pub spec fn was_bought(titles: [Title], id: TitleId, year: Int) -> Bool {
+  any title in titles { title.id == id and covers(title.owned, year) }
+}
+
 // Starts with the volumes that were bought before the contract.
 pub fn Rights.new(titles: [Title]) -> Rights {
+  claim every id: TitleId {
+    every year: Int { result.owns(id, year) == was_bought(titles, id, year) }
+  }
+
   var rights = Rights {}
-  for title in titles {
-    for span in title.owned { rights.add(title.id, span) }
+  for row, title in titles {
+    invariant every id: TitleId {
+      every year: Int { rights.owns(id, year) == was_bought(titles[..row], id, year) }
+    }
+
+    for at, span in title.owned {
+      invariant every id: TitleId {
+        every year: Int {
+          rights.owns(id, year)
+            == (was_bought(titles[..row], id, year)
+              or (id == title.id and covers(title.owned[..at], year)))
+        }
+      }
+
+      rights.add(title.id, span)
+    }
   }
 
   rights

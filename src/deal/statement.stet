@@ -57,7 +57,14 @@ pub data Holding {
   readable: List<Span>,  // permanent or free
 }
 
+pub spec fn Invoice.is_within_terms(self) -> Bool {
+  @allowance_used <= @allowance and @total == max(@title_fees, @minimum_spend)
+}
+
 pub fn Invoice.of(budget: Budget, as_of: YearMonth) -> Invoice {
+  claim result.year == budget.year and result.is_within_terms()
+  claim every line in result.lines { budget.fees.has(line.title) }
+
   Invoice {
     year: budget.year,
     is_paid: budget.year <= as_of.year,
