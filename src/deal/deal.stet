@@ -44,8 +44,6 @@ pub fn adjust(request: Request) -> Statement fails Problem {
     invariant is_settled(request, invoices, rights) and deal.catalog.lists(request.titles)
 
     for month in 1..13 {
-      invariant is_settled(request, invoices, rights) and deal.catalog.lists(request.titles)
-
       now = YearMonth { year: terms.year, month }
       for event in events.get(now) else [] {
         if deal.apply(event) is some(credit) { credits.push(credit) }

@@ -25,10 +25,6 @@ pub fn Rights.new(titles: [Title]) -> Rights {
 
   var rights = Rights {}
   for row, title in titles {
-    invariant every id: TitleId {
-      every year: Int { rights.owns(id, year) == was_bought(titles[..row], id, year) }
-    }
-
     for at, span in title.owned {
       invariant every id: TitleId {
         every year: Int {

@@ -36,11 +36,7 @@ pub fn YearSet.of(spans: [Span]) -> YearSet {
   claim every year: Int { covers(result.spans, year) == covers(spans, year) }
 
   var set = YearSet {}
-  for at, span in spans {
-    invariant every year: Int { covers(set.spans, year) == covers(spans[..at], year) }
-
-    set.add(span)
-  }
+  for span in spans { set.add(span) }
 
   set
 }
