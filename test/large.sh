@@ -1,0 +1,39 @@
+#!/bin/sh
+# Runs a ten-year deal of 20,000 titles, several times the size of the largest real packages, and a
+# deal with the longest term and the largest fees that can be written.
+set -eu
+
+# Of every four titles, one is withdrawn, one merges into the next, and the last is canceled.
+awk -v count=20000 'BEGIN {
+  printf "{\"as_of\": \"2030-12\", \"contract\": {\"years\": ["
+  for (year = 2025; year < 2035; year++)
+    printf "%s{\"year\": %d, \"allowance\": {\"percent\": 25}}", (year > 2025 ? "," : ""), year
+  printf "]}, \"titles\": ["
+  for (i = 0; i < count; i++)
+    printf "%s{\"id\": \"t%d\", \"name\": \"Title %d\", \"price\": 100}", (i ? "," : ""), i, i
+  printf "], \"events\": ["
+  for (i = 0; i < count; i += 4) {
+    printf "%s{\"from\": \"2026-07\", \"title\": \"t%d\", \"change\": \"withdrawn\"},", (i ? "," : ""), i
+    printf "{\"from\": \"2027-10\", \"title\": \"t%d\", \"change\": {\"merged_into\": \"t%d\"}}", i + 1, i + 2
+  }
+  printf "], \"wishes\": ["
+  for (i = 3; i < count; i += 4) printf "%s{\"year\": 2028, \"drop\": [\"t%d\"]}", (i > 3 ? "," : ""), i
+  print "]}"
+}' > wide.json
+
+"$PROGRAM" wide.json > out
+grep -qxF 'Future fees: 2,000,000.00' out
+grep -qxF 'Total credits: 375,000.00' out
+[ "$(grep -c 'granted, using 100.00' out)" = 5000 ]
+"$PROGRAM" --json wide.json > out
+grep -qF '"future_fees": 2000000.00' out
+
+awk 'BEGIN {
+  printf "{\"as_of\": \"0001-01\", \"contract\": {\"years\": [{\"year\": 1}"
+  for (year = 2; year <= 9999; year++) printf ",{\"year\": %d}", year
+  print "]}, \"titles\": [{\"id\": \"a\", \"name\": \"A\", \"price\": 1000000000000}]}"
+}' > long.json
+
+"$PROGRAM" long.json > out
+grep -qxF 'Future fees: 9,998,000,000,000,000.00' out
+tail -n 1 out | grep -q ' 1-9999$'
