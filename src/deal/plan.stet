@@ -71,6 +71,9 @@ pub fn Plan.decide(edit self, wish: Wish) -> Verdict {
   claim (result is :granted(_))
     == (not is_breach and before[0].allowance_used + saving <= before[0].allowance)
   claim result is :granted(_) or identical(self, old self)
+  claim if result is :granted(_) {
+    every at in 0..before.size { @budgets[at].spend == before[at].spend_after(wish) }
+  }
 
   // A wish never costs the library a top-up, and all that it saves counts against the allowance.
   claim @budgets.size == before.size
