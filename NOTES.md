@@ -24,4 +24,29 @@ SPEC.md leaves these open. Each has the answer that the program gives today.
    shortfall, and nothing changes.
 4. What we cancel in a year never comes to more than that year's allowance.
 5. We never pay for a title after it has left the package, and we're never credited more than we paid.
-6. Nothing that the publisher does to a title raises our bill.
+6. Nothing that the publisher does to a title makes the package that we have cost more.
+
+## Other rules
+- A percentage allowance is of the package as it was signed, at that year's prices, rounded down.
+- Unused allowance isn't carried over, and a swap to dearer titles earns none back.
+- A wish is granted whole or not at all, and a refused one isn't tried again in a later year.
+- A wish has to keep to the minimum spend of every remaining year, and not just its own.
+- A wish that breaks both the minimum and the allowance is refused for the minimum.
+- A wish to drop a title that has left or merged is refused. It doesn't pass to the successor.
+- A title that's swapped in costs its own price for that year. A canceled one can be swapped back in.
+- Increases compound. Each year's price, and each credit, is rounded to the nearest cent, halves up.
+- Credits are in whole months, and are listed apart from the fees, which they don't reduce. Those
+  for events after `as_of` are included. An event in January earns none, since it precedes the bill.
+- What a merger saves lowers the minimum spend, as a withdrawal does.
+- A merger into a title that's free, withdrawn or another publisher's ends the subscription. A merger
+  into an upcoming title puts that title on offer.
+- A subscription gives only the volumes that it pays for, and no loan of older ones.
+- Free years are readable but not permanent. They're listed up to the month reported on, and stop
+  growing if the title later leaves or merges.
+- The events of one month happen in the order listed.
+- These are mistakes that reject the whole deal: an unknown field or id, a repeated id, a wish that
+  drops nothing or names a title twice, a date outside the contract (other than `as_of` and volume
+  years), an event that names a merged title, a title that merges into itself or arrives when it's
+  already on offer or free, and a `free_back_to` year that's after its event.
+- There's one currency, with two decimal places. A year's whole price list can come to at most
+  1,000,000,000,000, and years run from 1 to 9999.
