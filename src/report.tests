@@ -1,5 +1,9 @@
+import json
+import random
 import ./deal/deal
-import ./deal/samples
+import ./deal/random_deals { random_deal }
+import ./deal/request { Request, Wish }
+import ./deal/samples { event, month, sample, with_events }
 import ./deal/verdict { Excess, Obstacle }
 
 test "each refusal says what stood in the way" {
@@ -14,6 +18,150 @@ test "each refusal says what stood in the way" {
 }
 
 test "a section with nothing in it says so" {
-  expect write(deal.adjust(samples.sample()))
+  expect write(deal.adjust(sample()))
     .contains("CREDITS\nNone.\nTotal credits: 0.00\n\nWISHES\nNone.\n")
+}
+
+// Reads a section's table as a person would, by the headings. Each row maps them to its cells.
+fn rows_under(section: Str, report: Str) -> List<Map<Text, Text>> {
+  lines = report.lines()
+  start = lines.find_where(line => line.starts_with(section)) else panic("it has that section")
+  headings = cells_in(lines[start + 1])
+  var rows = List<Map<Text, Text>>()
+  for line in lines[start + 2..] {
+    cells = cells_in(line)
+    if cells.size < 2 { break }
+    expect cells.size == headings.size
+    rows.push(Map.of_pairs(List.filled_by(cells.size, at => (headings[at], cells[at]))))
+  }
+
+  rows
+}
+
+fn cells_in(line: Str) -> List<Text> {
+  line.split_text("  ").filter(cell => not cell.is_blank()).map(cell => Text(cell.trim()))
+}
+
+fn column(request: Request, section: Str, heading: Str) -> List<Text> {
+  rows_under(section, write(deal.adjust(request))).map(row => row[heading])
+}
+
+test "a top-up is shown, and counts in the total and the future fees" {
+  var request = sample()
+  request.contract.years[2].minimum_spend = 2600
+  expect column(request, "FEES", "Titles") == ["2,100.00", "2,310.00", "2,541.00"]
+  expect column(request, "FEES", "Top-up") == ["0.00", "0.00", "59.00"]
+  expect column(request, "FEES", "Total") == ["2,100.00", "2,310.00", "2,600.00"]
+  expect write(deal.adjust(request)).contains("\nFuture fees: 2,600.00\n")
+}
+
+test "each way of leaving is named in the credit, the refusal and the journal's status" {
+  (change, reason, refusal, shown) = each(
+    (Change.withdrawn, "was withdrawn", "withdrawn", "withdrawn"),
+    (Change.moved_to("Ebb"), "moved to Ebb", "with another publisher", "moved to Ebb"),
+    (Change.free, "became free", "free to read", "free to read"),
+    (Change.free_back_to(2001), "became free", "free to read", "free to read"),
+    (Change.merged_into("algae"), "merged into algae", "merged", "merged into algae"),
+  )
+
+  var request = with_events([event("2025-07", "birds", change)])
+  request.wishes = [Wish { year: 2026, drop: ["birds"] }]
+  expect column(request, "CREDITS", "Reason") == ["birds {reason}"]
+  expect column(request, "WISHES", "Answer") == ["refused, using no allowance: birds is {refusal}"]
+  expect column(request, "READING", "Status") == [
+    "in the package",
+    shown,
+    "in the package",
+    "on offer",
+    "not published yet",
+    "with another publisher",
+  ]
+}
+
+test "a journal's status and names are those of the month reported on" {
+  var request = with_events([
+    event("2025-02", "algae", :renamed_to("Kelp")),
+    event("2025-03", "algae", :moved_to("Ebb")),
+    event("2025-04", "algae", :withdrawn),
+    event("2025-05", "algae", :arrived),
+    event("2025-05", "algae", :renamed_to("Wrack")),
+  ])
+
+  (as_of, name, shown) = each(
+    ("2025-01", "Algae", "in the package"),
+    ("2025-03", "Kelp (was Algae)", "moved to Ebb"),
+    ("2025-04", "Kelp (was Algae)", "withdrawn"),
+    ("2025-05", "Wrack (was Algae, Kelp)", "on offer"),
+  )
+
+  request.as_of = month(as_of)
+  expect column(request, "READING RIGHTS AS OF {as_of}", "Journal")[0] == name
+  expect column(request, "READING RIGHTS AS OF {as_of}", "Status")[0] == shown
+}
+
+test "a wish names every title that it drops and adds" {
+  var request = with_events([event("2025-01", "ferns", :arrived)])
+  request.wishes = [
+    Wish { year: 2025, drop: ["algae", "birds", "coral"] },
+    Wish { year: 2026, drop: ["coral", "birds"], add: ["ferns", "dunes"] },
+  ]
+
+  expect column(request, "WISHES", "Wish")
+    == ["cancel algae, birds, coral", "swap coral, birds for ferns, dunes"]
+}
+
+fn amount_in(cell: Str) -> Amount {
+  json.decode<Amount>(cell.replace(",", "")) catch _ { panic("that's an amount") }
+}
+
+fn spans_in(cell: Str) -> List<Span> {
+  if cell == "-" { return [] }
+  cell.split_text(", ").map(range => {
+    years = range.split('-').map(year => year.to_int() else panic("that's a year"))
+    Span { first: years[0], last: years[years.size - 1] }
+  })
+}
+
+test "what a reader finds under each heading is what the statement says" (seed: u64) {
+  var rng = random.new(seed)
+  statement = deal.adjust(random_deal(edit rng))
+  report = write(statement)
+
+  rows = rows_under("FEES", report)
+  expect rows.size == statement.invoices.size
+  for at, invoice in statement.invoices {
+    row = rows[at]
+    expect row["Year"] == "{invoice.year}" and (row["Invoice"] == "paid") == invoice.is_paid
+    expect amount_in(row["Titles"]) == invoice.title_fees
+    expect amount_in(row["Minimum"]) == invoice.minimum_spend
+    expect amount_in(row["Top-up"]) == invoice.top_up
+    expect amount_in(row["Total"]) == invoice.total
+    expect amount_in(row["Allowance"]) == invoice.allowance
+    expect amount_in(row["Used"]) == invoice.allowance_used
+  }
+
+  expect rows_under("CREDITS", report).map(row => (month(row["From"]), amount_in(row["Amount"])))
+    == statement.credits.map(credit => (credit.event.from, Amount(credit.amount)))
+
+  wishes = rows_under("WISHES", report)
+  expect wishes.size == statement.decisions.size
+  for at, decision in statement.decisions {
+    row = wishes[at]
+    expect row["Year"] == "{decision.wish.year}"
+    expect row["Wish"].replace(",", "").words().filter(word => word.size == 1).join(" ")
+      == (decision.wish.drop + decision.wish.add).join(" ")
+    expect row["Answer"].starts_with("granted") == (decision.verdict is :granted(_))
+  }
+
+  journals = rows_under("READING", report)
+  expect journals.size == statement.holdings.size
+  for at, holding in statement.holdings {
+    row = journals[at]
+    at_end = statement.holdings_at_end.first_where(other => other.title == holding.title) else never
+    expect row["Id"] == holding.title and row["Journal"].starts_with(holding.name)
+    expect (row["Status"] == "in the package") == holding.is_in_package
+    expect spans_in(row["Readable"]) == holding.readable
+    expect spans_in(row["Permanent"]) == holding.permanent
+    expect spans_in(row["Permanent at end"]) == at_end.permanent
+  }
 }
