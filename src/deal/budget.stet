@@ -16,10 +16,12 @@ pub type Budget {
 }
   claim @spend == @fees.values().sum()
   claim 0 <= @allowance_used <= @allowance
+  claim every title, _ in @fees { @prices.has(title) }
 
 // What holds of anything that the publisher does to a title.
 pub spec fn Budget.is_no_worse_than(self, before: Budget) -> Bool {
-  @allowance == before.allowance
+  @year == before.year
+    and @allowance == before.allowance
     and @allowance_used == before.allowance_used
     and @spend <= before.spend
     and @under_minimum() <= before.under_minimum()
@@ -46,6 +48,8 @@ pub fn Budget.new(
   take prices: Map<TitleId, Money>,
   take fees: Map<TitleId, Money>,
 ) -> Budget {
+  proved require every title, _ in fees { prices.has(title) }
+
   spend = Money(fees.values().sum())
   Budget {
     year: terms.year,

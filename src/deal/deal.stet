@@ -13,8 +13,9 @@ import ./years { Span, YearSet, covers }
 // Plays the contract through from its first month to its last. Each month starts with the
 // publisher's events. In January the year's wishes come next, and then its invoice.
 pub fn adjust(request: Request) -> Statement fails Problem {
+  // Each year has one invoice, which is paid if its January has come.
   claim if succeeds {
-    every invoice in result.invoices { invoice.is_within_terms() }
+    result.invoices.size == request.contract.years.size and are_yearly(request, result.invoices)
   }
 
   // Whatever happens to a journal, it's still listed, with every volume that was bought or billed.
@@ -40,10 +41,16 @@ pub fn adjust(request: Request) -> Statement fails Problem {
   var holdings = deal.holdings(rights)
   last_month = YearMonth { year: request.contract.term().last, month: 12 }
   events = request.events.group_by(event => event.from)
-  for terms in request.contract.years {
+  for at, terms in request.contract.years {
     invariant is_settled(request, invoices, rights) and deal.catalog.lists(request.titles)
+    invariant invoices.size == at and are_yearly(request, invoices)
+    invariant at == request.contract.years.size
+      or deal.plan.budgets[0].year == request.contract.years[at].year
 
     for month in 1..13 {
+      invariant invoices.size == if month == 1 { at } else { at + 1 }
+      invariant are_yearly(request, invoices) and deal.plan.budgets[0].year == terms.year
+
       now = YearMonth { year: terms.year, month }
       for event in events.get(now) else [] {
         if deal.apply(event) is some(credit) { credits.push(credit) }
@@ -77,14 +84,21 @@ pub fn adjust(request: Request) -> Statement fails Problem {
   }
 }
 
-spec fn is_paid_for(request: Request, invoices: [Invoice], title: TitleId, year: Int) -> Bool {
-  was_bought(request.titles, title, year) or any invoice in invoices {
-    invoice.year == year and any line in invoice.lines { line.title == title }
+spec fn are_yearly(request: Request, invoices: [Invoice]) -> Bool {
+  every at, invoice in invoices {
+    invoice.year == request.contract.years[0].year + at
+      and invoice.is_paid == (invoice.year <= request.as_of.year)
+      and invoice.is_within_terms()
   }
 }
 
+spec fn is_paid_for(request: Request, invoices: [Invoice], title: TitleId, year: Int) -> Bool {
+  was_bought(request.titles, title, year)
+    or any invoice in invoices { invoice.year == year and invoice.bills(title) }
+}
+
 spec fn is_settled(request: Request, invoices: [Invoice], rights: Rights) -> Bool {
-  (every invoice in invoices { invoice.is_within_terms() }) and every title: TitleId {
+  every title: TitleId {
     every year: Int {
       if is_paid_for(request, invoices, title, year) { rights.owns(title, year) }
     }

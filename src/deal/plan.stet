@@ -7,6 +7,7 @@ import ./request { Problem, Title, TitleId, Wish }
 import ./verdict { Breach, Excess, Grant, Shortfall, Verdict }
 
 pub type Plan { pub readonly budgets: List<Budget> } where budgets.size > 0
+  claim every at, budget in @budgets { budget.year == @budgets[0].year + at }
 
 pub spec fn Plan.is_no_worse_than(self, before: Plan) -> Bool {
   @budgets.size == before.budgets.size
@@ -18,6 +19,11 @@ pub spec fn Plan.never_bills(self, title: TitleId) -> Bool {
 }
 
 pub fn Plan.new(contract: Contract, titles: [Title]) -> Plan fails Problem {
+  claim if succeeds {
+    result.budgets.size == contract.years.size
+      and every at, terms in contract.years { result.budgets[at].year == terms.year }
+  }
+
   schedules = titles.map(title => {
     contract.prices(title.price, title.price_year) else fail Problem.prices_too_large
   })
@@ -76,7 +82,7 @@ pub fn Plan.decide(edit self, wish: Wish) -> Verdict {
   }
 
   // A wish never costs the library a top-up, and all that it saves counts against the allowance.
-  claim @budgets.size == before.size
+  claim @budgets.size == before.size and @budgets[0].year == before[0].year
   claim every at in 0..before.size { @budgets[at].under_minimum() <= before[at].under_minimum() }
   claim @budgets[0].allowance == before[0].allowance
   claim @budgets[0].allowance_used

@@ -58,13 +58,30 @@ pub data Holding {
 }
 
 pub spec fn Invoice.is_within_terms(self) -> Bool {
-  @allowance_used <= @allowance and @total == max(@title_fees, @minimum_spend)
+  @allowance_used <= @allowance
+    and @total == max(@title_fees, @minimum_spend)
+    and @total == @title_fees + @top_up
+}
+
+pub spec fn Invoice.bills(self, title: TitleId) -> Bool {
+  any line in @lines { line.title == title }
 }
 
 pub fn Invoice.of(budget: Budget, as_of: YearMonth) -> Invoice {
   claim result.year == budget.year and result.is_within_terms()
-  claim every line in result.lines { budget.fees.has(line.title) }
+  claim result.is_paid == (budget.year <= as_of.year)
+  claim every title: TitleId { result.bills(title) == budget.fees.has(title) }
+  claim every line in result.lines { budget.fees.get(line.title) == line.fee }
+  claim result.title_fees == result.lines.sum(line => line.fee)
 
+  lines =
+    budget.prices.filter_map((title, _) => InvoiceLine { title, fee: try budget.fees.get(title) })
+
+  proof fees_add_up(budget.prices.entry_list(), SpecMap.of(budget.fees))
+  prove budget.spend == budget.fees.entry_list().sum(entry => entry.value)
+  prove budget.spend == budget.prices.entry_list().sum(row => budget.fees.get(row.key) else 0)
+  prove lines.sum(line => line.fee)
+    == budget.prices.entry_list().sum(row => budget.fees.get(row.key) else 0)
   Invoice {
     year: budget.year,
     is_paid: budget.year <= as_of.year,
@@ -74,9 +91,28 @@ pub fn Invoice.of(budget: Budget, as_of: YearMonth) -> Invoice {
     total: budget.total(),
     allowance: budget.allowance,
     allowance_used: budget.allowance_used,
-    lines: budget.prices.filter_map((title, _) => InvoiceLine {
-      title,
-      fee: try budget.fees.get(title),
-    }),
+    lines,
+  }
+}
+
+// Going down the price list finds each fee once.
+proof fn fees_add_up(rows: [MapEntry<TitleId, Money>], fees: SpecMap<TitleId, Money>) {
+  require every j in 0..rows.size {
+    every i in 0..j { rows[i].key != rows[j].key }
+  }
+
+  require every title, _ in fees {
+    any row in rows { row.key == title }
+  }
+
+  claim rows.sum(row => fees.get(row.key) else 0) == fees.entry_list().sum(entry => entry.value)
+  decreases rows.size
+
+  if rows.last() is some(last) {
+    others = fees.without(last.key)
+    earlier = rows[..rows.size - 1]
+    fees_add_up(earlier, others)
+    prove earlier.sum(row => fees.get(row.key) else 0)
+      == earlier.sum(row => others.get(row.key) else 0)
   }
 }
