@@ -8,10 +8,9 @@ import ./request { Event, Problem, Request, TitleId, Wish }
 import ./rights { Rights, was_bought }
 import ./statement { Credit, Decision, Holding, Invoice, Statement }
 import ./verdict { Obstacle, Verdict }
-import ./years { Span, YearSet, covers }
+import ./years { Span, Year, YearSet, covers }
 
-// Plays the contract through from its first month to its last. Each month starts with the
-// publisher's events. In January the year's wishes come next, and then its invoice.
+// Plays the contract through from its first month to its last.
 pub fn adjust(request: Request) -> Statement fails Problem {
   // Each year has one invoice, which is paid if its January has come.
   claim if succeeds {
@@ -36,42 +35,20 @@ pub fn adjust(request: Request) -> Statement fails Problem {
   }
 
   request.check()
-  var deal = Deal.new(request), rights = Rights.new(request.titles)
-  var invoices = List<Invoice>(), credits = List<Credit>(), decisions = List<Decision>()
-  var holdings = deal.holdings(rights)
-  last_month = YearMonth { year: request.contract.term().last, month: 12 }
+  var progress = Progress.new(request)
   events = request.events.group_by(event => event.from)
   for at, terms in request.contract.years {
-    invariant is_settled(request, invoices, rights) and deal.catalog.lists(request.titles)
-    invariant invoices.size == at and are_yearly(request, invoices)
-    invariant at == request.contract.years.size
-      or deal.plan.budgets[0].year == request.contract.years[at].year
+    invariant progress.has_played(request, january(request.contract.years[0].year + at) - 1)
 
     for month in 1..13 {
-      invariant invoices.size == if month == 1 { at } else { at + 1 }
-      invariant are_yearly(request, invoices) and deal.plan.budgets[0].year == terms.year
+      invariant progress.has_played(request, january(terms.year) + month - 2)
 
       now = YearMonth { year: terms.year, month }
-      for event in events.get(now) else [] {
-        if deal.apply(event) is some(credit) { credits.push(credit) }
-      }
-
-      if month == 1 {
-        for wish in request.wishes.filter(wish => wish.year == terms.year) {
-          decisions.push(Decision { wish, verdict: deal.decide(wish) })
-        }
-
-        invoices.push(Invoice.of(deal.plan.this_year(), request.as_of))
-      }
-
-      deal.earn_volumes(edit rights)
-      deal.catalog.open_free_volumes(terms.year)
-      if now == min(request.as_of, last_month) { holdings = deal.holdings(rights) }
+      progress.play(request, now, events.get(now) else [])
     }
-
-    if terms.year < last_month.year { deal.plan.start_next_year() }
   }
 
+  Progress { deal, rights, invoices, credits, decisions, holdings } = take progress
   Statement {
     as_of: request.as_of,
     future_fees: invoices.filter(invoice => not invoice.is_paid).sum(invoice => invoice.total),
@@ -82,6 +59,69 @@ pub fn adjust(request: Request) -> Statement fails Problem {
     holdings,
     holdings_at_end: deal.holdings(rights),
   }
+}
+
+// What the months that have been played so far have led to.
+type Progress {
+  deal: Deal,
+  rights: Rights,
+  invoices: List<Invoice> = [],
+  credits: List<Credit> = [],
+  decisions: List<Decision> = [],
+  holdings: List<Holding>,  // those of the month to report on, once it has come
+}
+
+fn Progress.new(request: Request) -> Progress fails Problem {
+  claim if succeeds {
+    result.has_played(request, january(request.contract.years[0].year) - 1)
+  }
+
+  deal = Deal.new(request)
+  rights = Rights.new(request.titles)
+  Progress { holdings: deal.holdings(rights), deal, rights }
+}
+
+// A month starts with the publisher's events. In January the year's wishes come next, and then its
+// invoice.
+fn Progress.play(edit self, request: Request, now: YearMonth, events: [Event]) fails Problem {
+  proved require @has_played(request, month_number(now) - 1)
+  proved require month_number(now) <= last_month_of(request)
+  claim if succeeds { @has_played(request, month_number(now)) }
+
+  if now.year > @deal.plan.this_year().year { @deal.plan.start_next_year() }
+  @credits += @deal.apply_all(events)
+  if now.month == 1 {
+    @decisions += @deal.decide_all(request.wishes.filter(wish => wish.year == now.year))
+    @invoices.push(Invoice.of(@deal.plan.this_year(), request.as_of))
+  }
+
+  @deal.earn_volumes(edit @rights)
+  @deal.catalog.open_free_volumes(Year(now.year))
+  last_month = YearMonth { year: request.contract.term().last, month: 12 }
+  if now == min(request.as_of, last_month) { @holdings = @deal.holdings(@rights) }
+}
+
+// What holds at the end of each month.
+spec fn Progress.has_played(self, request: Request, month: Int) -> Bool {
+  @is_on_schedule(request, month)
+    and is_settled(request, @invoices, @rights)
+    and @deal.catalog.lists(request.titles)
+}
+
+spec fn Progress.is_on_schedule(self, request: Request, month: Int) -> Bool {
+  first = request.contract.years[0].year
+  january(first + @invoices.size - 1) <= month < january(first + @invoices.size)
+    and month >= january(first) - 1
+    and @deal.plan.budgets[0].year == first + max(@invoices.size - 1, 0)
+    and are_yearly(request, @invoices)
+}
+
+// Claims count months from the year 0, so that each has a month before it.
+spec fn month_number(month: YearMonth) -> Int { january(month.year) + month.month - 1 }
+spec fn january(year: Int) -> Int { 12 * year }
+
+spec fn last_month_of(request: Request) -> Int {
+  january(request.contract.years[0].year + request.contract.years.size) - 1
 }
 
 spec fn are_yearly(request: Request, invoices: [Invoice]) -> Bool {
@@ -112,6 +152,20 @@ fn Deal.new(request: Request) -> Deal fails Problem {
   Deal { plan: Plan.new(request.contract, request.titles), catalog: Catalog.new(request.titles) }
 }
 
+fn Deal.apply_all(edit self, events: [Event]) -> List<Credit> fails Problem {
+  claim @plan.is_no_worse_than(old @plan)
+  claim every title: TitleId {
+    @catalog.journals.has(title) == (old @catalog).journals.has(title)
+  }
+
+  var credits = List<Credit>()
+  for event in events {
+    if @apply(event) is some(credit) { credits.push(credit) }
+  }
+
+  credits
+}
+
 fn Deal.apply(edit self, event: Event) -> Credit? fails Problem {
   claim @plan.is_no_worse_than(old @plan)
   claim if succeeds and event.change is :withdrawn | :moved_to(_) | :free | :free_back_to(_) {
@@ -139,6 +193,15 @@ fn Deal.apply(edit self, event: Event) -> Credit? fails Problem {
   if event.from.month == 1 { return none }
   amount = money.rest_of_year(Money(spend_before - @plan.this_year().spend), event.from.month)
   if amount > 0 { Credit { event, amount } } else { none }
+}
+
+fn Deal.decide_all(edit self, wishes: [Wish]) -> List<Decision> {
+  claim identical(@catalog, old @catalog) and @plan.budgets[0].year == (old @plan).budgets[0].year
+
+  var decisions = List<Decision>()
+  for wish in wishes { decisions.push(Decision { wish, verdict: @decide(wish) }) }
+
+  decisions
 }
 
 fn Deal.decide(edit self, wish: Wish) -> Verdict {
