@@ -83,6 +83,9 @@ pub fn Budget.release(edit self, title: TitleId) {
 pub fn Budget.merge(edit self, title: TitleId, successor: TitleId) {
   claim @is_no_worse_than(old self)
   claim title == successor or not @fees.has(title)
+  claim every other: TitleId {
+    other == title or other == successor or @fees.get(other) == (old @fees).get(other)
+  }
 
   fee = @fees.swap_remove(title) else return
   both = Amount(fee) + (@fees.get(successor) else 0)

@@ -1,11 +1,17 @@
 // The library's entry point. It uses no files and no clock, so a request always has one answer.
 
+part proofs/deal
+
 import time { YearMonth }
 import ./catalog { Catalog }
 import ./money { Money }
 import ./plan { Plan }
+import ./promises {
+  are_rights, are_yearly, is_billed, is_fair, is_successor, january, last_month_of, month_number,
+  month_reported,
+}
 import ./request { Event, Problem, Request, TitleId, Wish }
-import ./rights { Rights, was_bought }
+import ./rights { Rights }
 import ./statement { Credit, Decision, Holding, Invoice, Statement }
 import ./verdict { Obstacle, Verdict }
 import ./years { Span, Year, YearSet, covers }
@@ -17,21 +23,13 @@ pub fn adjust(request: Request) -> Statement fails Problem {
     result.invoices.size == request.contract.years.size and are_yearly(request, result.invoices)
   }
 
-  // Whatever happens to a journal, it's still listed, with every volume that was bought or billed.
+  // The years that patrons may read are right, both in the month asked for and at the end.
   claim if succeeds {
-    every title in request.titles {
-      any holding in result.holdings_at_end { holding.title == title.id }
-    }
+    are_rights(result.holdings, request, result.invoices, month_reported(request))
   }
 
   claim if succeeds {
-    every holding in result.holdings_at_end {
-      every year: Int {
-        if is_paid_for(request, result.invoices, holding.title, year) {
-          covers(holding.permanent, year)
-        }
-      }
-    }
+    are_rights(result.holdings_at_end, request, result.invoices, last_month_of(request))
   }
 
   request.check()
@@ -86,8 +84,11 @@ fn Progress.new(request: Request) -> Progress fails Problem {
 fn Progress.play(edit self, request: Request, now: YearMonth, events: [Event]) fails Problem {
   proved require @has_played(request, month_number(now) - 1)
   proved require month_number(now) <= last_month_of(request)
+  proved require every event in events { event.from == now and request.events.has(event) }
   claim if succeeds { @has_played(request, month_number(now)) }
 
+  spec before = self
+  spec month = month_number(now)
   if now.year > @deal.plan.this_year().year { @deal.plan.start_next_year() }
   @credits += @deal.apply_all(events)
   if now.month == 1 {
@@ -95,54 +96,18 @@ fn Progress.play(edit self, request: Request, now: YearMonth, events: [Event]) f
     @invoices.push(Invoice.of(@deal.plan.this_year(), request.as_of))
   }
 
+  prove @is_on_schedule(request, month) and @deal.plan.budgets[0].year == now.year
+  prove is_accounted_for(@deal.plan, request, @invoices, month)
+  prove are_continued(before.invoices, @invoices, month)
   @deal.earn_volumes(edit @rights)
+  proof earning_is_fair(
+    before.rights, @rights, @deal.plan, request, before.invoices, @invoices, month,
+  )
+  proof past_rights_stand(@holdings, request, before.invoices, @invoices, month)
   @deal.catalog.open_free_volumes(Year(now.year))
   last_month = YearMonth { year: request.contract.term().last, month: 12 }
+  prove (now == min(request.as_of, last_month)) == (month == month_reported(request))
   if now == min(request.as_of, last_month) { @holdings = @deal.holdings(@rights) }
-}
-
-// What holds at the end of each month.
-spec fn Progress.has_played(self, request: Request, month: Int) -> Bool {
-  @is_on_schedule(request, month)
-    and is_settled(request, @invoices, @rights)
-    and @deal.catalog.lists(request.titles)
-}
-
-spec fn Progress.is_on_schedule(self, request: Request, month: Int) -> Bool {
-  first = request.contract.years[0].year
-  january(first + @invoices.size - 1) <= month < january(first + @invoices.size)
-    and month >= january(first) - 1
-    and @deal.plan.budgets[0].year == first + max(@invoices.size - 1, 0)
-    and are_yearly(request, @invoices)
-}
-
-// Claims count months from the year 0, so that each has a month before it.
-spec fn month_number(month: YearMonth) -> Int { january(month.year) + month.month - 1 }
-spec fn january(year: Int) -> Int { 12 * year }
-
-spec fn last_month_of(request: Request) -> Int {
-  january(request.contract.years[0].year + request.contract.years.size) - 1
-}
-
-spec fn are_yearly(request: Request, invoices: [Invoice]) -> Bool {
-  every at, invoice in invoices {
-    invoice.year == request.contract.years[0].year + at
-      and invoice.is_paid == (invoice.year <= request.as_of.year)
-      and invoice.is_within_terms()
-  }
-}
-
-spec fn is_paid_for(request: Request, invoices: [Invoice], title: TitleId, year: Int) -> Bool {
-  was_bought(request.titles, title, year)
-    or any invoice in invoices { invoice.year == year and invoice.bills(title) }
-}
-
-spec fn is_settled(request: Request, invoices: [Invoice], rights: Rights) -> Bool {
-  every title: TitleId {
-    every year: Int {
-      if is_paid_for(request, invoices, title, year) { rights.owns(title, year) }
-    }
-  }
 }
 
 // The package and its journals, as they are in one month of the contract.
@@ -158,6 +123,11 @@ fn Deal.apply_all(edit self, events: [Event]) -> List<Credit> fails Problem {
     @catalog.journals.has(title) == (old @catalog).journals.has(title)
   }
 
+  claim every title, _ in @plan.budgets[0].fees {
+    (old @plan).budgets[0].fees.has(title)
+      or any event in events { event.change == :merged_into(title) }
+  }
+
   var credits = List<Credit>()
   for event in events {
     if @apply(event) is some(credit) { credits.push(credit) }
@@ -170,6 +140,11 @@ fn Deal.apply(edit self, event: Event) -> Credit? fails Problem {
   claim @plan.is_no_worse_than(old @plan)
   claim if succeeds and event.change is :withdrawn | :moved_to(_) | :free | :free_back_to(_) {
     @plan.never_bills(event.title)
+  }
+
+  // Only a merger can bring a title into the package.
+  claim every title, _ in @plan.budgets[0].fees {
+    (old @plan).budgets[0].fees.has(title) or event.change == :merged_into(title)
   }
 
   // A credit is never for more than the fees that the event took away.
@@ -265,6 +240,8 @@ fn Deal.holdings(self, rights: Rights) -> List<Holding> {
       covers(holding.permanent, year) == rights.owns(holding.title, year)
     }
   }
+
+  claim every holding in result { holding.reads_permanent_and_free() }
 
   var holdings = List<Holding>()
   for title, journal in @catalog.journals {

@@ -54,6 +54,11 @@ pub fn Plan.start_next_year(edit self) {
 
 pub fn Plan.release(edit self, title: TitleId) {
   claim @is_no_worse_than(old self) and @never_bills(title)
+  claim every at, budget in @budgets {
+    every other: TitleId {
+      other == title or budget.fees.get(other) == (old @budgets)[at].fees.get(other)
+    }
+  }
 
   for edit budget in @budgets { budget.release(title) }
 }
@@ -61,6 +66,13 @@ pub fn Plan.release(edit self, title: TitleId) {
 pub fn Plan.merge(edit self, title: TitleId, successor: TitleId) {
   claim @is_no_worse_than(old self)
   claim title == successor or @never_bills(title)
+  claim every at, budget in @budgets {
+    every other: TitleId {
+      other == title
+        or other == successor
+        or budget.fees.get(other) == (old @budgets)[at].fees.get(other)
+    }
+  }
 
   for edit budget in @budgets { budget.merge(title, successor) }
 }

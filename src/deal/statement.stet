@@ -7,7 +7,7 @@ import ./catalog { Availability }
 import ./money { Amount, Money }
 import ./request { Event, Name, TitleId, Wish }
 import ./verdict { Verdict }
-import ./years { Span, Year }
+import ./years { Span, Year, covers }
 
 pub data Statement {
   as_of: YearMonth,
@@ -55,6 +55,12 @@ pub data Holding {
   permanent: List<Span>,    // paid for, and kept for good
   free: List<Span>,
   readable: List<Span>,  // permanent or free
+}
+
+pub spec fn Holding.reads_permanent_and_free(self) -> Bool {
+  every year: Int {
+    covers(@readable, year) == (covers(@permanent, year) or covers(@free, year))
+  }
 }
 
 pub spec fn Invoice.is_within_terms(self) -> Bool {

@@ -1,0 +1,76 @@
+// What `adjust` promises of a statement, in terms of the request and the statement alone.
+
+import time { YearMonth }
+import ./request { Change, Event, Request, TitleId }
+import ./rights { was_bought }
+import ./statement { Holding, Invoice }
+import ./years { covers }
+
+// Claims count months from the year 0, so that each has a month before it.
+pub spec fn month_number(month: YearMonth) -> Int { january(month.year) + month.month - 1 }
+pub spec fn january(year: Int) -> Int { 12 * year }
+
+pub spec fn last_month_of(request: Request) -> Int {
+  january(request.contract.years[0].year + request.contract.years.size) - 1
+}
+
+// Nothing changes once the contract has ended.
+pub spec fn month_reported(request: Request) -> Int {
+  min(month_number(request.as_of), last_month_of(request))
+}
+
+pub spec fn are_yearly(request: Request, invoices: [Invoice]) -> Bool {
+  every at, invoice in invoices {
+    invoice.year == request.contract.years[0].year + at
+      and invoice.is_paid == (invoice.year <= request.as_of.year)
+      and invoice.is_within_terms()
+  }
+}
+
+// Whatever happens to a journal, it's still listed. It has every volume that was paid for by the
+// end of `month`, and no other unless a merger into it may have earned that one.
+pub spec fn are_rights(
+  holdings: [Holding],
+  request: Request,
+  invoices: [Invoice],
+  month: Int,
+) -> Bool {
+  opaque
+  (every title in request.titles {
+    any holding in holdings { holding.title == title.id }
+  })
+    and (every holding in holdings { holding.reads_permanent_and_free() })
+    and every holding in holdings {
+      every year: Int {
+        is_fair(covers(holding.permanent, year), request, invoices, holding.title, year, month)
+      }
+    }
+}
+
+pub spec fn is_fair(
+  is_owned: Bool,
+  request: Request,
+  invoices: [Invoice],
+  title: TitleId,
+  year: Int,
+  month: Int,
+) -> Bool {
+  if was_bought(request.titles, title, year)
+      or (january(year) <= month and is_billed(invoices, title, year)) {
+    is_owned
+  } else {
+    not is_owned
+      or is_successor(request.events, title, january(year), min(month, january(year) + 11))
+  }
+}
+
+pub spec fn is_billed(invoices: [Invoice], title: TitleId, year: Int) -> Bool {
+  any invoice in invoices { invoice.year == year and invoice.bills(title) }
+}
+
+// Another title merges into this one, later than the month `after` and no later than `until`.
+pub spec fn is_successor(events: [Event], title: TitleId, after: Int, until: Int) -> Bool {
+  any event in events {
+    event.change == :merged_into(title) and after < month_number(event.from) <= until
+  }
+}

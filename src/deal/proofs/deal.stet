@@ -1,0 +1,106 @@
+// What holds at the end of each month, from which the claims of `adjust` follow.
+
+part of deal
+
+spec fn Progress.has_played(self, request: Request, month: Int) -> Bool {
+  @is_on_schedule(request, month)
+    and @deal.catalog.lists(request.titles)
+    and is_settled(@rights, request, @invoices, month)
+    and is_accounted_for(@deal.plan, request, @invoices, month)
+    and if month_reported(request) <= month {
+      are_rights(@holdings, request, @invoices, month_reported(request))
+    }
+}
+
+spec fn Progress.is_on_schedule(self, request: Request, month: Int) -> Bool {
+  first = request.contract.years[0].year
+  january(first + @invoices.size - 1) <= month < january(first + @invoices.size)
+    and month >= january(first) - 1
+    and @deal.plan.budgets[0].year == first + max(@invoices.size - 1, 0)
+    and are_yearly(request, @invoices)
+}
+
+spec fn is_settled(rights: Rights, request: Request, invoices: [Invoice], month: Int) -> Bool {
+  opaque
+  every title: TitleId {
+    every year: Int {
+      is_fair(rights.owns(title, year), request, invoices, title, year, month)
+    }
+  }
+}
+
+// Each title in the package is on this year's invoice, or has come in by a merger since.
+spec fn is_accounted_for(plan: Plan, request: Request, invoices: [Invoice], month: Int) -> Bool {
+  invoice = invoices.last() else return true
+  every title, _ in plan.budgets[0].fees {
+    invoice.bills(title) or is_successor(request.events, title, january(invoice.year), month)
+  }
+}
+
+// The invoices for the years that began before `month` are as they were.
+spec fn are_continued(earlier: [Invoice], invoices: [Invoice], month: Int) -> Bool {
+  earlier.is_prefix_of(invoices)
+    and every at in earlier.size..invoices.size { january(invoices[at].year) >= month }
+}
+
+proof fn past_bills_stand(earlier: [Invoice], invoices: [Invoice], month: Int) {
+  require are_continued(earlier, invoices, month)
+  claim every title: TitleId {
+    every year: Int {
+      if january(year) < month {
+        is_billed(invoices, title, year) == is_billed(earlier, title, year)
+      }
+    }
+  }
+}
+
+proof fn past_rights_stand(
+  holdings: [Holding],
+  request: Request,
+  earlier: [Invoice],
+  invoices: [Invoice],
+  month: Int,
+) {
+  require are_continued(earlier, invoices, month)
+  claim if month_reported(request) < month
+      and are_rights(holdings, request, earlier, month_reported(request)) {
+    are_rights(holdings, request, invoices, month_reported(request))
+  }
+
+  past_bills_stand(earlier, invoices, month)
+  unfold are_rights
+}
+
+proof fn earning_is_fair(
+  before: Rights,
+  rights: Rights,
+  plan: Plan,
+  request: Request,
+  earlier: [Invoice],
+  invoices: [Invoice],
+  month: Int,
+) {
+  spec budget = plan.budgets[0]
+
+  require is_settled(before, request, earlier, month - 1), are_continued(earlier, invoices, month)
+  require january(budget.year) <= month < january(budget.year + 1)
+  require invoices.last() is some(invoice) and invoice.year == budget.year
+  require is_accounted_for(plan, request, invoices, month)
+  require if month == january(budget.year) {
+    every title: TitleId {
+      if is_billed(invoices, title, budget.year) { budget.fees.has(title) }
+    }
+  }
+
+  require every title: TitleId {
+    every year: Int {
+      rights.owns(title, year)
+        == (before.owns(title, year) or (year == budget.year and budget.fees.has(title)))
+    }
+  }
+
+  claim is_settled(rights, request, invoices, month)
+
+  past_bills_stand(earlier, invoices, month)
+  unfold is_settled
+}
