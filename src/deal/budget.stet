@@ -124,10 +124,22 @@ pub fn Budget.use_allowance(edit self, amount: Amount) {
 pub fn Budget.exchange(edit self, wish: Wish) {
   claim @spend == (old self).spend_after(wish)
   claim identical(self, Budget { ..old self, fees: @fees, spend: @spend })
+  claim every title: TitleId {
+    @fees.get(title)
+      == if wish.add.has(title) {
+        @prices.get(title)
+      } else if wish.drop.has(title) {
+        none
+      } else {
+        (old @fees).get(title)
+      }
+  }
 
   for at, title in wish.drop {
     invariant @spend == old @spend - sum_for(wish.drop[..at], old @fees)
-    invariant every kept, fee in @fees { (old @fees).get(kept) == fee }
+    invariant every id: TitleId {
+      @fees.get(id) == if wish.drop[..at].has(id) { none } else { (old @fees).get(id) }
+    }
 
     fee = @fees.swap_remove(title) else panic("a dropped title is in the package")
     @spend -= fee
@@ -136,6 +148,16 @@ pub fn Budget.exchange(edit self, wish: Wish) {
   for at, title in wish.add {
     invariant @spend
       == old @spend - sum_for(wish.drop, old @fees) + sum_for(wish.add[..at], @prices)
+    invariant every id: TitleId {
+      @fees.get(id)
+        == if wish.add[..at].has(id) {
+          @prices.get(id)
+        } else if wish.drop.has(id) {
+          none
+        } else {
+          (old @fees).get(id)
+        }
+    }
 
     if @fees.has(title) { panic("an added title isn't in the package") }
     @fees[title] = @prices[title]

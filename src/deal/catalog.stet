@@ -1,7 +1,7 @@
 // What each journal is called, and whether the publisher sells it.
 
 import time { YearMonth }
-import ./request { Event, Name, Problem, StartingStatus, Title, TitleId }
+import ./request { Event, Name, Problem, StartingStatus, Title, TitleId, have_own_ids }
 import ./years { Span, Year, YearSet }
 
 // Every title in the package is `on_offer`, and any other that's `on_offer` can be swapped in.
@@ -27,8 +27,22 @@ pub spec fn Catalog.lists(self, titles: [Title]) -> Bool {
   every title in titles { @journals.has(title.id) }
 }
 
+pub spec fn Catalog.offers(self, title: TitleId) -> Bool {
+  @journals.get(title) is some(journal) and journal.availability is :on_offer
+}
+
+// Only an arrival can put such a title on offer again.
+pub spec fn Catalog.has_lost(self, title: TitleId) -> Bool {
+  @journals.get(title) is some(journal) and journal.availability is not :on_offer | :upcoming
+}
+
 pub fn Catalog.new(titles: [Title]) -> Catalog {
   claim result.lists(titles)
+  claim if have_own_ids(titles) {
+    every title in titles {
+      result.journals[title.id].availability == at_start(title.status)
+    }
+  }
 
   Catalog {
     journals: Map.of(titles, title => {
@@ -46,6 +60,18 @@ table at_start(status: StartingStatus) -> Availability {
 pub fn Catalog.availability(self, title: TitleId) -> Availability { @journals[title].availability }
 
 pub fn Catalog.apply(edit self, event: Event) fails Problem {
+  claim if fails { identical(self, old self) }
+  claim every title: TitleId {
+    if (old self).offers(title) and not event.takes_out(title) { @offers(title) }
+  }
+
+  claim if succeeds {
+    every title: TitleId {
+      @has_lost(title)
+        == (event.takes_out(title) or ((old self).has_lost(title) and not event.brings_back(title)))
+    }
+  }
+
   @check_not_merged(event.title, event.from)
   if event.change is :merged_into(successor) {
     @check_not_merged(successor, event.from)
@@ -92,6 +118,10 @@ fn Journal.absorb(edit self, title: TitleId) {
 
 // A journal that's free in any month of a year has that year's volume free.
 pub fn Catalog.open_free_volumes(edit self, year: Year) {
+  claim every title, journal in @journals {
+    journal.availability == (old @journals)[title].availability
+  }
+
   for _, edit journal in @journals {
     if journal.availability is :free { journal.free.add(Span { first: year, last: year }) }
   }

@@ -7,10 +7,10 @@ import ./catalog { Catalog }
 import ./money { Money }
 import ./plan { Plan }
 import ./promises {
-  are_rights, are_yearly, is_billed, is_fair, is_successor, january, last_month_of, month_number,
-  month_reported,
+  are_rights, are_yearly, bill_none_that_left, has_left, is_billed, is_fair, is_successor, january,
+  last_month_of, month_number, month_reported,
 }
-import ./request { Event, Problem, Request, TitleId, Wish }
+import ./request { Event, Problem, Request, TitleId, Wish, have_own_ids }
 import ./rights { Rights }
 import ./statement { Credit, Decision, Holding, Invoice, Statement }
 import ./verdict { Obstacle, Verdict }
@@ -31,6 +31,9 @@ pub fn adjust(request: Request) -> Statement fails Problem {
   claim if succeeds {
     are_rights(result.holdings_at_end, request, result.invoices, last_month_of(request))
   }
+
+  // A title that the publisher has taken out stays off the bill, whatever is swapped or merged.
+  claim if succeeds { bill_none_that_left(result.invoices, request.events) }
 
   request.check()
   var progress = Progress.new(request)
@@ -70,6 +73,8 @@ type Progress {
 }
 
 fn Progress.new(request: Request) -> Progress fails Problem {
+  proved require have_own_ids(request.titles)
+  proved require every event in request.events { request.contract.term().has(event.from.year) }
   claim if succeeds {
     result.has_played(request, january(request.contract.years[0].year) - 1)
   }
@@ -84,13 +89,14 @@ fn Progress.new(request: Request) -> Progress fails Problem {
 fn Progress.play(edit self, request: Request, now: YearMonth, events: [Event]) fails Problem {
   proved require @has_played(request, month_number(now) - 1)
   proved require month_number(now) <= last_month_of(request)
-  proved require every event in events { event.from == now and request.events.has(event) }
+  proved require identical(events, request.events.filter(event => event.from == now))
   claim if succeeds { @has_played(request, month_number(now)) }
 
   spec before = self
   spec month = month_number(now)
   if now.year > @deal.plan.this_year().year { @deal.plan.start_next_year() }
   @credits += @deal.apply_all(events)
+  proof losses_are_noted(before.deal.catalog, @deal.catalog, request.events, events, now)
   if now.month == 1 {
     @decisions += @deal.decide_all(request.wishes.filter(wish => wish.year == now.year))
     @invoices.push(Invoice.of(@deal.plan.this_year(), request.as_of))
@@ -112,8 +118,14 @@ fn Progress.play(edit self, request: Request, now: YearMonth, events: [Event]) f
 
 // The package and its journals, as they are in one month of the contract.
 type Deal { plan: Plan, catalog: Catalog }
+  // No year bills a title that the publisher doesn't sell.
+  claim every budget in @plan.budgets {
+    every title, _ in budget.fees { @catalog.offers(title) }
+  }
 
 fn Deal.new(request: Request) -> Deal fails Problem {
+  proved require have_own_ids(request.titles)
+
   Deal { plan: Plan.new(request.contract, request.titles), catalog: Catalog.new(request.titles) }
 }
 
@@ -128,6 +140,15 @@ fn Deal.apply_all(edit self, events: [Event]) -> List<Credit> fails Problem {
       or any event in events { event.change == :merged_into(title) }
   }
 
+  claim if succeeds {
+    every title: TitleId {
+      if ((old @catalog).has_lost(title) or any event in events { event.takes_out(title) })
+          and not any event in events { event.brings_back(title) } {
+        @catalog.has_lost(title)
+      }
+    }
+  }
+
   var credits = List<Credit>()
   for event in events {
     if @apply(event) is some(credit) { credits.push(credit) }
@@ -140,6 +161,14 @@ fn Deal.apply(edit self, event: Event) -> Credit? fails Problem {
   claim @plan.is_no_worse_than(old @plan)
   claim if succeeds and event.change is :withdrawn | :moved_to(_) | :free | :free_back_to(_) {
     @plan.never_bills(event.title)
+  }
+
+  claim if succeeds {
+    every title: TitleId {
+      @catalog.has_lost(title)
+        == (event.takes_out(title)
+          or ((old @catalog).has_lost(title) and not event.brings_back(title)))
+    }
   }
 
   // Only a merger can bring a title into the package.

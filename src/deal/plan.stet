@@ -24,6 +24,15 @@ pub fn Plan.new(contract: Contract, titles: [Title]) -> Plan fails Problem {
       and every at, terms in contract.years { result.budgets[at].year == terms.year }
   }
 
+  claim if succeeds {
+    every budget in result.budgets {
+      every id: TitleId {
+        budget.fees.has(id)
+          == any title in titles { title.id == id and title.status is :subscribed }
+      }
+    }
+  }
+
   schedules = titles.map(title => {
     contract.prices(title.price, title.price_year) else fail Problem.prices_too_large
   })
@@ -91,6 +100,12 @@ pub fn Plan.decide(edit self, wish: Wish) -> Verdict {
   claim result is :granted(_) or identical(self, old self)
   claim if result is :granted(_) {
     every at in 0..before.size { @budgets[at].spend == before[at].spend_after(wish) }
+  }
+
+  claim every at, budget in @budgets {
+    every title, _ in budget.fees {
+      before[at].fees.has(title) or (result is :granted(_) and wish.add.has(title))
+    }
   }
 
   // A wish never costs the library a top-up, and all that it saves counts against the allowance.

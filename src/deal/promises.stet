@@ -74,3 +74,20 @@ pub spec fn is_successor(events: [Event], title: TitleId, after: Int, until: Int
     event.change == :merged_into(title) and after < month_number(event.from) <= until
   }
 }
+
+pub spec fn bill_none_that_left(invoices: [Invoice], events: [Event]) -> Bool {
+  every invoice in invoices {
+    every line in invoice.lines { not has_left(events, line.title, january(invoice.year)) }
+  }
+}
+
+// By the end of `month` the title has been withdrawn, moved, made free or merged into another, and
+// no event of that month or a later one has brought it back.
+pub spec fn has_left(events: [Event], title: TitleId, month: Int) -> Bool {
+  opaque
+  any exit in events {
+    exit.takes_out(title) and month_number(exit.from) <= month and not any entry in events {
+      entry.brings_back(title) and month_number(exit.from) <= month_number(entry.from) <= month
+    }
+  }
+}

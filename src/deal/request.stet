@@ -47,6 +47,15 @@ pub type Change =
   | renamed_to(Name)
   | merged_into(TitleId)  // If several titles merge, each has its own event.
 
+pub spec fn Event.takes_out(self, title: TitleId) -> Bool {
+  @title == title
+    and @change is :withdrawn | :moved_to(_) | :free | :free_back_to(_) | :merged_into(_)
+}
+
+pub spec fn Event.brings_back(self, title: TitleId) -> Bool {
+  @title == title and @change is :arrived
+}
+
 // A cancellation, or a swap if it adds titles. It's granted whole or not at all, from January on.
 pub data Wish { year: Year, drop: List<TitleId>, add: List<TitleId> = [] }
   where not drop.is_empty(), "needs a title to drop",
@@ -87,8 +96,19 @@ pub Problem is Shown {
   }
 }
 
+pub spec fn have_own_ids(titles: [Title]) -> Bool {
+  every j in 0..titles.size {
+    every i in 0..j { titles[i].id != titles[j].id }
+  }
+}
+
 // Finds the mistakes that don't depend on what has happened to a title.
 pub fn Request.check(self) fails Problem {
+  claim if succeeds { have_own_ids(@titles) }
+  claim if succeeds {
+    every event in @events { @contract.term().has(event.from.year) }
+  }
+
   var ids = Set<TitleId>()
   for title in @titles {
     if ids.has(title.id) { fail :repeated_id(title.id) }

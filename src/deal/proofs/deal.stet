@@ -5,6 +5,8 @@ part of deal
 spec fn Progress.has_played(self, request: Request, month: Int) -> Bool {
   @is_on_schedule(request, month)
     and @deal.catalog.lists(request.titles)
+    and knows_what_left(@deal.catalog, request.events, month)
+    and bill_none_that_left(@invoices, request.events)
     and is_settled(@rights, request, @invoices, month)
     and is_accounted_for(@deal.plan, request, @invoices, month)
     and if month_reported(request) <= month {
@@ -103,4 +105,31 @@ proof fn earning_is_fair(
 
   past_bills_stand(earlier, invoices, month)
   unfold is_settled
+}
+
+spec fn knows_what_left(catalog: Catalog, events: [Event], month: Int) -> Bool {
+  every title: TitleId {
+    if has_left(events, title, month) { catalog.has_lost(title) }
+  }
+}
+
+proof fn losses_are_noted(
+  before: Catalog,
+  catalog: Catalog,
+  all: [Event],
+  events: [Event],
+  now: YearMonth,
+) {
+  require knows_what_left(before, all, month_number(now) - 1)
+  require identical(events, all.filter(event => event.from == now))
+  require every title: TitleId {
+    if (before.has_lost(title) or any event in events { event.takes_out(title) })
+        and not any event in events { event.brings_back(title) } {
+      catalog.has_lost(title)
+    }
+  }
+
+  claim knows_what_left(catalog, all, month_number(now))
+
+  unfold has_left
 }
