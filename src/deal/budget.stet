@@ -1,5 +1,6 @@
 // The money of one contract year: its fees, its minimum spend and its cancellation allowance.
 
+import ./books { YearBooks, sum_for }
 import ./contract { Terms }
 import ./money { Amount, Money }
 import ./request { TitleId, Wish }
@@ -13,10 +14,16 @@ pub type Budget {
   pub readonly minimum: Money,
   pub readonly allowance: Money,
   pub readonly allowance_used: Amount = 0,
+  pub readonly books: ProofOnly<YearBooks>,  // the same figures, as the plain rules work them out
 }
   claim @spend == @fees.values().sum()
   claim 0 <= @allowance_used <= @allowance
   claim every title, _ in @fees { @prices.has(title) }
+  claim @books.year == @year and @books.spend == @spend and @books.minimum == @minimum
+  claim @books.allowance == @allowance and @books.allowance_used == @allowance_used
+  claim every title: TitleId {
+    @books.prices.get(title) == @prices.get(title) and @books.fees.get(title) == @fees.get(title)
+  }
 
 // What holds of anything that the publisher does to a title.
 pub spec fn Budget.is_no_worse_than(self, before: Budget) -> Bool {
@@ -29,19 +36,6 @@ pub spec fn Budget.is_no_worse_than(self, before: Budget) -> Bool {
 
 pub spec fn Budget.under_minimum(self) -> Amount { max(@minimum - @spend, 0) }
 
-// What the titles would cost after a wish.
-pub spec fn Budget.spend_after(self, wish: Wish) -> Amount {
-  @spend - sum_for(wish.drop, @fees) + sum_for(wish.add, @prices)
-}
-
-pub spec fn Budget.is_breached_by(self, wish: Wish) -> Bool {
-  @spend_after(wish) < @minimum and @spend_after(wish) < @spend
-}
-
-spec fn sum_for(titles: [TitleId], amounts: Map<TitleId, Money>) -> Amount {
-  titles.sum(title => amounts.get(title) else 0)
-}
-
 // `fees` is the package as it was signed. Its total has to be an amount of Money.
 pub fn Budget.new(
   terms: Terms,
@@ -51,13 +45,25 @@ pub fn Budget.new(
   proved require every title, _ in fees { prices.has(title) }
 
   spend = Money(fees.values().sum())
+  allowance = terms.allowance.value(spend)
   Budget {
+    books: proof_only(
+      YearBooks {
+        year: terms.year,
+        prices: SpecMap.of(prices),
+        fees: SpecMap.of(fees),
+        spend,
+        minimum: terms.minimum_spend,
+        allowance,
+        allowance_used: 0,
+      }
+    ),
     year: terms.year,
     prices,
     fees,
     spend,
     minimum: terms.minimum_spend,
-    allowance: terms.allowance.value(spend),
+    allowance,
   }
 }
 
@@ -72,10 +78,12 @@ pub fn Budget.total(self) -> Amount { @spend + @top_up() }
 pub fn Budget.release(edit self, title: TitleId) {
   claim @is_no_worse_than(old self) and not @fees.has(title)
   claim every other: TitleId { other == title or @fees.get(other) == (old @fees).get(other) }
+  claim identical(@books, (old @books).after_exit(title))
 
   fee = @fees.swap_remove(title) else return
   @spend -= fee
   @minimum = max(@minimum - fee, 0)
+  @books = proof_only(@books.after_exit(title))
 }
 
 // The publisher merges a title into one that it sells. The subscription passes to that successor,
@@ -83,6 +91,7 @@ pub fn Budget.release(edit self, title: TitleId) {
 pub fn Budget.merge(edit self, title: TitleId, successor: TitleId) {
   claim @is_no_worse_than(old self)
   claim title == successor or not @fees.has(title)
+  claim identical(@books, (old @books).after_merger(title, successor))
   claim every other: TitleId {
     other == title or other == successor or @fees.get(other) == (old @fees).get(other)
   }
@@ -95,20 +104,21 @@ pub fn Budget.merge(edit self, title: TitleId, successor: TitleId) {
   saving = both - merged_fee
   @spend -= saving
   @minimum = max(@minimum - saving, 0)
+  @books = proof_only(@books.after_merger(title, successor))
 }
 
 pub fn Budget.allowance_left(self) -> Amount { @allowance - @allowance_used }
 
 // How much less the titles would cost. It's negative for a swap to dearer titles.
 pub fn Budget.saving(self, wish: Wish) -> Amount {
-  claim result == @spend - @spend_after(wish)
+  claim result == @spend - @books.spend_after(wish)
 
   wish.drop.sum(title => @fees[title]) - wish.add.sum(title => @prices[title])
 }
 
 // How far under the minimum the wish would leave the fees, or 0 if it causes no breach.
 pub fn Budget.shortfall(self, wish: Wish) -> Amount {
-  claim result == if @is_breached_by(wish) { @minimum - @spend_after(wish) } else { 0 }
+  claim result == if @books.is_breached_by(wish) { @minimum - @books.spend_after(wish) } else { 0 }
 
   saving = @saving(wish)
   if saving > 0 { max(@minimum - (@spend - saving), 0) } else { 0 }
@@ -118,12 +128,14 @@ pub fn Budget.use_allowance(edit self, amount: Amount) {
   require 0 <= amount <= @allowance_left()
 
   @allowance_used += amount
+  @books = proof_only(@books.after_using(amount))
 }
 
 // The titles to drop have to be in the package, and those to add outside it.
 pub fn Budget.exchange(edit self, wish: Wish) {
-  claim @spend == (old self).spend_after(wish)
-  claim identical(self, Budget { ..old self, fees: @fees, spend: @spend })
+  claim @spend == (old @books).spend_after(wish)
+  claim identical(self, Budget { ..old self, fees: @fees, spend: @spend, books: @books })
+  claim identical(@books, (old @books).after_exchange(wish))
   claim every title: TitleId {
     @fees.get(title)
       == if wish.add.has(title) {
@@ -136,7 +148,7 @@ pub fn Budget.exchange(edit self, wish: Wish) {
   }
 
   for at, title in wish.drop {
-    invariant @spend == old @spend - sum_for(wish.drop[..at], old @fees)
+    invariant @spend == old @spend - sum_for(wish.drop[..at], @books.fees)
     invariant every id: TitleId {
       @fees.get(id) == if wish.drop[..at].has(id) { none } else { (old @fees).get(id) }
     }
@@ -147,7 +159,7 @@ pub fn Budget.exchange(edit self, wish: Wish) {
 
   for at, title in wish.add {
     invariant @spend
-      == old @spend - sum_for(wish.drop, old @fees) + sum_for(wish.add[..at], @prices)
+      == old @spend - sum_for(wish.drop, @books.fees) + sum_for(wish.add[..at], @books.prices)
     invariant every id: TitleId {
       @fees.get(id)
         == if wish.add[..at].has(id) {
@@ -163,4 +175,6 @@ pub fn Budget.exchange(edit self, wish: Wish) {
     @fees[title] = @prices[title]
     @spend += @prices[title]
   }
+
+  @books = proof_only(@books.after_exchange(wish))
 }

@@ -1,5 +1,6 @@
 // The budgets of this year and of the years to come. A change to the package applies to them all.
 
+import ./books { YearBooks, after_grant, are_shortfalls }
 import ./budget { Budget }
 import ./contract { Contract }
 import ./money { Money }
@@ -13,6 +14,8 @@ pub spec fn Plan.is_no_worse_than(self, before: Plan) -> Bool {
   @budgets.size == before.budgets.size
     and every at in 0..@budgets.size { @budgets[at].is_no_worse_than(before.budgets[at]) }
 }
+
+pub spec fn Plan.books(self) -> [YearBooks] { @budgets.map(budget => budget.books) }
 
 pub spec fn Plan.never_bills(self, title: TitleId) -> Bool {
   every budget in @budgets { not budget.fees.has(title) }
@@ -63,6 +66,7 @@ pub fn Plan.start_next_year(edit self) {
 
 pub fn Plan.release(edit self, title: TitleId) {
   claim @is_no_worse_than(old self) and @never_bills(title)
+  claim identical(@books(), (old self).books().map(books => books.after_exit(title)))
   claim every at, budget in @budgets {
     every other: TitleId {
       other == title or budget.fees.get(other) == (old @budgets)[at].fees.get(other)
@@ -75,6 +79,7 @@ pub fn Plan.release(edit self, title: TitleId) {
 pub fn Plan.merge(edit self, title: TitleId, successor: TitleId) {
   claim @is_no_worse_than(old self)
   claim title == successor or @never_bills(title)
+  claim identical(@books(), (old self).books().map(books => books.after_merger(title, successor)))
   claim every at, budget in @budgets {
     every other: TitleId {
       other == title
@@ -90,16 +95,29 @@ pub fn Plan.merge(edit self, title: TitleId, successor: TitleId) {
 // that breaks both limits is still told its shortfall.
 pub fn Plan.decide(edit self, wish: Wish) -> Verdict {
   spec before = old @budgets
-  spec is_breach = any budget in before { budget.is_breached_by(wish) }
-  spec saving = before[0].spend - before[0].spend_after(wish)
+  spec is_breach = any budget in before { budget.books.is_breached_by(wish) }
+  spec saving = before[0].spend - before[0].books.spend_after(wish)
 
   claim (result is :below_minimum(_)) == is_breach
-  claim if result is :below_minimum(breach) { are_shortfalls(breach.shortfalls, before, wish) }
+  claim if result is :below_minimum(breach) {
+    are_shortfalls(breach.shortfalls, (old self).books(), wish)
+  }
+
   claim (result is :granted(_))
     == (not is_breach and before[0].allowance_used + saving <= before[0].allowance)
+  claim result is :granted(_) | :below_minimum(_) | :over_allowance(_)
+  claim if result is :over_allowance(excess) {
+    excess.needed == saving and excess.left == before[0].allowance - before[0].allowance_used
+  }
+
   claim result is :granted(_) or identical(self, old self)
+  claim if result is :granted(grant) {
+    grant.allowance_used == max(saving, 0)
+      and identical(@books(), after_grant((old self).books(), wish))
+  }
+
   claim if result is :granted(_) {
-    every at in 0..before.size { @budgets[at].spend == before[at].spend_after(wish) }
+    every at in 0..before.size { @budgets[at].spend == before[at].books.spend_after(wish) }
   }
 
   claim every at, budget in @budgets {
@@ -130,22 +148,4 @@ pub fn Plan.decide(edit self, wish: Wish) -> Verdict {
   @budgets[0].use_allowance(needed)
   for edit budget in @budgets { budget.exchange(wish) }
   :granted(Grant { allowance_used: needed })
-}
-
-// Each year that the wish would breach is listed with its exact shortfall, and no other is.
-spec fn are_shortfalls(stated: [Shortfall], budgets: [Budget], wish: Wish) -> Bool {
-  (every budget in budgets {
-    if budget.is_breached_by(wish) {
-      any each in stated { is_shortfall(each, budget, wish) }
-    }
-  })
-    and (every each in stated {
-      any budget in budgets { is_shortfall(each, budget, wish) }
-    })
-}
-
-spec fn is_shortfall(stated: Shortfall, budget: Budget, wish: Wish) -> Bool {
-  budget.is_breached_by(wish)
-    and stated.year == budget.year
-    and budget.spend_after(wish) + stated.amount == budget.minimum
 }

@@ -1,0 +1,83 @@
+// The contract's rules about money, written as plain values for claims to use. None of this runs.
+
+import ./money { Amount, Money }
+import ./request { TitleId, Wish }
+import ./verdict { Shortfall }
+
+pub spec data YearBooks {
+  year: Int,
+  prices: SpecMap<TitleId, Money>,
+  fees: SpecMap<TitleId, Money>,  // the titles that are in the package
+  spend: Amount,
+  minimum: Amount,
+  allowance: Amount,
+  allowance_used: Amount,
+}
+
+// What the publisher takes off the fees comes off the minimum too.
+spec fn YearBooks.relieved_of(self, amount: Amount) -> YearBooks {
+  YearBooks { ..self, spend: @spend - amount, minimum: max(@minimum - amount, 0) }
+}
+
+pub spec fn YearBooks.after_exit(self, title: TitleId) -> YearBooks {
+  fee = @fees.get(title) else return self
+  YearBooks { ..@relieved_of(fee), fees: @fees.without(title) }
+}
+
+pub spec fn YearBooks.after_merger(self, title: TitleId, successor: TitleId) -> YearBooks {
+  fee = @fees.get(title) else return self
+  others = @fees.without(title)
+  both = fee + (others.get(successor) else 0)
+  merged_fee = min(both, @prices.get(successor) else 0)
+  YearBooks { ..@relieved_of(both - merged_fee), fees: others.with_entry(successor, merged_fee) }
+}
+
+pub spec fn YearBooks.after_exchange(self, wish: Wish) -> YearBooks {
+  kept = @fees.filter((title, _) => not wish.drop.has(title))
+  added = @prices.filter((title, _) => wish.add.has(title))
+  YearBooks { ..self, fees: kept.union(added), spend: @spend_after(wish) }
+}
+
+pub spec fn YearBooks.after_using(self, amount: Amount) -> YearBooks {
+  YearBooks { ..self, allowance_used: @allowance_used + amount }
+}
+
+// What the titles would cost after a wish.
+pub spec fn YearBooks.spend_after(self, wish: Wish) -> Amount {
+  @spend - sum_for(wish.drop, @fees) + sum_for(wish.add, @prices)
+}
+
+pub spec fn sum_for(titles: [TitleId], amounts: SpecMap<TitleId, Money>) -> Amount {
+  titles.sum(title => amounts.get(title) else 0)
+}
+
+pub spec fn YearBooks.is_breached_by(self, wish: Wish) -> Bool {
+  @spend_after(wish) < @minimum and @spend_after(wish) < @spend
+}
+
+// Each year that the wish would breach is listed with its exact shortfall, and no other is.
+pub spec fn are_shortfalls(stated: [Shortfall], years: [YearBooks], wish: Wish) -> Bool {
+  (every books in years {
+    if books.is_breached_by(wish) {
+      any each in stated { is_shortfall(each, books, wish) }
+    }
+  })
+    and (every each in stated {
+      any books in years { is_shortfall(each, books, wish) }
+    })
+}
+
+spec fn is_shortfall(stated: Shortfall, books: YearBooks, wish: Wish) -> Bool {
+  books.is_breached_by(wish)
+    and stated.year == books.year
+    and books.spend_after(wish) + stated.amount == books.minimum
+}
+
+// This year's allowance pays for what the wish saves this year.
+pub spec fn after_grant(years: [YearBooks], wish: Wish) -> [YearBooks] {
+  require years.size > 0
+
+  first = years[0]
+  charged = first.after_using(max(first.spend - first.spend_after(wish), 0))
+  years.with_item_at(0, charged).map(books => books.after_exchange(wish))
+}
