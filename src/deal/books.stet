@@ -75,9 +75,7 @@ spec fn is_shortfall(stated: Shortfall, books: YearBooks, wish: Wish) -> Bool {
 
 // This year's allowance pays for what the wish saves this year.
 pub spec fn after_grant(years: [YearBooks], wish: Wish) -> [YearBooks] {
-  require years.size > 0
-
-  first = years[0]
+  first = years.first() else return []
   charged = first.after_using(max(first.spend - first.spend_after(wish), 0))
   years.with_item_at(0, charged).map(books => books.after_exchange(wish))
 }

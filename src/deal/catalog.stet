@@ -1,6 +1,7 @@
 // What each journal is called, and whether the publisher sells it.
 
 import time { YearMonth }
+import ./replay { Standing, standing_after, standing_at_start }
 import ./request { Event, Name, Problem, StartingStatus, Title, TitleId, have_own_ids }
 import ./years { Span, Year, YearSet }
 
@@ -17,7 +18,11 @@ pub data Journal {
   free: YearSet = YearSet.of([]),  // the volumes that anyone may read
 }
 
-pub type Catalog { pub readonly journals: Map<TitleId, Journal> }
+pub type Catalog {
+  pub readonly journals: Map<TitleId, Journal>,
+  pub readonly standing: ProofOnly<Standing>,  // each one's availability, by the plain rules
+}
+  claim every title: TitleId { @standing.get(title) == @journals.get(title)?.availability }
   // A journal stays listed after it has left or merged, since its volumes can still be read.
   claim every method {
     every title: TitleId { @journals.has(title) == (old @journals).has(title) }
@@ -37,21 +42,21 @@ pub spec fn Catalog.has_lost(self, title: TitleId) -> Bool {
 }
 
 pub fn Catalog.new(titles: [Title]) -> Catalog {
-  claim result.lists(titles)
-  claim if have_own_ids(titles) {
-    every title in titles {
-      result.journals[title.id].availability == at_start(title.status)
-    }
+  proved require have_own_ids(titles)
+  claim result.lists(titles) and identical(result.standing, standing_at_start(titles))
+  claim every title in titles {
+    result.journals[title.id].availability == at_start(title.status)
   }
 
   Catalog {
     journals: Map.of(titles, title => {
       (title.id, Journal { name: title.name, availability: at_start(title.status) })
     }),
+    standing: proof_only(standing_at_start(titles)),
   }
 }
 
-table at_start(status: StartingStatus) -> Availability {
+pub table at_start(status: StartingStatus) -> Availability {
   :subscribed or :offered => :on_offer
   :upcoming               => :upcoming
   :elsewhere              => :elsewhere
@@ -61,6 +66,7 @@ pub fn Catalog.availability(self, title: TitleId) -> Availability { @journals[ti
 
 pub fn Catalog.apply(edit self, event: Event) fails Problem {
   claim if fails { identical(self, old self) }
+  claim if succeeds { identical(@standing, standing_after(old @standing, event)) }
   claim every title: TitleId {
     if (old self).offers(title) and not event.takes_out(title) { @offers(title) }
   }
@@ -103,6 +109,8 @@ pub fn Catalog.apply(edit self, event: Event) fails Problem {
       journal.merged_into = successor
     }
   }
+
+  @standing = proof_only(standing_after(@standing, event))
 }
 
 // A title that has merged no longer exists, so an event that names it is a mistake.
@@ -118,6 +126,7 @@ fn Journal.absorb(edit self, title: TitleId) {
 
 // A journal that's free in any month of a year has that year's volume free.
 pub fn Catalog.open_free_volumes(edit self, year: Year) {
+  claim identical(@standing, old @standing)
   claim every title, journal in @journals {
     journal.availability == (old @journals)[title].availability
   }

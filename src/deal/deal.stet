@@ -10,6 +10,7 @@ import ./promises {
   are_rights, are_yearly, bill_none_that_left, has_left, is_billed, is_fair, is_successor, january,
   last_month_of, month_number, month_reported,
 }
+import ./replay { Books, after_month, as_signed, before_wishes, is_renewal, wishes_in }
 import ./request { Event, Problem, Request, TitleId, Wish, have_own_ids }
 import ./rights { Rights }
 import ./statement { Credit, Decision, Holding, Invoice, Statement }
@@ -123,13 +124,17 @@ type Deal { plan: Plan, catalog: Catalog }
     every title, _ in budget.fees { @catalog.offers(title) }
   }
 
+spec fn Deal.books(self) -> Books { Books { years: @plan.books(), standing: @catalog.standing } }
+
 fn Deal.new(request: Request) -> Deal fails Problem {
   proved require have_own_ids(request.titles)
+  claim if succeeds { identical(result.books(), as_signed(request)) }
 
   Deal { plan: Plan.new(request.contract, request.titles), catalog: Catalog.new(request.titles) }
 }
 
 fn Deal.apply_all(edit self, events: [Event]) -> List<Credit> fails Problem {
+  claim if succeeds { identical(@books(), (old self).books().after_events(events)) }
   claim @plan.is_no_worse_than(old @plan)
   claim every title: TitleId {
     @catalog.journals.has(title) == (old @catalog).journals.has(title)
@@ -150,7 +155,9 @@ fn Deal.apply_all(edit self, events: [Event]) -> List<Credit> fails Problem {
   }
 
   var credits = List<Credit>()
-  for event in events {
+  for at, event in events {
+    invariant identical(@books(), (old self).books().after_events(events[..at]))
+
     if @apply(event) is some(credit) { credits.push(credit) }
   }
 
@@ -158,6 +165,7 @@ fn Deal.apply_all(edit self, events: [Event]) -> List<Credit> fails Problem {
 }
 
 fn Deal.apply(edit self, event: Event) -> Credit? fails Problem {
+  claim if succeeds { identical(@books(), (old self).books().after_event(event)) }
   claim @plan.is_no_worse_than(old @plan)
   claim if succeeds and event.change is :withdrawn | :moved_to(_) | :free | :free_back_to(_) {
     @plan.never_bills(event.title)
@@ -200,15 +208,25 @@ fn Deal.apply(edit self, event: Event) -> Credit? fails Problem {
 }
 
 fn Deal.decide_all(edit self, wishes: [Wish]) -> List<Decision> {
+  claim (old self).books().has_answers(wishes, result)
+  claim identical(@books(), (old self).books().after_wishes(wishes))
   claim identical(@catalog, old @catalog) and @plan.budgets[0].year == (old @plan).budgets[0].year
 
   var decisions = List<Decision>()
-  for wish in wishes { decisions.push(Decision { wish, verdict: @decide(wish) }) }
+  for at, wish in wishes {
+    invariant (old self).books().has_answers(wishes[..at], decisions)
+    invariant identical(@books(), (old self).books().after_wishes(wishes[..at]))
+
+    decisions.push(Decision { wish, verdict: @decide(wish) })
+  }
 
   decisions
 }
 
 fn Deal.decide(edit self, wish: Wish) -> Verdict {
+  claim (old self).books().is_answer(wish, result)
+  claim identical(@books(), (old self).books().after_wish(wish))
+
   // A wish to drop a title that has already left uses no allowance.
   claim if any title in wish.drop { not (old @plan).budgets[0].fees.has(title) } {
     result is :not_in_package(_) and identical(self, old self)

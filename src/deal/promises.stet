@@ -10,8 +10,10 @@ import ./years { covers }
 pub spec fn month_number(month: YearMonth) -> Int { january(month.year) + month.month - 1 }
 pub spec fn january(year: Int) -> Int { 12 * year }
 
+pub spec fn first_month_of(request: Request) -> Int { january(request.contract.years[0].year) }
+
 pub spec fn last_month_of(request: Request) -> Int {
-  january(request.contract.years[0].year + request.contract.years.size) - 1
+  first_month_of(request) + 12 * request.contract.years.size - 1
 }
 
 // Nothing changes once the contract has ended.

@@ -1,0 +1,185 @@
+// The whole contract, replayed by the plain rules. It lets a claim speak of the package that a wish
+// was tried on, which the statement doesn't show. None of this runs.
+
+import ./books { YearBooks, after_grant, are_shortfalls }
+import ./catalog { Availability, at_start }
+import ./money { Amount }
+import ./plan { Plan }
+import ./promises { first_month_of, january, month_number }
+import ./request { Event, Request, Title, TitleId, Wish, have_own_ids }
+import ./statement { Decision, Invoice }
+import ./verdict { Verdict }
+
+pub spec data Books {
+  years: List<YearBooks>,  // this year, and those to come
+  standing: Standing,
+}
+
+pub type Standing = SpecMap<TitleId, Availability>
+
+// The invoice and its year's decisions are the ones that the rules give.
+pub spec fn is_renewal(invoice: Invoice, decisions: [Decision], request: Request) -> Bool {
+  opaque
+  wishes = wishes_in(request, invoice.year)
+  books = before_wishes(request, january(invoice.year))
+  books.has_answers(wishes, decisions.filter(decision => decision.wish.year == invoice.year))
+    and books.after_wishes(wishes).years.first() is some(year)
+    and is_invoice_for(invoice, year)
+}
+
+pub spec fn is_invoice_for(invoice: Invoice, books: YearBooks) -> Bool {
+  invoice.title_fees == books.spend
+    and invoice.minimum_spend == books.minimum
+    and invoice.allowance == books.allowance
+    and invoice.allowance_used == books.allowance_used
+    and (every title: TitleId { invoice.bills(title) == books.fees.has(title) })
+    and every line in invoice.lines { books.fees.get(line.title) == line.fee }
+}
+
+// Each wish is answered in its turn, from what the wishes before it have left.
+pub spec fn Books.has_answers(self, wishes: [Wish], decisions: [Decision]) -> Bool {
+  decisions.size == wishes.size and every at, wish in wishes {
+    decisions[at].wish == wish
+      and @after_wishes(wishes[..at]).is_answer(wish, decisions[at].verdict)
+  }
+}
+
+// No two of these can hold at once, so a wish has just one kind of answer.
+pub spec fn Books.is_answer(self, wish: Wish, verdict: Verdict) -> Bool {
+  match verdict {
+    :not_in_package(obstacle) => wish.drop.has(obstacle.title) and not @holds(obstacle.title)
+    :already_in_package(obstacle) =>
+      @can_drop(wish) and wish.add.has(obstacle.title) and @holds(obstacle.title)
+    :not_on_offer(obstacle) =>
+      @can_drop(wish) and wish.add.has(obstacle.title) and not @offers(obstacle.title)
+    :below_minimum(breach) => @can_exchange(wish)
+      and @is_breached_by(wish)
+      and are_shortfalls(breach.shortfalls, @years, wish)
+    :over_allowance(excess) => @can_exchange(wish)
+      and not @is_breached_by(wish)
+      and excess.needed == @allowance_needed(wish)
+      and excess.left == @allowance_left()
+      and excess.needed > excess.left
+    :granted(grant) => @allows(wish) and grant.allowance_used == @allowance_needed(wish)
+  }
+}
+
+spec fn Books.allows(self, wish: Wish) -> Bool {
+  @can_exchange(wish) and not @is_breached_by(wish) and @allowance_needed(wish) <= @allowance_left()
+}
+
+spec fn Books.holds(self, title: TitleId) -> Bool {
+  @years.first() is some(year) and year.fees.has(title)
+}
+
+spec fn Books.offers(self, title: TitleId) -> Bool { @standing.get(title) == :on_offer }
+
+spec fn Books.can_drop(self, wish: Wish) -> Bool {
+  every title in wish.drop { @holds(title) }
+}
+
+spec fn Books.can_exchange(self, wish: Wish) -> Bool {
+  @can_drop(wish) and every title in wish.add { @offers(title) and not @holds(title) }
+}
+
+spec fn Books.is_breached_by(self, wish: Wish) -> Bool {
+  any year in @years { year.is_breached_by(wish) }
+}
+
+spec fn Books.allowance_needed(self, wish: Wish) -> Amount {
+  if @years.first() is some(year) { max(year.spend - year.spend_after(wish), 0) } else { 0 }
+}
+
+spec fn Books.allowance_left(self) -> Amount {
+  if @years.first() is some(year) { year.allowance - year.allowance_used } else { 0 }
+}
+
+// A refused wish changes nothing.
+pub spec fn Books.after_wish(self, wish: Wish) -> Books {
+  if @allows(wish) { Books { ..self, years: after_grant(@years, wish) } } else { self }
+}
+
+pub spec fn Books.after_wishes(self, wishes: [Wish]) -> Books {
+  last = wishes.last() else return self
+  @after_wishes(wishes[..wishes.size - 1]).after_wish(last)
+}
+
+pub spec fn Books.after_event(self, event: Event) -> Books {
+  standing = standing_after(@standing, event)
+  years = if event.change is :merged_into(successor) and standing.get(successor) == :on_offer {
+    @years.map(year => year.after_merger(event.title, successor))
+  } else if event.takes_out(event.title) {
+    @years.map(year => year.after_exit(event.title))
+  } else {
+    @years
+  }
+
+  Books { years, standing }
+}
+
+pub spec fn Books.after_events(self, events: [Event]) -> Books {
+  last = events.last() else return self
+  @after_events(events[..events.size - 1]).after_event(last)
+}
+
+pub spec fn standing_after(standing: Standing, event: Event) -> Standing {
+  match event.change {
+    :withdrawn => standing.with_entry(event.title, :withdrawn)
+    :moved_to(_) => standing.with_entry(event.title, :elsewhere)
+    :arrived => standing.with_entry(event.title, :on_offer)
+    :free | :free_back_to(_) => standing.with_entry(event.title, :free)
+    :renamed_to(_) => standing
+    :merged_into(successor) => if standing.get(successor) == :upcoming {
+      standing.with_entry(successor, :on_offer).with_entry(event.title, :merged)
+    } else {
+      standing.with_entry(event.title, :merged)
+    }
+  }
+}
+
+pub spec fn standing_at_start(titles: [Title]) -> Standing {
+  claim every id, _ in result {
+    any title in titles { title.id == id }
+  }
+
+  claim if have_own_ids(titles) {
+    every title in titles { result.get(title.id) == at_start(title.status) }
+  }
+
+  last = titles.last() else return SpecMap<TitleId, Availability>()
+  standing_at_start(titles[..titles.size - 1]).with_entry(last.id, at_start(last.status))
+}
+
+// The replay starts from the library's own budgets, and `Plan.new` claims what's in those.
+pub spec fn as_signed(request: Request) -> Books {
+  opaque
+  standing = standing_at_start(request.titles)
+  plan = Plan.new(request.contract, request.titles) catch _ { return Books { years: [], standing } }
+  Books { years: plan.books(), standing }
+}
+
+pub spec fn after_month(request: Request, month: Int) -> Books {
+  opaque
+
+  decreases (max(month - first_month_of(request) + 1, 0), 1)
+
+  if month < first_month_of(request) { return as_signed(request) }
+  books = before_wishes(request, month)
+  if month % 12 == 0 { books.after_wishes(wishes_in(request, month / 12)) } else { books }
+}
+
+pub spec fn before_wishes(request: Request, month: Int) -> Books {
+  opaque
+
+  decreases (max(month - first_month_of(request) + 1, 0), 0)
+
+  if month < first_month_of(request) { return as_signed(request) }
+  books = after_month(request, month - 1)
+  is_new_year = month % 12 == 0 and month > first_month_of(request) and books.years.size > 1
+  current = if is_new_year { Books { ..books, years: books.years[1..] } } else { books }
+  current.after_events(request.events.filter(event => month_number(event.from) == month))
+}
+
+pub spec fn wishes_in(request: Request, year: Int) -> [Wish] {
+  request.wishes.filter(wish => wish.year == year)
+}
