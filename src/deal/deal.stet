@@ -8,9 +8,11 @@ import ./money { Money }
 import ./plan { Plan }
 import ./promises {
   are_rights, are_yearly, bill_none_that_left, has_left, is_billed, is_fair, is_successor, january,
-  last_month_of, month_number, month_reported,
+  first_month_of, last_month_of, month_number, month_reported,
 }
-import ./replay { Books, after_month, as_signed, before_wishes, is_renewal, wishes_in }
+import ./replay {
+  Books, after_month, are_renewals, as_signed, before_wishes, is_invoice_for, is_renewal, wishes_in,
+}
 import ./request { Event, Problem, Request, TitleId, Wish, have_own_ids }
 import ./rights { Rights }
 import ./statement { Credit, Decision, Holding, Invoice, Statement }
@@ -35,6 +37,9 @@ pub fn adjust(request: Request) -> Statement fails Problem {
 
   // A title that the publisher has taken out stays off the bill, whatever is swapped or merged.
   claim if succeeds { bill_none_that_left(result.invoices, request.events) }
+
+  // Each invoice, and the answer to each wish, is what the plain rules give.
+  claim if succeeds { are_renewals(result.invoices, result.decisions, request) }
 
   request.check()
   var progress = Progress.new(request)
@@ -81,6 +86,7 @@ fn Progress.new(request: Request) -> Progress fails Problem {
   }
 
   deal = Deal.new(request)
+  proof starts_as_signed(request)
   rights = Rights.new(request.titles)
   Progress { holdings: deal.holdings(rights), deal, rights }
 }
@@ -98,10 +104,11 @@ fn Progress.play(edit self, request: Request, now: YearMonth, events: [Event]) f
   if now.year > @deal.plan.this_year().year { @deal.plan.start_next_year() }
   @credits += @deal.apply_all(events)
   proof losses_are_noted(before.deal.catalog, @deal.catalog, request.events, events, now)
-  if now.month == 1 {
-    @decisions += @deal.decide_all(request.wishes.filter(wish => wish.year == now.year))
-    @invoices.push(Invoice.of(@deal.plan.this_year(), request.as_of))
-  }
+  proof month_is_replayed(request, month)
+  prove identical(events, request.events.filter(event => month_number(event.from) == month))
+  prove identical(@deal.books(), before_wishes(request, month))
+  if now.month == 1 { @renew(request, now.year) }
+  prove identical(@deal.books(), after_month(request, month))
 
   prove @is_on_schedule(request, month) and @deal.plan.budgets[0].year == now.year
   prove is_accounted_for(@deal.plan, request, @invoices, month)
@@ -115,6 +122,23 @@ fn Progress.play(edit self, request: Request, now: YearMonth, events: [Event]) f
   last_month = YearMonth { year: request.contract.term().last, month: 12 }
   prove (now == min(request.as_of, last_month)) == (month == month_reported(request))
   if now == min(request.as_of, last_month) { @holdings = @deal.holdings(@rights) }
+}
+
+fn Progress.renew(edit self, request: Request, year: Int) {
+  proved require identical(@deal.books(), before_wishes(request, january(year)))
+  proved require year == @deal.plan.budgets[0].year
+  proved require year == request.contract.years[0].year + @invoices.size
+  proved require are_renewals(@invoices, @decisions, request)
+  proved require every invoice in @invoices { invoice.year < year }
+  claim are_renewals(@invoices, @decisions, request)
+  claim identical(@deal.books(), (old @deal).books().after_wishes(wishes_in(request, year)))
+
+  decisions = @deal.decide_all(request.wishes.filter(wish => wish.year == year))
+  invoice = Invoice.of(@deal.plan.this_year(), request.as_of)
+  prove is_invoice_for(invoice, @deal.plan.budgets[0].books)
+  proof renewal_is_added(@invoices, @decisions, invoice, decisions, request)
+  @decisions += decisions
+  @invoices.push(invoice)
 }
 
 // The package and its journals, as they are in one month of the contract.

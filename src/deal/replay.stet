@@ -17,6 +17,14 @@ pub spec data Books {
 
 pub type Standing = SpecMap<TitleId, Availability>
 
+// Each decision belongs to the year of one of the invoices.
+pub spec fn are_renewals(invoices: [Invoice], decisions: [Decision], request: Request) -> Bool {
+  (every invoice in invoices { is_renewal(invoice, decisions, request) })
+    and every decision in decisions {
+      any invoice in invoices { invoice.year == decision.wish.year }
+    }
+}
+
 // The invoice and its year's decisions are the ones that the rules give.
 pub spec fn is_renewal(invoice: Invoice, decisions: [Decision], request: Request) -> Bool {
   opaque

@@ -4,6 +4,8 @@ part of deal
 
 spec fn Progress.has_played(self, request: Request, month: Int) -> Bool {
   @is_on_schedule(request, month)
+    and identical(@deal.books(), after_month(request, month))
+    and are_renewals(@invoices, @decisions, request)
     and @deal.catalog.lists(request.titles)
     and knows_what_left(@deal.catalog, request.events, month)
     and bill_none_that_left(@invoices, request.events)
@@ -132,4 +134,60 @@ proof fn losses_are_noted(
   claim knows_what_left(catalog, all, month_number(now))
 
   unfold has_left
+}
+
+proof fn starts_as_signed(request: Request) {
+  claim identical(after_month(request, first_month_of(request) - 1), as_signed(request))
+
+  unfold after_month
+}
+
+proof fn month_is_replayed(request: Request, month: Int) {
+  require month >= first_month_of(request)
+
+  spec books = after_month(request, month - 1)
+  spec is_new_year = month % 12 == 0 and month > first_month_of(request) and books.years.size > 1
+  spec current = if is_new_year { Books { ..books, years: books.years[1..] } } else { books }
+  claim identical(
+    before_wishes(request, month),
+    current.after_events(request.events.filter(event => month_number(event.from) == month)),
+  )
+  claim identical(
+    after_month(request, month),
+    if month % 12 == 0 {
+      before_wishes(request, month).after_wishes(wishes_in(request, month / 12))
+    } else {
+      before_wishes(request, month)
+    },
+  )
+
+  unfold after_month
+  unfold before_wishes
+}
+
+proof fn renewal_is_added(
+  invoices: [Invoice],
+  earlier: [Decision],
+  invoice: Invoice,
+  decisions: [Decision],
+  request: Request,
+) {
+  spec books = before_wishes(request, january(invoice.year))
+  spec wishes = wishes_in(request, invoice.year)
+
+  require are_renewals(invoices, earlier, request)
+  require every other in invoices { other.year < invoice.year }
+  require books.has_answers(wishes, decisions)
+  require books.after_wishes(wishes).years.first() is some(year) and is_invoice_for(invoice, year)
+
+  claim are_renewals(invoices + [invoice], earlier + decisions, request)
+
+  prove every decision in decisions { decision.wish.year == invoice.year }
+  prove (earlier + decisions).filter(decision => decision.wish.year == invoice.year) == decisions
+  prove is_renewal(invoice, earlier + decisions, request) by { unfold is_renewal }
+  prove every other in invoices { is_renewal(other, earlier + decisions, request) } by {
+    prove (earlier + decisions).filter(decision => decision.wish.year == other.year)
+      == earlier.filter(decision => decision.wish.year == other.year)
+    unfold is_renewal
+  }
 }
