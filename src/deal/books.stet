@@ -1,8 +1,10 @@
 // The contract's rules about money, written as plain values for claims to use. None of this runs.
 
-import ./money { Amount, Money }
-import ./request { TitleId, Wish }
+import ./contract { Terms }
+import ./money { Amount, Money, share, share_at_most }
+import ./request { Title, TitleId, Wish }
 import ./verdict { Shortfall }
+import ./years { Year }
 
 pub spec data YearBooks {
   year: Int,
@@ -12,6 +14,59 @@ pub spec data YearBooks {
   minimum: Amount,
   allowance: Amount,
   allowance_used: Amount,
+}
+
+// One of the contract's years, with the package as it was signed.
+pub spec fn signed_year(years: [Terms], at: Int, titles: [Title]) -> YearBooks {
+  require 0 <= at < years.size
+
+  terms = years[at]
+  fees = signed_fees(years[..at + 1], titles)
+  spend = fees.entry_list().sum(entry => entry.value)
+  YearBooks {
+    year: terms.year,
+    prices: price_list(years[..at + 1], titles),
+    fees,
+    spend,
+    minimum: terms.minimum_spend,
+    allowance: match terms.allowance {
+      :amount(amount) => amount
+      :percent(portion) => share_at_most(spend, portion)
+    },
+    allowance_used: 0,
+  }
+}
+
+pub spec fn price_list(years: [Terms], titles: [Title]) -> SpecMap<TitleId, Money> {
+  opaque
+
+  claim if titles.size == 0 { identical(result, SpecMap<TitleId, Money>()) }
+
+  last = titles.last() else return SpecMap<TitleId, Money>()
+  price = price_after(years, last.price, last.price_year)
+  price_list(years, titles[..titles.size - 1]).with_entry(last.id, price)
+}
+
+pub spec fn signed_fees(years: [Terms], titles: [Title]) -> SpecMap<TitleId, Money> {
+  opaque
+
+  claim if titles.size == 0 { identical(result, SpecMap<TitleId, Money>()) }
+  claim every id: TitleId {
+    result.has(id) == any title in titles { title.id == id and title.status is :subscribed }
+  }
+
+  last = titles.last() else return SpecMap<TitleId, Money>()
+  others = signed_fees(years, titles[..titles.size - 1])
+  if last.status is not :subscribed { return others }
+  others.with_entry(last.id, price_after(years, last.price, last.price_year))
+}
+
+// A price after these years' increases. A deal in which one outgrows Money gets no answer.
+pub spec fn price_after(years: [Terms], price: Money, price_year: Year?) -> Money {
+  terms = years.last() else return price
+  before = price_after(years[..years.size - 1], price, price_year)
+  if price_year is some(year) and terms.year <= year { return before }
+  Money.of(before + share(before, terms.increase_percent)) else 0
 }
 
 // What the publisher takes off the fees comes off the minimum too.

@@ -1,6 +1,7 @@
 // The terms that the library signed, year by year.
 
 import json { Json }
+import ./books { price_after }
 import ./money { Money, Percent, Portion }
 import ./years { Span, Year }
 
@@ -38,8 +39,15 @@ pub fn Allowance.value(self, signed_package: Money) -> Money {
 // Returns a title's price in each year, or none if it grows too large. Increases compound. If
 // `price_year` is given, the price already includes the increases up to and including that year's.
 pub fn Contract.prices(self, price: Money, price_year: Year?) -> List<Money>? {
+  claim if result is some(prices) {
+    prices.size == @years.size
+      and every at, each in prices { each == price_after(@years[..at + 1], price, price_year) }
+  }
+
   var prices = List<Money>(), latest = price
-  for terms in @years {
+  for at, terms in @years {
+    invariant latest == price_after(@years[..at], price, price_year)
+
     is_included = price_year is some(year) and terms.year <= year
     if not is_included { latest = try money.raised(latest, terms.increase_percent) }
     prices.push(latest)

@@ -17,14 +17,28 @@ pub type Portion = Rate where 0 <= it <= 100
 
 const hundred_percent: Rate = 100
 
+// A percentage of an amount, to the nearest cent, with halves going up.
+pub spec fn share(whole: Money, percent: Percent) -> Amount {
+  Amount.units((whole.units * percent.units + 500_000) / 1_000_000)
+}
+
+pub spec fn share_at_most(whole: Amount, portion: Portion) -> Amount {
+  Amount.units(whole.units * portion.units / 1_000_000)
+}
+
 // Returns the price after an increase, to the nearest cent, or none if it's too large.
 pub fn raised(price: Money, increase: Percent) -> Money? {
+  claim if result is some(higher) { higher == price + share(price, increase) }
+  claim (result is none) == (price + share(price, increase) > max_money)
+
   rise = try Amount(price).mul_div(increase.units, hundred_percent.units, :half_up)
   Money.of(try rise.checked_add(price))
 }
 
 // Rounds down, so that the result is never more than the contract's percentage.
 pub fn portion_of(whole: Money, portion: Portion) -> Money {
+  claim result == share_at_most(whole, portion)
+
   Amount(whole).mul_div(portion.units, hundred_percent.units, :down) else never
 }
 

@@ -1,8 +1,10 @@
 // The budgets of this year and of the years to come. A change to the package applies to them all.
 
-import ./books { YearBooks, after_grant, are_shortfalls }
+import ./books {
+  YearBooks, after_grant, are_shortfalls, price_after, price_list, signed_fees, signed_year,
+}
 import ./budget { Budget }
-import ./contract { Contract }
+import ./contract { Contract, Terms }
 import ./money { Money }
 import ./request { Problem, Title, TitleId, Wish }
 import ./verdict { Breach, Excess, Grant, Shortfall, Verdict }
@@ -23,6 +25,12 @@ pub spec fn Plan.never_bills(self, title: TitleId) -> Bool {
 
 pub fn Plan.new(contract: Contract, titles: [Title]) -> Plan fails Problem {
   claim if succeeds {
+    every at, budget in result.budgets {
+      identical(budget.books, signed_year(contract.years, at, titles))
+    }
+  }
+
+  claim if succeeds {
     result.budgets.size == contract.years.size
       and every at, terms in contract.years { result.budgets[at].year == terms.year }
   }
@@ -41,19 +49,60 @@ pub fn Plan.new(contract: Contract, titles: [Title]) -> Plan fails Problem {
   })
 
   var budgets = List<Budget>()
-  for at, terms in contract.years {
-    var prices = Map<TitleId, Money>(), fees = Map<TitleId, Money>(), total: Money = 0
-    for row, title in titles {
-      price = schedules[row][at]
-      total = Money.of(total + price) else fail :prices_too_large
-      prices[title.id] = price
-      if title.status is :subscribed { fees[title.id] = price }
-    }
-
-    budgets.push(Budget.new(terms, prices, fees))
+  for at in 0..contract.years.size {
+    budgets.push(signed_budget(contract.years, at, titles, schedules))
   }
 
   Plan { budgets }
+}
+
+// `schedules` has each title's price in each year.
+fn signed_budget(years: [Terms], at: Int, titles: [Title], schedules: [List<Money>]) -> Budget
+    fails Problem {
+  spec so_far = years[..at + 1]
+
+  proved require 0 <= at < years.size and schedules.size == titles.size
+  proved require every row, title in titles {
+    schedules[row].get(at) == price_after(so_far, title.price, title.price_year)
+  }
+
+  claim if succeeds { identical(result.books, signed_year(years, at, titles)) }
+
+  var prices = Map<TitleId, Money>(), fees = Map<TitleId, Money>(), total: Money = 0
+  for row, title in titles {
+    invariant identical(SpecMap.of(prices), price_list(so_far, titles[..row]))
+    invariant identical(SpecMap.of(fees), signed_fees(so_far, titles[..row]))
+
+    proof one_more_title(so_far, titles, row)
+    price = schedules[row][at]
+    total = Money.of(total + price) else fail :prices_too_large
+    prices[title.id] = price
+    if title.status is :subscribed {
+      spec before = SpecMap.of(fees)
+      fees[title.id] = price
+      prove identical(SpecMap.of(fees), before.with_entry(title.id, price))
+    }
+  }
+
+  Budget.new(years[at], prices, fees)
+}
+
+proof fn one_more_title(years: [Terms], titles: [Title], row: Int) {
+  require 0 <= row < titles.size
+
+  spec title = titles[row]
+  spec price = price_after(years, title.price, title.price_year)
+  spec prices = price_list(years, titles[..row])
+  spec fees = signed_fees(years, titles[..row])
+
+  claim identical(price_list(years, titles[..row + 1]), prices.with_entry(title.id, price))
+  claim identical(
+    signed_fees(years, titles[..row + 1]),
+    if title.status is :subscribed { fees.with_entry(title.id, price) } else { fees },
+  )
+
+  unfold price_list
+  unfold signed_fees
 }
 
 pub fn Plan.this_year(self) -> read Budget { @budgets[0] }

@@ -1,10 +1,9 @@
 // The whole contract, replayed by the plain rules. It lets a claim speak of the package that a wish
 // was tried on, which the statement doesn't show. None of this runs.
 
-import ./books { YearBooks, after_grant, are_shortfalls }
+import ./books { YearBooks, after_grant, are_shortfalls, signed_year }
 import ./catalog { Availability, at_start }
 import ./money { Amount }
-import ./plan { Plan }
 import ./promises { first_month_of, january, month_number }
 import ./request { Event, Request, Title, TitleId, Wish, have_own_ids }
 import ./statement { Decision, Invoice }
@@ -158,12 +157,13 @@ pub spec fn standing_at_start(titles: [Title]) -> Standing {
   standing_at_start(titles[..titles.size - 1]).with_entry(last.id, at_start(last.status))
 }
 
-// The replay starts from the library's own budgets, and `Plan.new` claims what's in those.
 pub spec fn as_signed(request: Request) -> Books {
   opaque
-  standing = standing_at_start(request.titles)
-  plan = Plan.new(request.contract, request.titles) catch _ { return Books { years: [], standing } }
-  Books { years: plan.books(), standing }
+  years = request.contract.years
+  Books {
+    years: range_list(0, years.size).map(at => signed_year(years, at, request.titles)),
+    standing: standing_at_start(request.titles),
+  }
 }
 
 pub spec fn after_month(request: Request, month: Int) -> Books {
