@@ -7,8 +7,9 @@ import ./catalog { Catalog }
 import ./money { Money }
 import ./plan { Plan }
 import ./promises {
-  are_rights, are_yearly, bill_none_that_left, has_left, is_billed, is_fair, is_successor, january,
-  first_month_of, last_month_of, month_number, month_reported,
+  are_rights, are_yearly, bill_none_that_left, charge_only_grants, drop_none_that_left,
+  allowance_granted, has_left, is_billed, is_fair, is_successor, january, first_month_of,
+  last_month_of, month_number, month_reported,
 }
 import ./replay {
   Books, after_month, are_renewals, as_signed, before_wishes, is_invoice_for, is_renewal, wishes_in,
@@ -41,6 +42,17 @@ pub fn adjust(request: Request) -> Statement fails Problem {
   // Each invoice, and the answer to each wish, is what the plain rules give.
   claim if succeeds { are_renewals(result.invoices, result.decisions, request) }
 
+  // Every wish is answered. Only a granted one uses the allowance, and none is granted that drops a
+  // title that has left.
+  claim if succeeds {
+    every wish in request.wishes {
+      any decision in result.decisions { decision.wish == wish }
+    }
+  }
+
+  claim if succeeds { charge_only_grants(result.invoices, result.decisions) }
+  claim if succeeds { drop_none_that_left(result.decisions, request.events) }
+
   request.check()
   var progress = Progress.new(request)
   events = request.events.group_by(event => event.from)
@@ -55,6 +67,7 @@ pub fn adjust(request: Request) -> Statement fails Problem {
     }
   }
 
+  proof all_are_answered(request, progress.invoices, progress.decisions)
   Progress { deal, rights, invoices, credits, decisions, holdings } = take progress
   Statement {
     as_of: request.as_of,
@@ -130,13 +143,21 @@ fn Progress.renew(edit self, request: Request, year: Int) {
   proved require year == request.contract.years[0].year + @invoices.size
   proved require are_renewals(@invoices, @decisions, request)
   proved require every invoice in @invoices { invoice.year < year }
+  proved require charge_only_grants(@invoices, @decisions)
+  proved require every budget in @deal.plan.budgets { budget.allowance_used == 0 }
+  proved require drop_none_that_left(@decisions, request.events)
+  proved require knows_what_left(@deal.catalog, request.events, january(year))
   claim are_renewals(@invoices, @decisions, request)
+  claim charge_only_grants(@invoices, @decisions)
+  claim drop_none_that_left(@decisions, request.events)
+  claim every at in 1..@deal.plan.budgets.size { @deal.plan.budgets[at].allowance_used == 0 }
   claim identical(@deal.books(), (old @deal).books().after_wishes(wishes_in(request, year)))
 
   decisions = @deal.decide_all(request.wishes.filter(wish => wish.year == year))
   invoice = Invoice.of(@deal.plan.this_year(), request.as_of)
   prove is_invoice_for(invoice, @deal.plan.budgets[0].books)
   proof renewal_is_added(@invoices, @decisions, invoice, decisions, request)
+  proof charge_is_added(@invoices, @decisions, invoice, decisions)
   @decisions += decisions
   @invoices.push(invoice)
 }
@@ -234,12 +255,26 @@ fn Deal.apply(edit self, event: Event) -> Credit? fails Problem {
 fn Deal.decide_all(edit self, wishes: [Wish]) -> List<Decision> {
   claim (old self).books().has_answers(wishes, result)
   claim identical(@books(), (old self).books().after_wishes(wishes))
+  claim @plan.budgets[0].allowance_used
+    == (old @plan).budgets[0].allowance_used + allowance_granted(result)
+  claim @plan.budgets.size == (old @plan).budgets.size and every at in 1..@plan.budgets.size {
+    @plan.budgets[at].allowance_used == (old @plan).budgets[at].allowance_used
+  }
+
+  claim every decision in result {
+    if any title in decision.wish.drop { not @catalog.offers(title) } {
+      decision.verdict is :not_in_package(_)
+    }
+  }
+
   claim identical(@catalog, old @catalog) and @plan.budgets[0].year == (old @plan).budgets[0].year
 
   var decisions = List<Decision>()
   for at, wish in wishes {
     invariant (old self).books().has_answers(wishes[..at], decisions)
     invariant identical(@books(), (old self).books().after_wishes(wishes[..at]))
+    invariant @plan.budgets[0].allowance_used
+      == (old @plan).budgets[0].allowance_used + allowance_granted(decisions)
 
     decisions.push(Decision { wish, verdict: @decide(wish) })
   }

@@ -1,9 +1,10 @@
 // What `adjust` promises of a statement, in terms of the request and the statement alone.
 
 import time { YearMonth }
+import ./money { Amount }
 import ./request { Change, Event, Request, TitleId }
 import ./rights { was_bought }
-import ./statement { Holding, Invoice }
+import ./statement { Decision, Holding, Invoice }
 import ./years { covers }
 
 // Claims count months from the year 0, so that each has a month before it.
@@ -80,6 +81,29 @@ pub spec fn is_successor(events: [Event], title: TitleId, after: Int, until: Int
 pub spec fn bill_none_that_left(invoices: [Invoice], events: [Event]) -> Bool {
   every invoice in invoices {
     every line in invoice.lines { not has_left(events, line.title, january(invoice.year)) }
+  }
+}
+
+pub spec fn charge_only_grants(invoices: [Invoice], decisions: [Decision]) -> Bool {
+  every invoice in invoices {
+    invoice.allowance_used
+      == allowance_granted(decisions.filter(decision => decision.wish.year == invoice.year))
+  }
+}
+
+pub spec fn allowance_granted(decisions: [Decision]) -> Amount {
+  decisions.sum(decision => if decision.verdict is :granted(grant) {
+    grant.allowance_used
+  } else {
+    0
+  })
+}
+
+pub spec fn drop_none_that_left(decisions: [Decision], events: [Event]) -> Bool {
+  every decision in decisions {
+    if any title in decision.wish.drop { has_left(events, title, january(decision.wish.year)) } {
+      decision.verdict is :not_in_package(_)
+    }
   }
 }
 

@@ -109,6 +109,10 @@ pub fn Request.check(self) fails Problem {
     every event in @events { @contract.term().has(event.from.year) }
   }
 
+  claim if succeeds {
+    every wish in @wishes { @contract.term().has(wish.year) }
+  }
+
   var ids = Set<TitleId>()
   for title in @titles {
     if ids.has(title.id) { fail :repeated_id(title.id) }

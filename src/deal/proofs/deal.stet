@@ -6,6 +6,11 @@ spec fn Progress.has_played(self, request: Request, month: Int) -> Bool {
   @is_on_schedule(request, month)
     and identical(@deal.books(), after_month(request, month))
     and are_renewals(@invoices, @decisions, request)
+    and charge_only_grants(@invoices, @decisions)
+    and drop_none_that_left(@decisions, request.events)
+    and (every budget in @deal.plan.budgets {
+      if january(budget.year) > month { budget.allowance_used == 0 }
+    })
     and @deal.catalog.lists(request.titles)
     and knows_what_left(@deal.catalog, request.events, month)
     and bill_none_that_left(@invoices, request.events)
@@ -189,5 +194,38 @@ proof fn renewal_is_added(
     prove (earlier + decisions).filter(decision => decision.wish.year == other.year)
       == earlier.filter(decision => decision.wish.year == other.year)
     unfold is_renewal
+  }
+}
+
+proof fn all_are_answered(request: Request, invoices: [Invoice], decisions: [Decision]) {
+  require invoices.size == request.contract.years.size and are_yearly(request, invoices)
+  require are_renewals(invoices, decisions, request)
+  require every wish in request.wishes { request.contract.term().has(wish.year) }
+  claim every wish in request.wishes {
+    any decision in decisions { decision.wish == wish }
+  } by {
+    prove is_renewal(invoices[wish.year - request.contract.years[0].year], decisions, request)
+    prove wishes_in(request, wish.year).has(wish)
+    unfold is_renewal
+  }
+}
+
+proof fn charge_is_added(
+  invoices: [Invoice],
+  earlier: [Decision],
+  invoice: Invoice,
+  decisions: [Decision],
+) {
+  require charge_only_grants(invoices, earlier),
+    invoice.allowance_used == allowance_granted(decisions)
+  require every other in invoices { other.year < invoice.year }
+  require every decision in earlier { decision.wish.year < invoice.year }
+  require every decision in decisions { decision.wish.year == invoice.year }
+  claim charge_only_grants(invoices + [invoice], earlier + decisions)
+
+  prove (earlier + decisions).filter(decision => decision.wish.year == invoice.year) == decisions
+  prove every other in invoices {
+    (earlier + decisions).filter(decision => decision.wish.year == other.year)
+      == earlier.filter(decision => decision.wish.year == other.year)
   }
 }
