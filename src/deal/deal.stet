@@ -3,13 +3,14 @@
 part proofs/deal
 
 import time { YearMonth }
+import ./books { YearBooks }
 import ./catalog { Catalog }
 import ./money { Money }
 import ./plan { Plan }
 import ./promises {
-  are_rights, are_yearly, bill_none_that_left, charge_only_grants, drop_none_that_left,
-  allowance_granted, has_left, is_billed, is_fair, is_successor, january, first_month_of,
-  last_month_of, month_number, month_reported,
+  are_rights, are_yearly, bill_none_that_left, refund_only_fees, credited_in, charge_only_grants,
+  drop_none_that_left, allowance_granted, has_left, is_billed, is_fair, is_successor, january,
+  first_month_of, last_month_of, month_number, month_reported,
 }
 import ./replay {
   Books, after_month, are_renewals, as_signed, before_wishes, is_invoice_for, is_renewal, wishes_in,
@@ -52,6 +53,10 @@ pub fn adjust(request: Request) -> Statement fails Problem {
 
   claim if succeeds { charge_only_grants(result.invoices, result.decisions) }
   claim if succeeds { drop_none_that_left(result.decisions, request.events) }
+
+  // We're never credited more for a year than its titles cost, and the statement's totals add up.
+  claim if succeeds { refund_only_fees(result.credits, result.invoices) }
+  claim if succeeds { result.adds_up() }
 
   request.check()
   var progress = Progress.new(request)
@@ -115,7 +120,8 @@ fn Progress.play(edit self, request: Request, now: YearMonth, events: [Event]) f
   spec before = self
   spec month = month_number(now)
   if now.year > @deal.plan.this_year().year { @deal.plan.start_next_year() }
-  @credits += @deal.apply_all(events)
+  credits = @deal.apply_all(events)
+  @credits += credits
   proof losses_are_noted(before.deal.catalog, @deal.catalog, request.events, events, now)
   proof month_is_replayed(request, month)
   prove identical(events, request.events.filter(event => month_number(event.from) == month))
@@ -126,6 +132,8 @@ fn Progress.play(edit self, request: Request, now: YearMonth, events: [Event]) f
   prove @is_on_schedule(request, month) and @deal.plan.budgets[0].year == now.year
   prove is_accounted_for(@deal.plan, request, @invoices, month)
   prove are_continued(before.invoices, @invoices, month)
+  prove bill_none_that_left(@invoices, request.events)
+  proof credits_are_covered(before, credits, self, now)
   @deal.earn_volumes(edit @rights)
   proof earning_is_fair(
     before.rights, @rights, @deal.plan, request, before.invoices, @invoices, month,
@@ -181,6 +189,11 @@ fn Deal.new(request: Request) -> Deal fails Problem {
 fn Deal.apply_all(edit self, events: [Event]) -> List<Credit> fails Problem {
   claim if succeeds { identical(@books(), (old self).books().after_events(events)) }
   claim @plan.is_no_worse_than(old @plan)
+  claim if succeeds {
+    result.sum(credit => credit.amount) <= (old @plan).budgets[0].spend - @plan.budgets[0].spend
+      and every credit in result { events.has(credit.event) and credit.event.from.month > 1 }
+  }
+
   claim every title: TitleId {
     @catalog.journals.has(title) == (old @catalog).journals.has(title)
   }
@@ -202,6 +215,8 @@ fn Deal.apply_all(edit self, events: [Event]) -> List<Credit> fails Problem {
   var credits = List<Credit>()
   for at, event in events {
     invariant identical(@books(), (old self).books().after_events(events[..at]))
+    invariant credits.sum(credit => credit.amount)
+      <= (old @plan).budgets[0].spend - @plan.budgets[0].spend
 
     if @apply(event) is some(credit) { credits.push(credit) }
   }

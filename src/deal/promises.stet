@@ -4,7 +4,7 @@ import time { YearMonth }
 import ./money { Amount }
 import ./request { Change, Event, Request, TitleId }
 import ./rights { was_bought }
-import ./statement { Decision, Holding, Invoice }
+import ./statement { Credit, Decision, Holding, Invoice }
 import ./years { covers }
 
 // Claims count months from the year 0, so that each has a month before it.
@@ -105,6 +105,17 @@ pub spec fn drop_none_that_left(decisions: [Decision], events: [Event]) -> Bool 
       decision.verdict is :not_in_package(_)
     }
   }
+}
+
+pub spec fn refund_only_fees(credits: [Credit], invoices: [Invoice]) -> Bool {
+  (every invoice in invoices { credited_in(credits, invoice.year) <= invoice.title_fees })
+    and every credit in credits {
+      any invoice in invoices { invoice.year == credit.event.from.year }
+    }
+}
+
+pub spec fn credited_in(credits: [Credit], year: Int) -> Amount {
+  credits.sum(credit => if credit.event.from.year == year { credit.amount } else { 0 })
 }
 
 // By the end of `month` the title has been withdrawn, moved, made free or merged into another, and

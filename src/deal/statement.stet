@@ -22,6 +22,11 @@ pub data Statement {
 
 pub Statement is Json
 
+pub spec fn Statement.adds_up(self) -> Bool {
+  @future_fees == @invoices.sum(invoice => if invoice.is_paid { 0 } else { invoice.total })
+    and @total_credits == @credits.sum(credit => credit.amount)
+}
+
 // A year's bill, which is paid in advance in January.
 pub data Invoice {
   year: Year,

@@ -11,6 +11,7 @@ spec fn Progress.has_played(self, request: Request, month: Int) -> Bool {
     and (every budget in @deal.plan.budgets {
       if january(budget.year) > month { budget.allowance_used == 0 }
     })
+    and are_covered(@credits, @invoices, @deal.plan.budgets[0].books)
     and @deal.catalog.lists(request.titles)
     and knows_what_left(@deal.catalog, request.events, month)
     and bill_none_that_left(@invoices, request.events)
@@ -228,4 +229,91 @@ proof fn charge_is_added(
     (earlier + decisions).filter(decision => decision.wish.year == other.year)
       == earlier.filter(decision => decision.wish.year == other.year)
   }
+}
+
+// What's left of this year's fees hasn't been credited yet.
+spec fn are_covered(credits: [Credit], invoices: [Invoice], books: YearBooks) -> Bool {
+  opaque
+
+  claim if result { refund_only_fees(credits, invoices) }
+  claim if credits.size == 0 and invoices.size == 0 { result }
+
+  refund_only_fees(credits, invoices) and every invoice in invoices {
+    if invoice.year == books.year {
+      credited_in(credits, invoice.year) + books.spend <= invoice.title_fees
+    }
+  }
+}
+
+proof fn credits_are_covered(before: Progress, credits: [Credit], after: Progress, now: YearMonth) {
+  spec was = before.deal.plan.budgets[0].books
+  spec books = after.deal.plan.budgets[0].books
+
+  require are_covered(before.credits, before.invoices, was)
+  require identical(after.credits[..], before.credits + credits), books.year == now.year
+  require every credit in credits { credit.event.from == now and now.month > 1 }
+  require after.invoices.last() is some(invoice)
+    and invoice.year == now.year
+    and if now.month == 1 {
+      identical(after.invoices[..], before.invoices + [invoice])
+        and invoice.title_fees == books.spend
+        and every other in before.invoices { other.year < now.year }
+    } else {
+      identical(after.invoices, before.invoices)
+        and was.year == now.year
+        and credits.sum(credit => credit.amount) <= was.spend - books.spend
+    }
+
+  claim are_covered(after.credits, after.invoices, books)
+
+  if now.month == 1 {
+    year_starts_uncredited(
+      before.credits,
+      before.invoices,
+      was,
+      after.invoices[before.invoices.size],
+      books,
+    )
+  } else {
+    credits_stay_covered(before.credits, credits, after.invoices, was, books)
+  }
+}
+
+proof fn year_starts_uncredited(
+  credits: [Credit],
+  invoices: [Invoice],
+  before: YearBooks,
+  invoice: Invoice,
+  books: YearBooks,
+) {
+  require are_covered(credits, invoices, before)
+  require every other in invoices { other.year < invoice.year }
+  require invoice.year == books.year and invoice.title_fees == books.spend >= 0
+  claim are_covered(credits, invoices + [invoice], books)
+
+  prove credited_in(credits, invoice.year) == 0
+
+  unfold are_covered
+}
+
+proof fn credits_stay_covered(
+  earlier: [Credit],
+  credits: [Credit],
+  invoices: [Invoice],
+  before: YearBooks,
+  books: YearBooks,
+) {
+  require are_covered(earlier, invoices, before), before.year == books.year, books.spend >= 0
+  require any invoice in invoices { invoice.year == books.year }
+  require every credit in credits { credit.event.from.year == books.year }
+  require credits.sum(credit => credit.amount) <= before.spend - books.spend
+  claim are_covered(earlier + credits, invoices, books)
+
+  prove credited_in(credits, books.year) == credits.sum(credit => credit.amount)
+  prove every year: Int { year == books.year or credited_in(credits, year) == 0 }
+  prove every year: Int {
+    credited_in(earlier + credits, year) == credited_in(earlier, year) + credited_in(credits, year)
+  }
+
+  unfold are_covered
 }
