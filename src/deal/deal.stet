@@ -8,9 +8,10 @@ import ./catalog { Catalog }
 import ./money { Money }
 import ./plan { Plan }
 import ./promises {
-  are_rights, are_yearly, bill_none_that_left, refund_only_fees, credited_in, charge_only_grants,
-  drop_none_that_left, allowance_granted, has_left, is_billed, is_fair, is_successor, january,
-  first_month_of, last_month_of, month_number, month_reported,
+  are_rights, are_yearly, bill_none_that_left, cost_no_more, is_as_good_as_signed, has_swaps,
+  refund_only_fees, credited_in, charge_only_grants, drop_none_that_left, allowance_granted,
+  has_left, is_billed, is_fair, is_successor, january, first_month_of, last_month_of, month_number,
+  month_reported,
 }
 import ./replay {
   Books, after_month, are_renewals, as_signed, before_wishes, is_invoice_for, is_renewal, wishes_in,
@@ -53,6 +54,9 @@ pub fn adjust(request: Request) -> Statement fails Problem {
 
   claim if succeeds { charge_only_grants(result.invoices, result.decisions) }
   claim if succeeds { drop_none_that_left(result.decisions, request.events) }
+
+  // Nothing shrinks a year's allowance or raises its top-up, and only a swap can raise its fees.
+  claim if succeeds { cost_no_more(result.invoices, request) }
 
   // We're never credited more for a year than its titles cost, and the statement's totals add up.
   claim if succeeds { refund_only_fees(result.credits, result.invoices) }
@@ -155,6 +159,8 @@ fn Progress.renew(edit self, request: Request, year: Int) {
   proved require every budget in @deal.plan.budgets { budget.allowance_used == 0 }
   proved require drop_none_that_left(@decisions, request.events)
   proved require knows_what_left(@deal.catalog, request.events, january(year))
+  proved require cost_no_more(@invoices, request) and keeps_to_terms(@deal.plan, request)
+  claim cost_no_more(@invoices, request) and keeps_to_terms(@deal.plan, request)
   claim are_renewals(@invoices, @decisions, request)
   claim charge_only_grants(@invoices, @decisions)
   claim drop_none_that_left(@decisions, request.events)
@@ -274,6 +280,12 @@ fn Deal.decide_all(edit self, wishes: [Wish]) -> List<Decision> {
     == (old @plan).budgets[0].allowance_used + allowance_granted(result)
   claim @plan.budgets.size == (old @plan).budgets.size and every at in 1..@plan.budgets.size {
     @plan.budgets[at].allowance_used == (old @plan).budgets[at].allowance_used
+  }
+
+  claim every at, budget in @plan.budgets {
+    budget.allowance == (old @plan).budgets[at].allowance
+      and budget.under_minimum() <= (old @plan).budgets[at].under_minimum()
+      and (budget.spend <= (old @plan).budgets[at].spend or has_swaps(wishes))
   }
 
   claim every decision in result {

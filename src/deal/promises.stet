@@ -2,7 +2,8 @@
 
 import time { YearMonth }
 import ./money { Amount }
-import ./request { Change, Event, Request, TitleId }
+import ./replay { as_signed }
+import ./request { Change, Event, Request, TitleId, Wish }
 import ./rights { was_bought }
 import ./statement { Credit, Decision, Holding, Invoice }
 import ./years { covers }
@@ -105,6 +106,31 @@ pub spec fn drop_none_that_left(decisions: [Decision], events: [Event]) -> Bool 
       decision.verdict is :not_in_package(_)
     }
   }
+}
+
+pub spec fn cost_no_more(invoices: [Invoice], request: Request) -> Bool {
+  every invoice in invoices {
+    is_as_good_as_signed(
+      request, invoice.year, invoice.allowance, invoice.top_up, invoice.title_fees,
+    )
+  }
+}
+
+pub spec fn is_as_good_as_signed(
+  request: Request,
+  year: Int,
+  allowance: Amount,
+  top_up: Amount,
+  fees: Amount,
+) -> Bool {
+  signed = as_signed(request).years.get(year - request.contract.years[0].year) else return false
+  allowance == signed.allowance
+    and top_up <= max(signed.minimum - signed.spend, 0)
+    and (fees <= signed.spend or has_swaps(request.wishes))
+}
+
+pub spec fn has_swaps(wishes: [Wish]) -> Bool {
+  any wish in wishes { wish.add.size > 0 }
 }
 
 pub spec fn refund_only_fees(credits: [Credit], invoices: [Invoice]) -> Bool {

@@ -12,6 +12,8 @@ spec fn Progress.has_played(self, request: Request, month: Int) -> Bool {
       if january(budget.year) > month { budget.allowance_used == 0 }
     })
     and are_covered(@credits, @invoices, @deal.plan.budgets[0].books)
+    and cost_no_more(@invoices, request)
+    and keeps_to_terms(@deal.plan, request)
     and @deal.catalog.lists(request.titles)
     and knows_what_left(@deal.catalog, request.events, month)
     and bill_none_that_left(@invoices, request.events)
@@ -316,4 +318,16 @@ proof fn credits_stay_covered(
   }
 
   unfold are_covered
+}
+
+spec fn keeps_to_terms(plan: Plan, request: Request) -> Bool {
+  every budget in plan.budgets {
+    is_as_good_as_signed(
+      request,
+      budget.year,
+      budget.allowance,
+      budget.under_minimum(),
+      budget.spend,
+    )
+  }
 }
