@@ -1,5 +1,7 @@
 // These tests run the real main on a simulated machine.
+import random
 import server/scenarios { CommandResult, run_command, start_command }
+import ./deal/random_deals { random_deal }
 import ./deal/statement { Statement }
 
 const small_deal = """
@@ -23,6 +25,15 @@ test "a deal is read from a file or from standard input" with scenarios {
     result = run_command("small.json --json")
     expect json.decode<Statement>(result.stdout).future_fees == 104.50
     expect run_command("--json", input: small_deal) == result
+  })
+}
+
+test "the JSON is the whole of the library's statement" (seed: u64) with scenarios {
+  var rng = random.new(seed)
+  request = random_deal(edit rng)
+  with_tool(() => {
+    result = run_command("--json", input: json.encode(request))
+    expect json.decode_strict<Statement>(result.stdout) == deal.adjust(request)
   })
 }
 

@@ -1,5 +1,5 @@
 import ./deal { adjust }
-import ./request { Wish }
+import ./request { Change, Wish }
 import ./samples { event, permanent, sample, totals, with_events }
 import ./verdict { Grant, Obstacle }
 
@@ -59,6 +59,27 @@ test "a merger into another publisher's title ends the subscription" {
   expect statement.total_credits == 150
   expect totals(statement) == [2100, 1980, 2178]
   expect permanent(statement.holdings_at_end)[2..] == ["coral 2025"]
+}
+
+test "a merger into a title that has left doesn't put it back on the invoice" {
+  exit: Change = each(:withdrawn, :moved_to("Harbor Press"), :free, :free_back_to(2020))
+  statement = adjust(with_events([
+    event("2025-07", "birds", exit),
+    event(each("2025-07", "2026-01"), "coral", :merged_into("birds")),
+  ]))
+
+  expect totals(statement) == [2100, 1320, 1452]
+  expect statement.invoices[1].lines.map(line => line.title) == ["algae"]
+  expect permanent(statement.holdings_at_end)[1..] == ["birds 2020-2025", "coral 2025"]
+}
+
+test "a merger into a title that we canceled brings it back, at the fee that we were paying" {
+  var request = with_events([event("2026-07", "coral", :merged_into("birds"))])
+  request.wishes = [Wish { year: 2025, drop: ["birds"] }]
+  statement = adjust(request)
+  expect totals(statement) == [1500, 1650, 1815]
+  expect statement.invoices[2].lines.map(line => line.title) == ["algae", "birds"]
+  expect permanent(statement.holdings_at_end)[1] == "birds 2020-2024 2026-2027"
 }
 
 test "a successor is credited and canceled at the fee that it inherited" {
