@@ -100,9 +100,6 @@ proof fn one_more_title(years: [Terms], titles: [Title], row: Int) {
     signed_fees(years, titles[..row + 1]),
     if title.status is :subscribed { fees.with_entry(title.id, price) } else { fees },
   )
-
-  unfold price_list
-  unfold signed_fees
 }
 
 pub fn Plan.this_year(self) -> read Budget { @budgets[0] }

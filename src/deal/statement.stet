@@ -123,7 +123,5 @@ proof fn fees_add_up(rows: [MapEntry<TitleId, Money>], fees: SpecMap<TitleId, Mo
     others = fees.without(last.key)
     earlier = rows[..rows.size - 1]
     fees_add_up(earlier, others)
-    prove earlier.sum(row => fees.get(row.key) else 0)
-      == earlier.sum(row => others.get(row.key) else 0)
   }
 }

@@ -55,17 +55,6 @@ spec fn are_continued(earlier: [Invoice], invoices: [Invoice], month: Int) -> Bo
     and every at in earlier.size..invoices.size { january(invoices[at].year) >= month }
 }
 
-proof fn past_bills_stand(earlier: [Invoice], invoices: [Invoice], month: Int) {
-  require are_continued(earlier, invoices, month)
-  claim every title: TitleId {
-    every year: Int {
-      if january(year) < month {
-        is_billed(invoices, title, year) == is_billed(earlier, title, year)
-      }
-    }
-  }
-}
-
 proof fn past_rights_stand(
   holdings: [Holding],
   request: Request,
@@ -78,9 +67,6 @@ proof fn past_rights_stand(
       and are_rights(holdings, request, earlier, month_reported(request)) {
     are_rights(holdings, request, invoices, month_reported(request))
   }
-
-  past_bills_stand(earlier, invoices, month)
-  unfold are_rights
 }
 
 proof fn earning_is_fair(
@@ -112,9 +98,6 @@ proof fn earning_is_fair(
   }
 
   claim is_settled(rights, request, invoices, month)
-
-  past_bills_stand(earlier, invoices, month)
-  unfold is_settled
 }
 
 spec fn knows_what_left(catalog: Catalog, events: [Event], month: Int) -> Bool {
@@ -140,14 +123,10 @@ proof fn losses_are_noted(
   }
 
   claim knows_what_left(catalog, all, month_number(now))
-
-  unfold has_left
 }
 
 proof fn starts_as_signed(request: Request) {
   claim identical(after_month(request, first_month_of(request) - 1), as_signed(request))
-
-  unfold after_month
 }
 
 proof fn month_is_replayed(request: Request, month: Int) {
@@ -168,9 +147,6 @@ proof fn month_is_replayed(request: Request, month: Int) {
       before_wishes(request, month)
     },
   )
-
-  unfold after_month
-  unfold before_wishes
 }
 
 proof fn renewal_is_added(
@@ -190,13 +166,9 @@ proof fn renewal_is_added(
 
   claim are_renewals(invoices + [invoice], earlier + decisions, request)
 
-  prove every decision in decisions { decision.wish.year == invoice.year }
-  prove (earlier + decisions).filter(decision => decision.wish.year == invoice.year) == decisions
-  prove is_renewal(invoice, earlier + decisions, request) by { unfold is_renewal }
   prove every other in invoices { is_renewal(other, earlier + decisions, request) } by {
     prove (earlier + decisions).filter(decision => decision.wish.year == other.year)
       == earlier.filter(decision => decision.wish.year == other.year)
-    unfold is_renewal
   }
 }
 
@@ -209,7 +181,6 @@ proof fn all_are_answered(request: Request, invoices: [Invoice], decisions: [Dec
   } by {
     prove is_renewal(invoices[wish.year - request.contract.years[0].year], decisions, request)
     prove wishes_in(request, wish.year).has(wish)
-    unfold is_renewal
   }
 }
 
@@ -225,12 +196,6 @@ proof fn charge_is_added(
   require every decision in earlier { decision.wish.year < invoice.year }
   require every decision in decisions { decision.wish.year == invoice.year }
   claim charge_only_grants(invoices + [invoice], earlier + decisions)
-
-  prove (earlier + decisions).filter(decision => decision.wish.year == invoice.year) == decisions
-  prove every other in invoices {
-    (earlier + decisions).filter(decision => decision.wish.year == other.year)
-      == earlier.filter(decision => decision.wish.year == other.year)
-  }
 }
 
 // What's left of this year's fees hasn't been credited yet.
@@ -267,57 +232,6 @@ proof fn credits_are_covered(before: Progress, credits: [Credit], after: Progres
     }
 
   claim are_covered(after.credits, after.invoices, books)
-
-  if now.month == 1 {
-    year_starts_uncredited(
-      before.credits,
-      before.invoices,
-      was,
-      after.invoices[before.invoices.size],
-      books,
-    )
-  } else {
-    credits_stay_covered(before.credits, credits, after.invoices, was, books)
-  }
-}
-
-proof fn year_starts_uncredited(
-  credits: [Credit],
-  invoices: [Invoice],
-  before: YearBooks,
-  invoice: Invoice,
-  books: YearBooks,
-) {
-  require are_covered(credits, invoices, before)
-  require every other in invoices { other.year < invoice.year }
-  require invoice.year == books.year and invoice.title_fees == books.spend >= 0
-  claim are_covered(credits, invoices + [invoice], books)
-
-  prove credited_in(credits, invoice.year) == 0
-
-  unfold are_covered
-}
-
-proof fn credits_stay_covered(
-  earlier: [Credit],
-  credits: [Credit],
-  invoices: [Invoice],
-  before: YearBooks,
-  books: YearBooks,
-) {
-  require are_covered(earlier, invoices, before), before.year == books.year, books.spend >= 0
-  require any invoice in invoices { invoice.year == books.year }
-  require every credit in credits { credit.event.from.year == books.year }
-  require credits.sum(credit => credit.amount) <= before.spend - books.spend
-  claim are_covered(earlier + credits, invoices, books)
-
-  prove credited_in(credits, books.year) == credits.sum(credit => credit.amount)
-  prove every year: Int { year == books.year or credited_in(credits, year) == 0 }
-  prove every year: Int {
-    credited_in(earlier + credits, year) == credited_in(earlier, year) + credited_in(credits, year)
-  }
-
-  unfold are_covered
 }
 
 spec fn keeps_to_terms(plan: Plan, request: Request) -> Bool {
