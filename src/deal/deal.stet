@@ -8,10 +8,10 @@ import ./catalog { Catalog }
 import ./money { Money }
 import ./plan { Plan }
 import ./promises {
-  are_rights, are_yearly, bill_none_that_left, cost_no_more, is_as_good_as_signed, has_swaps,
-  refund_only_fees, credited_in, charge_only_grants, drop_none_that_left, allowance_granted,
-  has_left, is_billed, is_fair, is_successor, january, first_month_of, last_month_of, month_number,
-  month_reported,
+  allowance_granted, are_rights, are_yearly, bill_none_that_left, charge_only_grants, cost_no_more,
+  credited_in, drop_none_that_left, first_month_of, has_left, has_swaps, is_as_good_as_signed,
+  is_billed, is_fair, is_successor, january, last_month_of, month_number, month_reported,
+  refund_only_fees,
 }
 import ./replay {
   Books, after_month, are_renewals, as_signed, before_wishes, is_invoice_for, is_renewal, wishes_in,
@@ -103,9 +103,7 @@ type Progress {
 fn Progress.new(request: Request) -> Progress fails Problem {
   proved require have_own_ids(request.titles)
   proved require every event in request.events { request.contract.term().has(event.from.year) }
-  claim if succeeds {
-    result.has_played(request, january(request.contract.years[0].year) - 1)
-  }
+  claim if succeeds { result.has_played(request, first_month_of(request) - 1) }
 
   deal = Deal.new(request)
   proof starts_as_signed(request)
@@ -130,40 +128,37 @@ fn Progress.play(edit self, request: Request, now: YearMonth, events: [Event]) f
   proof month_is_replayed(request, month)
   prove identical(events, request.events.filter(event => month_number(event.from) == month))
   prove identical(@deal.books(), before_wishes(request, month))
+
   if now.month == 1 { @renew(request, now.year) }
   prove identical(@deal.books(), after_month(request, month))
-
   prove @is_on_schedule(request, month) and @deal.plan.budgets[0].year == now.year
   prove is_accounted_for(@deal.plan, request, @invoices, month)
   prove are_continued(before.invoices, @invoices, month)
   prove bill_none_that_left(@invoices, request.events)
   proof credits_are_covered(before, credits, self, now)
+
   @deal.earn_volumes(edit @rights)
   proof earning_is_fair(
     before.rights, @rights, @deal.plan, request, before.invoices, @invoices, month,
   )
   proof past_rights_stand(@holdings, request, before.invoices, @invoices, month)
+
   @deal.catalog.open_free_volumes(Year(now.year))
   last_month = YearMonth { year: request.contract.term().last, month: 12 }
   prove (now == min(request.as_of, last_month)) == (month == month_reported(request))
   if now == min(request.as_of, last_month) { @holdings = @deal.holdings(@rights) }
 }
 
+// Tries the year's wishes, and bills the package that they leave.
 fn Progress.renew(edit self, request: Request, year: Int) {
-  proved require identical(@deal.books(), before_wishes(request, january(year)))
   proved require year == @deal.plan.budgets[0].year
-  proved require year == request.contract.years[0].year + @invoices.size
-  proved require are_renewals(@invoices, @decisions, request)
   proved require every invoice in @invoices { invoice.year < year }
-  proved require charge_only_grants(@invoices, @decisions)
   proved require every budget in @deal.plan.budgets { budget.allowance_used == 0 }
-  proved require drop_none_that_left(@decisions, request.events)
+  proved require identical(@deal.books(), before_wishes(request, january(year)))
   proved require knows_what_left(@deal.catalog, request.events, january(year))
-  proved require cost_no_more(@invoices, request) and keeps_to_terms(@deal.plan, request)
-  claim cost_no_more(@invoices, request) and keeps_to_terms(@deal.plan, request)
-  claim are_renewals(@invoices, @decisions, request)
-  claim charge_only_grants(@invoices, @decisions)
-  claim drop_none_that_left(@decisions, request.events)
+  proved require @has_renewed_fairly(request)
+
+  claim @has_renewed_fairly(request)
   claim every at in 1..@deal.plan.budgets.size { @deal.plan.budgets[at].allowance_used == 0 }
   claim identical(@deal.books(), (old @deal).books().after_wishes(wishes_in(request, year)))
 

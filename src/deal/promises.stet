@@ -85,6 +85,7 @@ pub spec fn bill_none_that_left(invoices: [Invoice], events: [Event]) -> Bool {
   }
 }
 
+// What an invoice shows as used is what its year's granted wishes say that they used.
 pub spec fn charge_only_grants(invoices: [Invoice], decisions: [Decision]) -> Bool {
   every invoice in invoices {
     invoice.allowance_used
@@ -116,6 +117,7 @@ pub spec fn cost_no_more(invoices: [Invoice], request: Request) -> Bool {
   }
 }
 
+// Compares a year's figures with what they'd be if there were no events and no wishes.
 pub spec fn is_as_good_as_signed(
   request: Request,
   year: Int,
@@ -133,6 +135,7 @@ pub spec fn has_swaps(wishes: [Wish]) -> Bool {
   any wish in wishes { wish.add.size > 0 }
 }
 
+// Each credit belongs to an invoiced year, whose titles' fees cover all of its credits.
 pub spec fn refund_only_fees(credits: [Credit], invoices: [Invoice]) -> Bool {
   (every invoice in invoices { credited_in(credits, invoice.year) <= invoice.title_fees })
     and every credit in credits {

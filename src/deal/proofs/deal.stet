@@ -5,15 +5,11 @@ part of deal
 spec fn Progress.has_played(self, request: Request, month: Int) -> Bool {
   @is_on_schedule(request, month)
     and identical(@deal.books(), after_month(request, month))
-    and are_renewals(@invoices, @decisions, request)
-    and charge_only_grants(@invoices, @decisions)
-    and drop_none_that_left(@decisions, request.events)
+    and @has_renewed_fairly(request)
     and (every budget in @deal.plan.budgets {
       if january(budget.year) > month { budget.allowance_used == 0 }
     })
     and are_covered(@credits, @invoices, @deal.plan.budgets[0].books)
-    and cost_no_more(@invoices, request)
-    and keeps_to_terms(@deal.plan, request)
     and @deal.catalog.lists(request.titles)
     and knows_what_left(@deal.catalog, request.events, month)
     and bill_none_that_left(@invoices, request.events)
@@ -30,6 +26,22 @@ spec fn Progress.is_on_schedule(self, request: Request, month: Int) -> Bool {
     and month >= january(first) - 1
     and @deal.plan.budgets[0].year == first + max(@invoices.size - 1, 0)
     and are_yearly(request, @invoices)
+}
+
+spec fn Progress.has_renewed_fairly(self, request: Request) -> Bool {
+  are_renewals(@invoices, @decisions, request)
+    and charge_only_grants(@invoices, @decisions)
+    and drop_none_that_left(@decisions, request.events)
+    and cost_no_more(@invoices, request)
+    and every budget in @deal.plan.budgets {
+      is_as_good_as_signed(
+        request,
+        budget.year,
+        budget.allowance,
+        budget.under_minimum(),
+        budget.spend,
+      )
+    }
 }
 
 spec fn is_settled(rights: Rights, request: Request, invoices: [Invoice], month: Int) -> Bool {
@@ -125,6 +137,7 @@ proof fn losses_are_noted(
   claim knows_what_left(catalog, all, month_number(now))
 }
 
+// The replay is opaque, which keeps the proofs quick. These two lemmas open it a step at a time.
 proof fn starts_as_signed(request: Request) {
   claim identical(after_month(request, first_month_of(request) - 1), as_signed(request))
 }
@@ -198,7 +211,7 @@ proof fn charge_is_added(
   claim charge_only_grants(invoices + [invoice], earlier + decisions)
 }
 
-// What's left of this year's fees hasn't been credited yet.
+// This year's invoice covers both its credits so far and the fees that could still be credited.
 spec fn are_covered(credits: [Credit], invoices: [Invoice], books: YearBooks) -> Bool {
   opaque
 
@@ -232,16 +245,4 @@ proof fn credits_are_covered(before: Progress, credits: [Credit], after: Progres
     }
 
   claim are_covered(after.credits, after.invoices, books)
-}
-
-spec fn keeps_to_terms(plan: Plan, request: Request) -> Bool {
-  every budget in plan.budgets {
-    is_as_good_as_signed(
-      request,
-      budget.year,
-      budget.allowance,
-      budget.under_minimum(),
-      budget.spend,
-    )
-  }
 }
