@@ -56,7 +56,7 @@ pub fn Catalog.new(titles: [Title]) -> Catalog {
   }
 }
 
-pub table at_start(status: StartingStatus) -> Availability {
+table at_start(status: StartingStatus) -> Availability {
   :subscribed or :offered => :on_offer
   :upcoming               => :upcoming
   :elsewhere              => :elsewhere

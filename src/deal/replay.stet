@@ -2,7 +2,7 @@
 // was tried on, which the statement doesn't show. None of this runs.
 
 import ./books { YearBooks, after_grant, are_shortfalls, signed_year }
-import ./catalog { Availability, at_start }
+import ./catalog { Availability }
 import ./money { Amount }
 import ./promises { first_month_of, january, month_number }
 import ./request { Event, Request, Title, TitleId, Wish, have_own_ids }
@@ -150,11 +150,19 @@ pub spec fn standing_at_start(titles: [Title]) -> Standing {
   }
 
   claim if have_own_ids(titles) {
-    every title in titles { result.get(title.id) == at_start(title.status) }
+    every title in titles { result.get(title.id) == first_standing(title) }
   }
 
   last = titles.last() else return SpecMap<TitleId, Availability>()
-  standing_at_start(titles[..titles.size - 1]).with_entry(last.id, at_start(last.status))
+  standing_at_start(titles[..titles.size - 1]).with_entry(last.id, first_standing(last))
+}
+
+spec fn first_standing(title: Title) -> Availability {
+  match title.status {
+    :subscribed | :offered => :on_offer
+    :upcoming => :upcoming
+    :elsewhere => :elsewhere
+  }
 }
 
 pub spec fn as_signed(request: Request) -> Books {
