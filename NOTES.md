@@ -39,7 +39,8 @@ SPEC.md leaves these open. Each has the answer that the program gives today.
   for events after `as_of` are included. An event in January earns none, since it precedes the bill.
 - What a merger saves lowers the minimum spend, as a withdrawal does.
 - A merger into a title that's free, withdrawn or another publisher's ends the subscription. A merger
-  into an upcoming title puts that title on offer.
+  into an upcoming title puts that title on offer. A merger into a title that we canceled brings
+  that title back into the package, for no more than we were paying for the one that merged.
 - A subscription gives only the volumes that it pays for, and no loan of older ones.
 - Free years are readable but not permanent. They're listed up to the month reported on, and stop
   growing if the title later leaves or merges.
