@@ -193,7 +193,6 @@ proof fn all_are_answered(request: Request, invoices: [Invoice], decisions: [Dec
     any decision in decisions { decision.wish == wish }
   } by {
     prove is_renewal(invoices[wish.year - request.contract.years[0].year], decisions, request)
-    prove wishes_in(request, wish.year).has(wish)
   }
 }
 
