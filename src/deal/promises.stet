@@ -28,6 +28,7 @@ pub spec fn are_yearly(request: Request, invoices: [Invoice]) -> Bool {
     invoice.year == request.contract.years[0].year + at
       and invoice.is_paid == (invoice.year <= request.as_of.year)
       and invoice.is_within_terms()
+      and invoice.title_fees == invoice.lines.sum(line => line.fee)
   }
 }
 
