@@ -28,6 +28,14 @@ test "the free years stop when the title leaves" {
   expect years_of(statement.holdings_at_end[3]) == ["", "2025-2026", "2025-2026"]
 }
 
+test "a title that's opened as it leaves has only its older volumes free" {
+  statement = adjust(with_events([
+    event("2026-01", "coral", :free_back_to(2020)),
+    event("2026-01", "coral", :moved_to("Other Press")),
+  ]))
+  expect years_of(statement.holdings[2]) == ["2025", "2020-2025", "2020-2025"]
+}
+
 test "the older volumes can't begin after the event" {
   expect adjust(with_events([
     event("2025-07", "algae", :free_back_to(2026)),
