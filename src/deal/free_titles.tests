@@ -1,4 +1,6 @@
+import time { YearMonth }
 import ./deal { adjust }
+import ./request { Change, Request }
 import ./samples { event, totals, with_events, written }
 import ./statement { Holding }
 
@@ -34,6 +36,40 @@ test "a title that's opened as it leaves has only its older volumes free" {
     event("2026-01", "coral", :moved_to("Other Press")),
   ]))
   expect years_of(statement.holdings[2]) == ["2025", "2020-2025", "2020-2025"]
+}
+
+// Whether the desk would be told that coral is free, if it asked in each month of the year.
+fn is_coral_ever_free(request: Request, year: Int) -> Bool {
+  List
+    .filled_by(12, at => YearMonth { year, month: at + 1 })
+    .any(as_of => adjust(Request { ..request, as_of }).holdings[2].availability is :free)
+}
+
+test "a volume is free just if its title was free that year, or it was opened in a later one" {
+  first = each(2020, 2025, 2026)
+  opening: Change = if first == 2026 {
+    each(:free, :free_back_to(2026))
+  } else {
+    :free_back_to(first)
+  }
+
+  next: Change =
+    each(:withdrawn, :moved_to("Other Press"), :merged_into("algae"), :renamed_to("Reefs"), :free)
+
+  (opened, changed) = each(
+    ("2026-01", "2026-01"),
+    ("2026-01", "2026-02"),
+    ("2026-12", "2026-12"),
+    ("2026-12", "2027-01"),
+    ("2026-12", "2027-02"),
+  )
+
+  request = with_events([event(opened, "coral", opening), event(changed, "coral", next)])
+  free = adjust(request).holdings_at_end[2].free
+  for year in 2019..=2027 {
+    expect free.any(span => span.has(year))
+      == (first <= year < 2026 or is_coral_ever_free(request, year))
+  }
 }
 
 test "the older volumes can't begin after the event" {
