@@ -43,7 +43,8 @@ SPEC.md leaves these open. Each has the answer that the program gives today.
   that title back into the package, for no more than we were paying for the one that merged.
 - A subscription gives only the volumes that it pays for, and no loan of older ones.
 - Free years are readable but not permanent. They're listed up to the month reported on, and stop
-  growing if the title later leaves or merges.
+  growing if the title later leaves or merges. If it does so in the very month that it became free,
+  that year isn't free, but the older volumes that `free_back_to` opened are.
 - The events of one month happen in the order listed.
 - These are mistakes that reject the whole deal: an unknown field or id, a repeated id, a wish that
   drops nothing or names a title twice, a date outside the contract (other than `as_of` and volume

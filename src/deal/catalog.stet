@@ -99,7 +99,10 @@ pub fn Catalog.apply(edit self, event: Event) fails Problem {
     :free => journal.availability = :free
     :free_back_to(first) => {
       journal.availability = :free
-      journal.free.add(Span { first, last: Year(event.from.year) })
+
+      // This year's volume is left to `open_free_volumes`, since the title may leave this month.
+      last = event.from.year - 1
+      if first <= last { journal.free.add(Span { first, last: Year(last) }) }
     }
     :renamed_to(name) => if name != journal.name {
       journal.former_names.push(replace(edit journal.name, name))

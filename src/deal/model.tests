@@ -76,9 +76,7 @@ fn Model.apply(edit self, event: Event) {
       @rows[event.title] = Row { ..@rows[event.title], is_sold: true, is_upcoming: false }
       return
     }
-    :free_back_to(first) => for year in first..=event.from.year {
-      @rows[event.title].free.add(year)
-    }
+    :free_back_to(first) => for year in first..event.from.year { @rows[event.title].free.add(year) }
     :merged_into(successor) => {
       edit heir = @rows[successor]
       if heir.is_upcoming { heir = Row { ..heir, is_sold: true, is_upcoming: false } }
