@@ -2,7 +2,7 @@ import json
 import random
 import ./deal/deal
 import ./deal/random_deals { random_deal }
-import ./deal/request { Request, Wish }
+import ./deal/request { Request, Title, TitleId, Wish }
 import ./deal/samples { event, month, sample, with_events }
 import ./deal/verdict { Excess, Obstacle }
 
@@ -108,6 +108,16 @@ test "a wish names every title that it drops and adds" {
 
   expect column(request, "WISHES", "Wish")
     == ["cancel algae, birds, coral", "swap coral, birds for ferns, dunes"]
+}
+
+test "a wish of many titles doesn't widen the other wishes' lines" {
+  var request = sample()
+  ids = List.filled_by(200, at => TitleId("1234-{at.zero_pad(4)}"))
+  request.titles += ids.map(id => Title { id, name: "Newsletter", price: 1 })
+  request.wishes = [Wish { year: 2025, drop: ids }, Wish { year: 2025, drop: ["coral"] }]
+  lines = write(deal.adjust(request)).lines()
+  expect lines.count(line => line == "2025  cancel coral  granted, using 300.00 of the allowance")
+    == 1
 }
 
 fn amount_in(cell: Str) -> Amount {
