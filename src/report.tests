@@ -120,6 +120,41 @@ test "a wish of many titles doesn't widen the other wishes' lines" {
     == 1
 }
 
+test "nothing that the desk can make long fills the report with spaces" {
+  var request = with_events([event("2025-03", "coral", :withdrawn)])
+  request.wishes = [Wish { year: 2027, drop: ["birds"] }]
+  long = "x".repeat(1000)
+  match each("name", "id", "publisher", "former names", "volumes") {
+    "name" => request.titles[0].name = long
+    "id" => {
+      request.titles[0].id = long
+      request.wishes.push(Wish { year: 2026, drop: [long] })
+    }
+    "publisher" => request.events.push(event("2025-07", "algae", :moved_to(long)))
+    "former names" => for at in 0..200 {
+      request.events.push(event("2025-07", "algae", :renamed_to("Algae {at}")))
+    }
+    else => for year in 1600..2000 by 2 {
+      request.titles[0].owned.push(Span { first: year, last: year })
+    }
+  }
+
+  statement = deal.adjust(request)
+  report = write(statement)
+  expect report.count(" ".repeat(200)) == 0
+
+  // Nothing is cut short or left out to save room.
+  expect rows_under("CREDITS", report).map(row => amount_in(row["Amount"]))
+    == statement.credits.map(credit => Amount(credit.amount))
+  expect rows_under("WISHES", report).map(row => row["Wish"])
+    == statement.decisions.map(decision => what_was_asked(decision.wish))
+  expect rows_under("READING", report)
+      .map(row => (row["Id"], row["Journal"], spans_in(row["Readable"])))
+    == statement.holdings.map(
+      holding => (Text(holding.title), full_name(holding), holding.readable)
+    )
+}
+
 fn amount_in(cell: Str) -> Amount {
   json.decode<Amount>(cell.replace(",", "")) catch _ { panic("that's an amount") }
 }
