@@ -139,7 +139,26 @@ fn years(spans: [Span]) -> Text {
 
 fn figure(amount: Amount) -> Text { amount.text().with_commas() }
 
+// A row with an overlong cell is laid out alone, or every other row would be padded to match it.
 // format_table also replaces any control characters in the desk's names.
 fn columns(take headings: List<Text>, rows: [List<Text>], alignments: [Align] = []) -> Text {
-  if rows.is_empty() { "None.\n" } else { unicode.format_table([headings] + rows, alignments) }
+  if rows.is_empty() { return "None.\n" }
+
+  aligned = unicode.format_table([headings] + rows.filter(row => fits_columns(row)), alignments)
+  lines = aligned.lines()
+  var text = "{lines[0]}\n", next = 1
+  for row in rows {
+    if fits_columns(row) {
+      text.add("{lines[next]}\n")
+      next += 1
+    } else {
+      text.add(unicode.format_table([row], alignments))
+    }
+  }
+
+  text
 }
+
+const max_column_chars = 100
+
+fn fits_columns(row: [Text]) -> Bool { row.all(cell => cell.char_count() <= max_column_chars) }
