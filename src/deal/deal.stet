@@ -14,7 +14,8 @@ import ./promises {
   refund_only_fees,
 }
 import ./replay {
-  Books, after_month, are_renewals, as_signed, before_wishes, is_invoice_for, is_renewal, wishes_in,
+  Books, after_month, are_renewals, as_signed, before_wishes, credits_until, is_invoice_for,
+  is_renewal, wishes_in,
 }
 import ./request { Event, Problem, Request, TitleId, Wish, have_own_ids }
 import ./rights { Rights }
@@ -41,8 +42,11 @@ pub fn adjust(request: Request) -> Statement fails Problem {
   // A title that the publisher has taken out stays off the bill, whatever is swapped or merged.
   claim if succeeds { bill_none_that_left(result.invoices, request.events) }
 
-  // Each invoice, and the answer to each wish, is what the plain rules give.
+  // Each invoice, the answer to each wish, and each credit is what the plain rules give.
   claim if succeeds { are_renewals(result.invoices, result.decisions, request) }
+  claim if succeeds {
+    identical(result.credits[..], credits_until(request, last_month_of(request)))
+  }
 
   // Every wish is answered. Only a granted one uses the allowance, and none is granted that drops a
   // title that has left.
@@ -128,6 +132,8 @@ fn Progress.play(edit self, request: Request, now: YearMonth, events: [Event]) f
   proof month_is_replayed(request, month)
   prove identical(events, request.events.filter(event => month_number(event.from) == month))
   prove identical(@deal.books(), before_wishes(request, month))
+  proof month_is_credited(request, month)
+  prove identical(@credits[..], credits_until(request, month))
 
   if now.month == 1 { @renew(request, now.year) }
   prove identical(@deal.books(), after_month(request, month))
@@ -189,6 +195,10 @@ fn Deal.new(request: Request) -> Deal fails Problem {
 
 fn Deal.apply_all(edit self, events: [Event]) -> List<Credit> fails Problem {
   claim if succeeds { identical(@books(), (old self).books().after_events(events)) }
+  claim if succeeds {
+    identical(result[..], (old self).books().credits_for(events))
+  }
+
   claim @plan.is_no_worse_than(old @plan)
   claim if succeeds {
     result.sum(credit => credit.amount) <= (old @plan).budgets[0].spend - @plan.budgets[0].spend
@@ -216,6 +226,7 @@ fn Deal.apply_all(edit self, events: [Event]) -> List<Credit> fails Problem {
   var credits = List<Credit>()
   for at, event in events {
     invariant identical(@books(), (old self).books().after_events(events[..at]))
+    invariant identical(credits[..], (old self).books().credits_for(events[..at]))
     invariant credits.sum(credit => credit.amount)
       <= (old @plan).budgets[0].spend - @plan.budgets[0].spend
 
@@ -227,6 +238,7 @@ fn Deal.apply_all(edit self, events: [Event]) -> List<Credit> fails Problem {
 
 fn Deal.apply(edit self, event: Event) -> Credit? fails Problem {
   claim if succeeds { identical(@books(), (old self).books().after_event(event)) }
+  claim if succeeds { identical(result, (old self).books().credit_for(event)) }
   claim @plan.is_no_worse_than(old @plan)
   claim if succeeds and event.change is :withdrawn | :moved_to(_) | :free | :free_back_to(_) {
     @plan.never_bills(event.title)

@@ -26,6 +26,11 @@ pub spec fn share_at_most(whole: Amount, portion: Portion) -> Amount {
   Amount.units(whole.units * portion.units / 1_000_000)
 }
 
+// So many months' worth of a year's fee, to the nearest cent, with halves going up.
+pub spec fn twelfths(fee: Amount, months: Int) -> Amount {
+  Amount.units((fee.units * months + 6) / 12)
+}
+
 // Returns the price after an increase, to the nearest cent, or none if it's too large.
 pub fn raised(price: Money, increase: Percent) -> Money? {
   claim if result is some(higher) { higher == price + share(price, increase) }
@@ -44,6 +49,7 @@ pub fn portion_of(whole: Money, portion: Portion) -> Money {
 
 // The part of a year's fee that pays for `month` and the months after it, to the nearest cent.
 pub fn rest_of_year(fee: Money, month: Month) -> Money {
+  claim result == twelfths(fee, 13 - month)
   claim result <= fee
 
   Amount(fee).mul_div(13 - month, 12, :half_up) else never

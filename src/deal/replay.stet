@@ -3,10 +3,10 @@
 
 import ./books { YearBooks, after_grant, are_shortfalls, signed_year }
 import ./catalog { Availability }
-import ./money { Amount }
+import ./money { Amount, Money, twelfths }
 import ./promises { first_month_of, january, month_number }
 import ./request { Event, Request, Title, TitleId, Wish, have_own_ids }
-import ./statement { Decision, Invoice }
+import ./statement { Credit, Decision, Invoice }
 import ./verdict { Verdict }
 
 pub spec data Books {
@@ -129,6 +129,24 @@ pub spec fn Books.after_events(self, events: [Event]) -> Books {
   @after_events(events[..events.size - 1]).after_event(last)
 }
 
+spec fn Books.spend(self) -> Amount {
+  if @years.first() is some(year) { year.spend } else { 0 }
+}
+
+// What an event takes off a year that's already billed comes back, for the months that are left.
+pub spec fn Books.credit_for(self, event: Event) -> Credit? {
+  lost = @spend() - @after_event(event).spend()
+  amount = try Money.of(twelfths(lost, 13 - event.from.month))
+  if event.from.month > 1 and amount > 0 { Credit { event, amount } } else { none }
+}
+
+pub spec fn Books.credits_for(self, events: [Event]) -> [Credit] {
+  last = events.last() else return []
+  earlier = events[..events.size - 1]
+  credits = @credits_for(earlier)
+  if @after_events(earlier).credit_for(last) is some(credit) { credits + [credit] } else { credits }
+}
+
 pub spec fn standing_after(standing: Standing, event: Event) -> Standing {
   match event.change {
     :withdrawn => standing.with_entry(event.title, :withdrawn)
@@ -194,6 +212,19 @@ pub spec fn before_wishes(request: Request, month: Int) -> Books {
   is_new_year = month % 12 == 0 and month > first_month_of(request) and books.years.size > 1
   current = if is_new_year { Books { ..books, years: books.years[1..] } } else { books }
   current.after_events(request.events.filter(event => month_number(event.from) == month))
+}
+
+// The credits of every month up to and including this one, in order.
+pub spec fn credits_until(request: Request, month: Int) -> [Credit] {
+  opaque
+
+  decreases max(month - first_month_of(request) + 1, 0)
+
+  if month < first_month_of(request) { return [] }
+  earlier = credits_until(request, month - 1)
+  if month % 12 == 0 { return earlier }
+  events = request.events.filter(event => month_number(event.from) == month)
+  earlier + after_month(request, month - 1).credits_for(events)
 }
 
 pub spec fn wishes_in(request: Request, year: Int) -> [Wish] {

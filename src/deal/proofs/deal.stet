@@ -9,6 +9,7 @@ spec fn Progress.has_played(self, request: Request, month: Int) -> Bool {
     and (every budget in @deal.plan.budgets {
       if january(budget.year) > month { budget.allowance_used == 0 }
     })
+    and identical(@credits[..], credits_until(request, month))
     and are_covered(@credits, @invoices, @deal.plan.budgets[0].books)
     and @deal.catalog.lists(request.titles)
     and knows_what_left(@deal.catalog, request.events, month)
@@ -137,9 +138,25 @@ proof fn losses_are_noted(
   claim knows_what_left(catalog, all, month_number(now))
 }
 
-// The replay is opaque, which keeps the proofs quick. These two lemmas open it a step at a time.
+// The replay is opaque, which keeps the proofs quick. These lemmas open it a step at a time.
 proof fn starts_as_signed(request: Request) {
   claim identical(after_month(request, first_month_of(request) - 1), as_signed(request))
+  claim credits_until(request, first_month_of(request) - 1).size == 0
+}
+
+proof fn month_is_credited(request: Request, month: Int) {
+  require month >= first_month_of(request)
+
+  spec earlier = credits_until(request, month - 1)
+  spec events = request.events.filter(event => month_number(event.from) == month)
+  claim identical(
+    credits_until(request, month),
+    if month % 12 == 0 {
+      earlier
+    } else {
+      earlier + after_month(request, month - 1).credits_for(events)
+    },
+  )
 }
 
 proof fn month_is_replayed(request: Request, month: Int) {
