@@ -41,3 +41,11 @@ test "a request with a mistake in its titles is rejected" {
   huge.titles[0].price_year = 2027
   expect adjust(huge) fails :prices_too_large
 }
+
+test "a title outside the package counts toward the limit on prices, since it could be swapped in" {
+  var request = sample()
+  edit title = request.titles[each(3..6)]
+  title.price = money.max_money
+  title.price_year = 2027
+  expect adjust(request) fails :prices_too_large
+}

@@ -123,6 +123,7 @@ test "a swap needs titles that are in the package, for titles that are on offer"
 
 test "a wish with a mistake in it is rejected" {
   expect adjust(wishing([swap_for(2025, "birds", "dune")])) fails :unknown_title("dune")
+  expect adjust(wishing([cancel(2025, "bird")])) fails :unknown_title("bird")
   expect adjust(wishing([cancel(2028, "birds")])) fails :outside_contract("birds", 2028)
   titles = each(`"drop":[]`, `"drop":["a","a"]`, `"drop":["a"],"add":["a"]`)
   expect json.decode<Wish>("\{\"year\":2025,{titles}}") fails json.Error { .. }

@@ -1,0 +1,54 @@
+// Puts one journal through every short run of events, whether or not it could have happened.
+
+import ./catalog { Availability }
+import ./deal { adjust }
+import ./request { Change, Name, StartingStatus }
+import ./samples { event, sample }
+
+const changes: List<Change> = [
+  :withdrawn,
+  :moved_to("Ebb"),
+  :moved_to("Flow"),
+  :arrived,
+  :free,
+  :free_back_to(2020),
+  :renamed_to("Reefs"),
+  :merged_into("algae"),
+]
+
+table shown_after(change: Change, before: Availability) -> Availability {
+  :withdrawn                | _ => :withdrawn
+  :moved_to(_)              | _ => :elsewhere
+  :arrived                  | _ => :on_offer
+  :free or :free_back_to(_) | _ => :free
+  :renamed_to(_)            | _ => before
+  :merged_into(_)           | _ => :merged
+}
+
+test "an event is rejected just if it can't have happened, and otherwise the journal shows it" {
+  var request = sample()
+  request.titles[2].status = each(StartingStatus.all)
+  for from in ["2025-03", "2026-01", "2026-01"] {
+    before = adjust(request).holdings[2]
+    change = each(changes)
+    request.events.push(event(from, "coral", change))
+    if before.availability is :merged {
+      expect adjust(request) fails :already_merged("coral", _)
+      return
+    }
+
+    if change is :arrived and before.availability is :on_offer | :free {
+      expect adjust(request) fails :already_with_publisher(_)
+      return
+    }
+
+    after = adjust(request).holdings[2]
+    expect after.availability == shown_after(change, before.availability)
+    expect after.is_in_package == (before.is_in_package and change is :renamed_to(_))
+    if change is :moved_to(publisher) { expect after.moved_to == publisher }
+
+    is_renamed = request.events.any(past => past.change is :renamed_to(_))
+    names: List<Name> = if is_renamed { ["Coral", "Reefs"] } else { ["Coral"] }
+    expect after.former_names + [after.name] == names
+  }
+}
