@@ -6,18 +6,30 @@ SPEC.md leaves these open. Each has the answer that the program gives today.
 1. **Does a title that's canceled in January, and withdrawn later that year, use the allowance?**
    Yes: it was the library that took it out. Otherwise, recording the withdrawal would change an
    invoice that's already paid. If the withdrawal is known in advance, leave the wish out.
+   This holds for an unpaid year too, and can get another wish refused. If SPEC.md's "never" covers
+   it, an event needs the date that it was announced, so that a wish after that date uses nothing.
 2. **Does the minimum spend fall when the publisher takes a title out?** Yes, by that title's fee in
    each remaining year. Otherwise the library would pay a top-up for the publisher's decision.
 3. **Does a swap use the allowance?** Only by the amount that it lowers that year's fees.
 4. **What if the list is under the minimum already?** The invoice is topped up to the minimum. A
    swap that doesn't lower the fees is still granted, since it isn't the cause of the breach.
+   The top-up stays even if the publisher takes every title out. It could shrink in proportion.
 5. **What does a merged journal cost?** Its own price, or what the library was paying for the titles
    that went into it, whichever is less.
 6. **Is a volume that was paid for only in part kept?** Yes. Rights are whole years, and one paid
    month earns the year. In the same way, a journal that's free for one month is free for that year.
+7. **What's shown for a month outside the contract?** After it, the journals as they were in its last
+   month, and before it, as they were signed. So years later a title is still "in the package", and
+   its free years stop at the contract's last. The report could say that the deal has ended instead.
+8. **Do free volumes stay readable once their journal is withdrawn or moved?** Yes, though the
+   publisher may close them. The cautious answer would list only the permanent years.
+9. **Does a merger into a title that we canceled bring it back?** Yes, for no more than we were paying
+   for the one that merged. It could end the subscription and earn a credit instead.
+10. **What if one of several titles in a wish has been withdrawn?** The whole wish is refused, so we
+    go on paying for the others until it's rewritten. They could be canceled without it instead.
 
 ## Rules that must always hold
-1. A title that the publisher withdraws never uses up our cancellation allowance.
+1. A title that the publisher has withdrawn never uses up our cancellation allowance (see question 1).
 2. We never lose a volume that we paid for, whatever is canceled, renamed or merged, and we're never
    told that we own a year that we don't.
 3. A swap or cancellation that would breach the minimum spend is refused, we're told the exact
@@ -39,12 +51,11 @@ SPEC.md leaves these open. Each has the answer that the program gives today.
   for events after `as_of` are included. An event in January earns none, since it precedes the bill.
 - What a merger saves lowers the minimum spend, as a withdrawal does.
 - A merger into a title that's free, withdrawn or another publisher's ends the subscription. A merger
-  into an upcoming title puts that title on offer. A merger into a title that we canceled brings
-  that title back into the package, for no more than we were paying for the one that merged.
+  into an upcoming title puts that title on offer.
 - A subscription gives only the volumes that it pays for, and no loan of older ones.
-- Free years are readable but not permanent. They're listed up to the month reported on, and stop
-  growing if the title later leaves or merges. If it does so in the very month that it became free,
-  that year isn't free, but the older volumes that `free_back_to` opened are.
+- Free years are readable but not permanent. They're listed up to the month reported on or the
+  contract's end, and stop growing if the title leaves or merges. If it does so in the very month that
+  it became free, that year isn't free, but the older volumes that `free_back_to` opened are.
 - The events of one month happen in the order listed.
 - These are mistakes that reject the whole deal: an unknown field or id, a repeated id, a wish that
   drops nothing or names a title twice, a date outside the contract (other than `as_of` and volume

@@ -51,7 +51,8 @@ pub spec fn Books.has_answers(self, wishes: [Wish], decisions: [Decision]) -> Bo
   }
 }
 
-// No two of these can hold at once, so a wish has just one kind of answer.
+// A wish has just one kind of answer, except that if several titles can't be added, any may be
+// named.
 pub spec fn Books.is_answer(self, wish: Wish, verdict: Verdict) -> Bool {
   match verdict {
     :not_in_package(obstacle) => wish.drop.has(obstacle.title) and not @holds(obstacle.title)

@@ -16,7 +16,7 @@ pub data Statement {
   invoices: List<Invoice>,
   credits: List<Credit>,
   decisions: List<Decision>,       // one for each wish, in the order that they were tried
-  holdings: List<Holding>,         // at the end of the month `as_of`
+  holdings: List<Holding>,         // at the end of `as_of`, or of the contract if that's sooner
   holdings_at_end: List<Holding>,  // when the contract ends, if the future fees are paid
 }
 
