@@ -58,9 +58,10 @@ SPEC.md leaves these open. Each has the answer that the program gives today.
   it became free, that year isn't free, but the older volumes that `free_back_to` opened are.
 - The events of one month happen in the order listed.
 - These are mistakes that reject the whole deal: an unknown field or id, a repeated id, a wish that
-  drops nothing or names a title twice, a date outside the contract (other than `as_of` and volume
-  years), an event that names a merged title, a title that merges into itself or arrives when it's
-  already on offer or free, and a `free_back_to` year that's after its event.
+  drops nothing or names a title twice, a date outside the contract (other than `as_of`, `announced`
+  and volume years), an event that names a merged title, a title that merges into itself or arrives
+  when it's already on offer or free, and a `free_back_to` year or an `announced` month that's after
+  its event.
 - In the report, a row with a cell of over 100 characters is printed whole, but isn't lined up.
 - There's one currency, with two decimal places. A year's whole price list can come to at most
   1,000,000,000,000, and years run from 1 to 9999.

@@ -68,6 +68,32 @@ test "a mistake in the deal is named, and nothing is printed" with scenarios {
   })
 }
 
+// The desk cancels a and then b for 2027, and the allowance covers only one of them.
+const withdrawal_deal = """
+  \{
+    "as_of": "2026-10",
+    "contract": \{"years": [
+      \{"year": 2027, "allowance": \{"amount": 1000}},
+      \{"year": 2028, "allowance": \{"amount": 1000}}
+    ]},
+    "titles": [
+      \{"id": "a", "name": "A", "price": 1000},
+      \{"id": "b", "name": "B", "price": 900},
+      \{"id": "c", "name": "C", "price": 5000},
+      \{"id": "d", "name": "D", "price": 900, "status": "offered"}
+    ],
+    "events": [\{"from": "2027-02", "title": "a", "change": "withdrawn", "announced": "2026-09"}],
+    "wishes": [\{"year": 2027, "drop": ["a"]}, \{"year": 2027, "drop": ["b"]}]
+  }
+  """
+
+test "an event that's announced after it happens is a mistake" with scenarios {
+  with_tool(() => {
+    expect run_command("", input: withdrawal_deal.replace("2026-09", "2027-03"))
+      == complaint(1, "'a' changes from 2027-02, so that can't be announced in a later month")
+  })
+}
+
 test "a misspelled term isn't ignored" with scenarios {
   with_tool(() => {
     result = run_command("", input: small_deal.replace("increase_percent", "increase"))

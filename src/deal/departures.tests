@@ -1,6 +1,6 @@
 import ./deal { adjust }
 import ./request { Change }
-import ./samples { event, permanent, totals, with_events }
+import ./samples { announced, event, permanent, totals, with_events }
 import ./statement { Credit }
 
 test "a title that leaves during a year is credited for the months left, and not billed again" {
@@ -60,4 +60,22 @@ test "an event that can't have happened is rejected" {
     event(each("2024-12", "2028-01"), "birds", :withdrawn),
   ])) fails :outside_contract("birds", _)
   expect adjust(with_events([event("2025-01", "birds", :arrived)])) fails :already_with_publisher(_)
+}
+
+test "any event can be announced up to its own month, even before the contract, but no later" {
+  change: Change = each(
+    :withdrawn,
+    :moved_to("Other Press"),
+    :arrived,
+    :free,
+    :free_back_to(2020),
+    :renamed_to("Fronds"),
+    :merged_into("algae"),
+  )
+
+  news = event("2026-07", "ferns", change)
+  in_time = announced(each("1999-12", "2025-12", "2026-07"), news)
+  expect adjust(with_events([in_time])) == adjust(with_events([news]))
+  late = announced(each("2026-08", "2027-01", "9999-01"), news)
+  expect adjust(with_events([late])) fails :announced_too_late(_)
 }

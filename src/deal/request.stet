@@ -36,7 +36,14 @@ pub type StartingStatus =
   | elsewhere   // sold by another publisher
 
 // Something that the publisher does, which holds from the first day of the month `from`.
-pub data Event { from: YearMonth, title: TitleId, change: Change }
+pub data Event {
+  from: YearMonth,
+  title: TitleId,
+  change: Change,
+  announced: YearMonth? = none,  // If it's none, the event came with no notice.
+}
+
+pub fn Event.known_since(self) -> YearMonth { @announced else @from }
 
 pub type Change =
   | withdrawn
@@ -71,6 +78,7 @@ pub type Problem =
   | unknown_title(TitleId)
   | outside_contract(title: TitleId, year: Int)
   | prices_too_large
+  | announced_too_late(Event)
   | back_to_later_year(Event)
   | already_with_publisher(Event)
   | merged_into_itself(TitleId)
@@ -81,6 +89,8 @@ pub Problem is Shown {
     match self {
       :repeated_id(title) => "two titles have the id '{title}'"
       :unknown_title(title) => "no title has the id '{title}'"
+      :announced_too_late(event) =>
+        "'{event.title}' changes from {event.from}, so that can't be announced in a later month"
       :back_to_later_year(event) =>
         "'{event.title}' becomes free in {event.from}, so it can't be free back to a later year"
       :merged_into_itself(title) => "'{title}' can't merge into itself"
@@ -123,6 +133,7 @@ pub fn Request.check(self) fails Problem {
   for event in @events {
     check_known(ids, event.title)
     @check_year(event.title, event.from.year)
+    if event.known_since() > event.from { fail :announced_too_late(event) }
     if event.change is :free_back_to(first) and first > event.from.year {
       fail :back_to_later_year(event)
     }

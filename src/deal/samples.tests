@@ -35,6 +35,8 @@ pub fn event(from: Str, title: TitleId, take change: Change) -> Event {
   Event { from: month(from), title, change }
 }
 
+pub fn announced(when: Str, take news: Event) -> Event { Event { ..news, announced: month(when) } }
+
 pub fn with_events(take events: List<Event>) -> Request { Request { ..sample(), events } }
 
 pub fn totals(statement: Statement) -> List<Amount> {
