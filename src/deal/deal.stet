@@ -9,9 +9,9 @@ import ./money { Money }
 import ./plan { Plan }
 import ./promises {
   allowance_granted, are_rights, are_yearly, bill_none_that_left, charge_only_grants, cost_no_more,
-  credited_in, drop_none_that_left, first_month_of, has_left, has_swaps, is_as_good_as_signed,
-  is_billed, is_fair, is_successor, january, last_month_of, month_number, month_reported,
-  refund_only_fees,
+  credited_in, drop_none_that_left, first_month_of, grant_none_leaving, has_left, has_swaps,
+  is_as_good_as_signed, is_billed, is_fair, is_successor, january, last_month_of, month_number,
+  month_reported, refund_only_fees,
 }
 import ./replay {
   Books, after_month, are_renewals, as_signed, before_wishes, credits_until, is_invoice_for,
@@ -49,7 +49,7 @@ pub fn adjust(request: Request) -> Statement fails Problem {
   }
 
   // Every wish is answered. Only a granted one uses the allowance, and none is granted that drops a
-  // title that has left.
+  // title that has left, or names one that's known to be leaving that year.
   claim if succeeds {
     every wish in request.wishes {
       any decision in result.decisions { decision.wish == wish }
@@ -58,6 +58,7 @@ pub fn adjust(request: Request) -> Statement fails Problem {
 
   claim if succeeds { charge_only_grants(result.invoices, result.decisions) }
   claim if succeeds { drop_none_that_left(result.decisions, request.events) }
+  claim if succeeds { grant_none_leaving(result.decisions, request.events) }
 
   // Nothing shrinks a year's allowance or raises its top-up, and only a swap can raise its fees.
   claim if succeeds { cost_no_more(result.invoices, request) }

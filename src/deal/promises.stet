@@ -110,6 +110,29 @@ pub spec fn drop_none_that_left(decisions: [Decision], events: [Event]) -> Bool 
   }
 }
 
+pub spec fn grant_none_leaving(decisions: [Decision], events: [Event]) -> Bool {
+  every decision in decisions {
+    if names_leaving(decision.wish, events) { decision.verdict is not :granted(_) }
+  }
+}
+
+pub spec fn names_leaving(wish: Wish, events: [Event]) -> Bool {
+  opaque
+  any title in wish.drop + wish.add { is_leaving(events, title, wish.year) }
+}
+
+pub spec fn is_leaving(events: [Event], title: TitleId, year: Int) -> Bool {
+  any event in events { gives_notice(event, title, year) }
+}
+
+// By January the desk has been told that the title will be withdrawn or moved later in that year.
+pub spec fn gives_notice(event: Event, title: TitleId, year: Int) -> Bool {
+  event.title == title
+    and event.change is :withdrawn | :moved_to(_)
+    and january(year) < month_number(event.from) < january(year + 1)
+    and month_number(event.announced else event.from) <= january(year)
+}
+
 pub spec fn cost_no_more(invoices: [Invoice], request: Request) -> Bool {
   every invoice in invoices {
     is_as_good_as_signed(
