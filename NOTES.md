@@ -3,11 +3,6 @@
 ## Open questions
 SPEC.md leaves these open. Each has the answer that the program gives today.
 
-1. **Does a title that's canceled in January, and withdrawn later that year, use the allowance?**
-   Yes: it was the library that took it out. Otherwise, recording the withdrawal would change an
-   invoice that's already paid. If the withdrawal is known in advance, leave the wish out.
-   This holds for an unpaid year too, and can get another wish refused. If SPEC.md's "never" covers
-   it, an event needs the date that it was announced, so that a wish after that date uses nothing.
 2. **Does the minimum spend fall when the publisher takes a title out?** Yes, by that title's fee in
    each remaining year. Otherwise the library would pay a top-up for the publisher's decision.
 3. **Does a swap use the allowance?** Only by the amount that it lowers that year's fees.
@@ -29,7 +24,7 @@ SPEC.md leaves these open. Each has the answer that the program gives today.
     go on paying for the others until it's rewritten. They could be canceled without it instead.
 
 ## Rules that must always hold
-1. A title that the publisher has withdrawn never uses up our cancellation allowance (see question 1).
+1. A title that has left, or is known to be leaving that year, never uses up our allowance.
 2. We never lose a volume that we paid for, whatever is canceled, renamed or merged, and we're never
    told that we own a year that we don't.
 3. A swap or cancellation that would breach the minimum spend is refused, we're told the exact
@@ -43,7 +38,10 @@ SPEC.md leaves these open. Each has the answer that the program gives today.
 - Unused allowance isn't carried over, and a swap to dearer titles earns none back.
 - A wish is granted whole or not at all, and a refused one isn't tried again in a later year.
 - A wish has to keep to the minimum spend of every remaining year, and not just its own.
-- A wish that breaks both the minimum and the allowance is refused for the minimum.
+- A wish is refused for the first of these that stands in its way: a title's status, the minimum
+  spend, a leaving title, the allowance.
+- A refusal for a leaving title names the first one, taking `drop` in order and then `add`, and the
+  earliest `from` that makes it leaving. A title is leaving even if it's to arrive again that year.
 - A wish to drop a title that has left or merged is refused. It doesn't pass to the successor.
 - A title that's swapped in costs its own price for that year. A canceled one can be swapped back in.
 - Increases compound. Each year's price, and each credit, is rounded to the nearest cent, halves up.

@@ -87,6 +87,18 @@ const withdrawal_deal = """
   }
   """
 
+test "a leaving title is named in the report and in the JSON" with scenarios {
+  with_tool(() => {
+    expect run_command("", input: withdrawal_deal).stdout
+      .contains("\n2027  cancel a  refused, using no allowance: a is leaving from 2027-02\n")
+    output = run_command("--json", input: withdrawal_deal).stdout
+    expect output.words()
+      .list()
+      .join("")
+      .contains(`"verdict":{"type":"leaving","title":"a","from":"2027-02"}`)
+  })
+}
+
 test "an event that's announced after it happens is a mistake" with scenarios {
   with_tool(() => {
     expect run_command("", input: withdrawal_deal.replace("2026-09", "2027-03"))

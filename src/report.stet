@@ -87,6 +87,8 @@ fn answer(verdict: Verdict) -> Text {
       shortfalls = breach.shortfalls.map(each => "{figure(each.amount)} in {each.year}")
       "refused: short of the minimum spend by {shortfalls.join(" and ")}"
     }
+    :leaving(departure) =>
+      "refused, using no allowance: {departure.title} is leaving from {departure.from}"
     :over_allowance(excess) =>
       "refused: needs {figure(excess.needed)} of the allowance, and {figure(excess.left)} is left"
   }

@@ -6,6 +6,7 @@ import time { YearMonth }
 import ./books { YearBooks }
 import ./catalog { Catalog }
 import ./money { Money }
+import ./notices { Notices }
 import ./plan { Plan }
 import ./promises {
   allowance_granted, are_rights, are_yearly, bill_none_that_left, charge_only_grants, cost_no_more,
@@ -162,6 +163,7 @@ fn Progress.renew(edit self, request: Request, year: Int) {
   proved require every invoice in @invoices { invoice.year < year }
   proved require every budget in @deal.plan.budgets { budget.allowance_used == 0 }
   proved require identical(@deal.books(), before_wishes(request, january(year)))
+  proved require identical(@deal.notices.events, request.events)
   proved require knows_what_left(@deal.catalog, request.events, january(year))
   proved require @has_renewed_fairly(request)
 
@@ -179,19 +181,25 @@ fn Progress.renew(edit self, request: Request, year: Int) {
 }
 
 // The package and its journals, as they are in one month of the contract.
-type Deal { plan: Plan, catalog: Catalog }
+type Deal { plan: Plan, catalog: Catalog, notices: Notices }
   // No year bills a title that the publisher doesn't sell.
   claim every budget in @plan.budgets {
     every title, _ in budget.fees { @catalog.offers(title) }
   }
 
-spec fn Deal.books(self) -> Books { Books { years: @plan.books(), standing: @catalog.standing } }
+spec fn Deal.books(self) -> Books {
+  Books { years: @plan.books(), standing: @catalog.standing, events: @notices.events }
+}
 
 fn Deal.new(request: Request) -> Deal fails Problem {
   proved require have_own_ids(request.titles)
   claim if succeeds { identical(result.books(), as_signed(request)) }
 
-  Deal { plan: Plan.new(request.contract, request.titles), catalog: Catalog.new(request.titles) }
+  Deal {
+    plan: Plan.new(request.contract, request.titles),
+    catalog: Catalog.new(request.titles),
+    notices: Notices.new(request.events),
+  }
 }
 
 fn Deal.apply_all(edit self, events: [Event]) -> List<Credit> fails Problem {
@@ -302,6 +310,7 @@ fn Deal.decide_all(edit self, wishes: [Wish]) -> List<Decision> {
     }
   }
 
+  claim grant_none_leaving(result, (old @notices).events)
   claim identical(@catalog, old @catalog) and @plan.budgets[0].year == (old @plan).budgets[0].year
 
   var decisions = List<Decision>()
@@ -326,7 +335,8 @@ fn Deal.decide(edit self, wish: Wish) -> Verdict {
     result is :not_in_package(_) and identical(self, old self)
   }
 
-  if @obstacle_to(wish) is some(refusal) { refusal } else { @plan.decide(wish) }
+  if @obstacle_to(wish) is some(refusal) { return refusal }
+  @plan.decide(wish, @notices.first_departure(wish))
 }
 
 // Finds a title that can't be dropped or added. A swap whose title has already left is refused, and

@@ -3,7 +3,7 @@
 import random
 import ./deal { adjust }
 import ./random_deals { random_deal }
-import ./request { Request }
+import ./request { Event, Request }
 import ./samples { month }
 
 fn deal_from(seed: u64) -> Request {
@@ -34,11 +34,18 @@ test "no wish or event causes a top-up" (seed: u64) {
   for at, invoice in adjust(request).invoices { expect invoice.top_up <= as_signed[at].top_up }
 }
 
+// A departure that the desk knew of when it renewed for 2026 isn't later news.
+fn was_foretold(event: Event) -> Bool {
+  event.change is :withdrawn | :moved_to(_)
+    and event.announced is some(told)
+    and told <= month("2026-01")
+}
+
 test "later news never changes a paid invoice, or what could be read" (seed: u64) {
   request = Request { ..deal_from(seed), as_of: month("2026-02") }
   then = adjust(Request {
     ..request,
-    events: request.events.filter(event => event.from <= request.as_of),
+    events: request.events.filter(event => event.from <= request.as_of or was_foretold(event)),
     wishes: request.wishes.filter(wish => wish.year <= 2026),
   })
 

@@ -2,10 +2,10 @@
 
 import ./contract { Contract, Terms }
 import ./deal { adjust }
-import ./request { Event, Request, Title, Wish }
+import ./request { Change, Event, Request, Title, TitleId, Wish }
 import ./samples { announced, event, month, permanent, totals }
-import ./statement { Credit }
-import ./verdict { Grant }
+import ./statement { Credit, Statement }
+import ./verdict { Breach, Departure, Excess, Grant, Obstacle, Shortfall, Verdict }
 
 // The desk cancels a and then b for 2027, and the allowance covers only one of them.
 fn deal_with(take events: List<Event>) -> Request {
@@ -28,11 +28,112 @@ fn deal_with(take events: List<Event>) -> Request {
   }
 }
 
+fn notice(from: Str, title: TitleId, take change: Change = :withdrawn) -> Event {
+  announced("2026-09", event(from, title, change))
+}
+
+fn verdicts(statement: Statement) -> List<Verdict> {
+  statement.decisions.map(decision => decision.verdict)
+}
+
+fn leaving(title: TitleId, from: Str) -> Verdict {
+  :leaving(Departure { title, from: month(from) })
+}
+
 test "a title that's known to be leaving saves the allowance for the next wish" {
   withdrawal = announced(each("2026-09", "2027-01"), event("2027-02", "a", :withdrawn))
   statement = adjust(deal_with([withdrawal]))
-  expect statement.decisions[1].verdict == :granted(Grant { allowance_used: 900 })
+  expect verdicts(statement) == [leaving("a", "2027-02"), :granted(Grant { allowance_used: 900 })]
   expect totals(statement) == [6000, 5000]
   expect statement.credits == [Credit { event: withdrawal, amount: 916.67 }]
   expect permanent(statement.holdings_at_end)[0] == "a 2027"
+}
+
+test "a cancellation before the announcement, or in an earlier year, is our own" {
+  withdrawal = each(
+    announced("2027-02", event("2027-02", "a", :withdrawn)),
+    event("2027-02", "a", :withdrawn),
+    notice("2028-01", "a"),
+    notice("2028-02", "a"),
+  )
+
+  statement = adjust(deal_with([withdrawal]))
+  expect verdicts(statement)
+    == [:granted(Grant { allowance_used: 1000 }), :over_allowance(Excess { needed: 900, left: 0 })]
+  expect totals(statement) == [5900, 5900]
+  expect statement.credits.is_empty()
+}
+
+test "a title that will be freed, renamed or merged isn't leaving" {
+  change: Change = each(:free, :free_back_to(2020), :renamed_to("Z"), :merged_into("c"))
+  expect verdicts(adjust(deal_with([notice("2027-02", "a", change)])))[0]
+    == :granted(Grant { allowance_used: 1000 })
+}
+
+test "a leaving title can't be swapped in" {
+  var request = deal_with([notice("2027-12", "d", :moved_to("Harbor Press"))])
+  request.wishes = [Wish { year: 2027, drop: ["b"], add: ["d"] }]
+  statement = adjust(request)
+  expect verdicts(statement) == [leaving("d", "2027-12")]
+  expect totals(statement) == [6900, 6900]
+}
+
+test "one leaving title refuses the whole wish, before the allowance is looked at" {
+  var request = deal_with([notice("2027-02", "a")])
+  request.wishes = [Wish { year: 2027, drop: ["b", "a"] }]
+  statement = adjust(request)
+  expect verdicts(statement) == [leaving("a", "2027-02")]
+  expect statement.invoices[0].allowance_used == 0
+  expect totals(statement) == [6900, 5900]
+  expect statement.total_credits == 916.67
+}
+
+test "a shortfall is stated even if a title is leaving" {
+  var request = deal_with([notice("2027-02", "a")])
+  request.contract.years[0].minimum_spend = 6850
+  request.contract.years[1].minimum_spend = 6850
+  request.wishes = [Wish { year: 2027, drop: ["a"], add: ["d"] }]
+  shortfalls: List<Shortfall> = [
+    Shortfall { year: 2027, amount: 50 },
+    Shortfall { year: 2028, amount: 50 },
+  ]
+  expect verdicts(adjust(request)) == [:below_minimum(Breach { shortfalls })]
+}
+
+test "any title's status comes before one that's leaving" {
+  var request = deal_with([notice("2027-02", "a"), notice("2027-01", "d")])
+  request.wishes = [
+    Wish { year: 2027, drop: ["a", "d"] },
+    Wish { year: 2027, drop: ["a"], add: ["b"] },
+    Wish { year: 2027, drop: ["a"], add: ["d"] },
+  ]
+
+  expect verdicts(adjust(request)) == [
+    :not_in_package(Obstacle { title: "d", availability: :withdrawn }),
+    :already_in_package(Obstacle { title: "b", availability: :on_offer }),
+    :not_on_offer(Obstacle { title: "d", availability: :withdrawn }),
+  ]
+}
+
+test "a refusal names the wish's first leaving title, and that title's earliest month" {
+  var request = deal_with([
+    notice("2027-02", "d"),
+    notice("2027-03", "a"),
+    notice("2027-11", "b"),
+    notice("2027-08", "b", :moved_to("Harbor Press")),
+    notice("2027-10", "b"),
+    event("2027-04", "b", :withdrawn),  // It's earlier, but nobody knew of it in January.
+  ])
+  request.wishes = [Wish { year: 2027, drop: ["c", "b", "a"], add: ["d"] }]
+  expect verdicts(adjust(request)) == [leaving("b", "2027-08")]
+}
+
+test "a title that leaves and comes back is leaving in that year alone" {
+  var request = deal_with([notice("2027-03", "d"), notice("2027-05", "d", :arrived)])
+  request.wishes = [
+    Wish { year: 2027, drop: ["b"], add: ["d"] },
+    Wish { year: 2028, drop: ["b"], add: ["d"] },
+  ]
+  expect verdicts(adjust(request))
+    == [leaving("d", "2027-03"), :granted(Grant { allowance_used: 0 })]
 }

@@ -99,6 +99,20 @@ fn Model.apply(edit self, event: Event) {
   for at in 0..@relief.size { @relief[at] += before.spend(at) - @spend(at) }
 }
 
+fn Model.leaving_month(self, title: Str, year: Int) -> Int? {
+  for month in 2..=12 {
+    for event in @request.events {
+      if event.title != title or (event.from.year, event.from.month) != (year, month) { continue }
+      told = event.announced else continue
+      if event.change is :withdrawn | :moved_to(_) and (told.year, told.month) <= (year, 1) {
+        return month
+      }
+    }
+  }
+
+  none
+}
+
 fn Model.decide(edit self, wish: Wish, now: Int) -> Text {
   var trial = copy self
   for title in wish.drop {
@@ -120,6 +134,12 @@ fn Model.decide(edit self, wish: Wish, now: Int) -> Text {
   }
 
   if not shortfalls.is_empty() { return "short {shortfalls}" }
+  for title in wish.drop + wish.add {
+    if @leaving_month(title, wish.year) is some(month) {
+      return "leaving {title} {wish.year} {month}"
+    }
+  }
+
   needed = max(0, @spend(now) - trial.spend(now))
   if @used + needed > @allowance(now) { return "needs {needed} of {@allowance(now) - @used}" }
   @rows = trial.rows
@@ -217,6 +237,7 @@ fn verdict_text(verdict: Verdict) -> Text {
     :already_in_package(obstacle) | :not_on_offer(obstacle) => "can't add {obstacle.title}"
     :below_minimum(breach) =>
       "short {breach.shortfalls.map(each => (each.year, each.amount.units))}"
+    :leaving(departure) => "leaving {departure.title} {departure.from.year} {departure.from.month}"
     :over_allowance(excess) => "needs {excess.needed.units} of {excess.left.units}"
   }
 }
@@ -234,14 +255,14 @@ test "every figure matches the model's" (seed: u64) {
 
 test "a fixed run of deals matches the model, and gets every kind of answer often" {
   var rng = random.new(1), answers = List<Text>()
-  for _ in 0..1000 {
+  for _ in 0..4000 {
     request = random_deal(edit rng)
     expected = modeled(request)
     expect figures_of(adjust(request)) == expected
     answers += expected.verdicts
   }
 
-  for kind in ["granted", "can't drop", "can't add", "short", "needs"] {
+  for kind in ["granted", "can't drop", "can't add", "short", "leaving", "needs"] {
     expect answers.count(answer => answer.starts_with(kind)) >= 100
   }
 }

@@ -7,7 +7,7 @@ import ./budget { Budget }
 import ./contract { Contract, Terms }
 import ./money { Money }
 import ./request { Problem, Title, TitleId, Wish }
-import ./verdict { Breach, Excess, Grant, Shortfall, Verdict }
+import ./verdict { Breach, Departure, Excess, Grant, Shortfall, Verdict }
 
 pub type Plan { pub readonly budgets: List<Budget> } where budgets.size > 0
   claim every at, budget in @budgets { budget.year == @budgets[0].year + at }
@@ -137,9 +137,9 @@ pub fn Plan.merge(edit self, title: TitleId, successor: TitleId) {
   for edit budget in @budgets { budget.merge(title, successor) }
 }
 
-// Grants the wish if the contract's figures allow it. The minimum is tested first, so that a wish
-// that breaks both limits is still told its shortfall.
-pub fn Plan.decide(edit self, wish: Wish) -> Verdict {
+// Grants the wish if the contract's figures allow it, and none of its titles is `leaving`. The
+// minimum is tested first, so that a wish that breaches it is always told its shortfall.
+pub fn Plan.decide(edit self, wish: Wish, leaving: Departure?) -> Verdict {
   spec before = old @budgets
   spec is_breach = any budget in before { budget.books.is_breached_by(wish) }
   spec saving = before[0].spend - before[0].books.spend_after(wish)
@@ -150,8 +150,12 @@ pub fn Plan.decide(edit self, wish: Wish) -> Verdict {
   }
 
   claim (result is :granted(_))
-    == (not is_breach and before[0].allowance_used + saving <= before[0].allowance)
-  claim result is :granted(_) | :below_minimum(_) | :over_allowance(_)
+    == (not is_breach
+      and leaving is none
+      and before[0].allowance_used + saving <= before[0].allowance)
+  claim result is :granted(_) | :below_minimum(_) | :leaving(_) | :over_allowance(_)
+  claim (result is :leaving(_)) == (not is_breach and leaving is not none)
+  claim if result is :leaving(departure) { leaving == departure }
   claim if result is :over_allowance(excess) {
     excess.needed == saving and excess.left == before[0].allowance - before[0].allowance_used
   }
@@ -186,6 +190,7 @@ pub fn Plan.decide(edit self, wish: Wish) -> Verdict {
   })
 
   if not shortfalls.is_empty() { return :below_minimum(Breach { shortfalls }) }
+  if leaving is some(departure) { return :leaving(departure) }
 
   needed = max(@this_year().saving(wish), 0)
   left = @this_year().allowance_left()

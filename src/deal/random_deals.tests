@@ -13,10 +13,17 @@ const ids: List<TitleId> = ["a", "b", "c", "d", "e", "f"]
 pub fn random_deal(edit rng: Rng) -> Request {
   years = List.filled_by(1 + rng.below(4), at => random_terms(edit rng, 2025 + at))
   titles = ids.map(id => random_title(edit rng, id, years.size))
+  events = random_events(edit rng, titles, years.size)
+  var wishes = List.filled_by(rng.below(8), _ => random_wish(edit rng, years.size))
+  for event in events {
+    if rng.below(2) == 0 { wishes.push(random_wish_about(edit rng, event)) }
+  }
+
+  rng.shuffle(edit wishes)
   Request {
     as_of: YearMonth { year: 2024 + rng.below(years.size + 2), month: 1 + rng.below(12) },
-    events: random_events(edit rng, titles, years.size),
-    wishes: List.filled_by(rng.below(8), _ => random_wish(edit rng, years.size)),
+    events,
+    wishes,
     contract: Contract { years },
     titles,
   }
@@ -70,6 +77,14 @@ fn random_wish(edit rng: Rng, year_count: Int) -> Wish {
   }
 }
 
+// The wish is for the event's year, and drops or adds its title.
+fn random_wish_about(edit rng: Rng, event: Event) -> Wish {
+  loop {
+    wish = random_wish(edit rng, 1)
+    if (wish.drop + wish.add).has(event.title) { return Wish { ..wish, year: event.from.year } }
+  }
+}
+
 fn random_events(edit rng: Rng, titles: [Title], year_count: Int) -> List<Event> {
   months = List.filled_by(rng.below(7), _ => YearMonth {
     year: 2025 + rng.below(year_count),
@@ -99,7 +114,8 @@ fn random_events(edit rng: Rng, titles: [Title], year_count: Int) -> List<Event>
       :renamed_to(_) => {}
     }
 
-    events.push(Event { from, title, change })
+    announced = if rng.below(4) == 0 { none } else { from.plus_months(-rng.below(30)) }
+    events.push(Event { from, title, change, announced })
     if change is :merged_into(_) { _ = living.remove(0) }
   }
 

@@ -1,17 +1,19 @@
 // The whole contract, replayed by the plain rules. It lets a claim speak of the package that a wish
 // was tried on, which the statement doesn't show. None of this runs.
 
+import time { YearMonth }
 import ./books { YearBooks, after_grant, are_shortfalls, signed_year }
 import ./catalog { Availability }
 import ./money { Amount, Money, twelfths }
-import ./promises { first_month_of, january, month_number }
+import ./promises { first_month_of, gives_notice, is_leaving, january, month_number, names_leaving }
 import ./request { Event, Request, Title, TitleId, Wish, have_own_ids }
 import ./statement { Credit, Decision, Invoice }
-import ./verdict { Verdict }
+import ./verdict { Departure, Verdict }
 
 pub spec data Books {
   years: List<YearBooks>,  // this year, and those to come
   standing: Standing,
+  events: List<Event>,  // those of the whole contract, since some are known in advance
 }
 
 pub type Standing = SpecMap<TitleId, Availability>
@@ -63,8 +65,12 @@ pub spec fn Books.is_answer(self, wish: Wish, verdict: Verdict) -> Bool {
     :below_minimum(breach) => @can_exchange(wish)
       and @is_breached_by(wish)
       and are_shortfalls(breach.shortfalls, @years, wish)
+    :leaving(departure) => @can_exchange(wish)
+      and not @is_breached_by(wish)
+      and is_first_departure(departure, wish, @events)
     :over_allowance(excess) => @can_exchange(wish)
       and not @is_breached_by(wish)
+      and not names_leaving(wish, @events)
       and excess.needed == @allowance_needed(wish)
       and excess.left == @allowance_left()
       and excess.needed > excess.left
@@ -72,8 +78,27 @@ pub spec fn Books.is_answer(self, wish: Wish, verdict: Verdict) -> Bool {
   }
 }
 
+pub spec fn is_first_departure(departure: Departure, wish: Wish, events: [Event]) -> Bool {
+  opaque
+  titles = wish.drop + wish.add
+  leaves_from(events, departure.title, wish.year, departure.from) and any at, title in titles {
+    title == departure.title and every i in 0..at { not is_leaving(events, titles[i], wish.year) }
+  }
+}
+
+// Of the events that make the title leaving in that year, the earliest holds from this month.
+pub spec fn leaves_from(events: [Event], title: TitleId, year: Int, from: YearMonth) -> Bool {
+  (any event in events { gives_notice(event, title, year) and event.from == from })
+    and every event in events {
+      if gives_notice(event, title, year) { month_number(from) <= month_number(event.from) }
+    }
+}
+
 spec fn Books.allows(self, wish: Wish) -> Bool {
-  @can_exchange(wish) and not @is_breached_by(wish) and @allowance_needed(wish) <= @allowance_left()
+  @can_exchange(wish)
+    and not @is_breached_by(wish)
+    and not names_leaving(wish, @events)
+    and @allowance_needed(wish) <= @allowance_left()
 }
 
 spec fn Books.holds(self, title: TitleId) -> Bool {
@@ -122,7 +147,7 @@ pub spec fn Books.after_event(self, event: Event) -> Books {
     @years
   }
 
-  Books { years, standing }
+  Books { ..self, years, standing }
 }
 
 pub spec fn Books.after_events(self, events: [Event]) -> Books {
@@ -190,6 +215,7 @@ pub spec fn as_signed(request: Request) -> Books {
   Books {
     years: range_list(0, years.size).map(at => signed_year(years, at, request.titles)),
     standing: standing_at_start(request.titles),
+    events: request.events,
   }
 }
 

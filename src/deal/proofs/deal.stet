@@ -12,6 +12,7 @@ spec fn Progress.has_played(self, request: Request, month: Int) -> Bool {
     and identical(@credits[..], credits_until(request, month))
     and are_covered(@credits, @invoices, @deal.plan.budgets[0].books)
     and @deal.catalog.lists(request.titles)
+    and identical(@deal.notices.events, request.events)
     and knows_what_left(@deal.catalog, request.events, month)
     and bill_none_that_left(@invoices, request.events)
     and is_settled(@rights, request, @invoices, month)
@@ -33,6 +34,7 @@ spec fn Progress.has_renewed_fairly(self, request: Request) -> Bool {
   are_renewals(@invoices, @decisions, request)
     and charge_only_grants(@invoices, @decisions)
     and drop_none_that_left(@decisions, request.events)
+    and grant_none_leaving(@decisions, request.events)
     and cost_no_more(@invoices, request)
     and every budget in @deal.plan.budgets {
       is_as_good_as_signed(
