@@ -2,6 +2,7 @@
 import random
 import server/scenarios { CommandResult, run_command, start_command }
 import ./deal/random_deals { random_deal }
+import ./deal/samples { written }
 import ./deal/statement { Statement }
 
 const small_deal = """
@@ -43,6 +44,45 @@ const example_report: [u8] = embed "../examples/riverside.txt"
 test "the example's report" with scenarios {
   with_tool(() => {
     expect run_command("", input: example) == CommandResult { stdout: example_report.utf8_lossy() }
+  })
+}
+
+fn example_as_of(month: Str) -> List<u8> {
+  example.replace(`"as_of": "2027-01"`, "\"as_of\": \"{month}\"")
+}
+
+// A journal's status, readable years and permanent years, as the report has them.
+fn rights_shown(id: Str, as_of: Str) -> List<Text> {
+  result = run_command("", input: example_as_of(as_of))
+  lines = result.stdout.lines()
+  row = lines.first_where(line => line.starts_with("{id} ")) else panic("it has that journal")
+  cells = row.split_text("  ").filter(cell => not cell.is_blank()).map(cell => Text(cell.trim()))
+  cells[2..5]
+}
+
+test "years after the example's contract, its package has ended" with scenarios {
+  with_tool(() => {
+    expect rights_shown("fens", "2031-05") == ["package ended", "2025-2028", "2025-2028"]
+    expect rights_shown("waters", "2031-05") == ["package ended", "2027-2028", "2027-2028"]
+    expect rights_shown("eels", "2031-05") == ["free to read", "2020-2031", "2025-2026"]
+    expect rights_shown("birds", "2031-05") == ["on offer", "2018-2025", "2018-2025"]
+
+    statement =
+      json.decode<Statement>(run_command("--json", input: example_as_of("2031-05")).stdout)
+    (eels, fens) = (4, 5)
+    expect not statement.holdings[fens].is_in_package
+    expect statement.holdings[fens].availability == :on_offer
+    expect statement.holdings_at_end[fens].is_in_package
+    expect written(statement.holdings_at_end[eels].free) == "2020-2028"
+  })
+}
+
+test "the example's package lasts through its final December, and no longer" with scenarios {
+  with_tool(() => {
+    expect rights_shown("fens", "2028-12")[0] == "in the package"
+    expect rights_shown("eels", "2028-12")[1] == "2020-2028"
+    expect rights_shown("fens", "2029-01")[0] == "package ended"
+    expect rights_shown("eels", "2029-01")[1] == "2020-2029"
   })
 }
 
