@@ -12,7 +12,7 @@ import ./promises {
   allowance_granted, are_rights, are_yearly, bill_none_that_left, charge_only_grants, cost_no_more,
   credited_in, drop_none_that_left, first_month_of, grant_none_leaving, has_left, has_swaps,
   is_as_good_as_signed, is_billed, is_fair, is_successor, january, last_month_of, month_number,
-  month_reported, refund_only_fees,
+  month_reported, outlast_contract, refund_only_fees,
 }
 import ./replay {
   Books, after_month, are_renewals, as_signed, before_wishes, credits_until, is_invoice_for,
@@ -38,6 +38,11 @@ pub fn adjust(request: Request) -> Statement fails Problem {
 
   claim if succeeds {
     are_rights(result.holdings_at_end, request, result.invoices, last_month_of(request))
+  }
+
+  // Once the contract has ended, nothing is in the package, and a free journal is still free.
+  claim if succeeds and month_number(request.as_of) > last_month_of(request) {
+    outlast_contract(result.holdings, result.holdings_at_end, request)
   }
 
   // A title that the publisher has taken out stays off the bill, whatever is swapped or merged.

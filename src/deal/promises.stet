@@ -80,6 +80,21 @@ pub spec fn is_successor(events: [Event], title: TitleId, after: Int, until: Int
   }
 }
 
+// Each journal is as the contract left it, except that none is in the package, and a free one has
+// gone on opening its volumes.
+pub spec fn outlast_contract(holdings: [Holding], at_end: [Holding], request: Request) -> Bool {
+  holdings.size == at_end.size and every at, now in holdings { outlasts(now, at_end[at], request) }
+}
+
+spec fn outlasts(now: Holding, then: Holding, request: Request) -> Bool {
+  identical(now, Holding { ..then, is_in_package: false, free: now.free, readable: now.readable })
+    and every year: Int {
+      is_since = last_month_of(request) < january(year) <= month_number(request.as_of)
+      covers(now.free, year)
+        == (covers(then.free, year) or (then.availability is :free and is_since))
+    }
+}
+
 pub spec fn bill_none_that_left(invoices: [Invoice], events: [Event]) -> Bool {
   every invoice in invoices {
     every line in invoice.lines { not has_left(events, line.title, january(invoice.year)) }
