@@ -13,9 +13,7 @@ SPEC.md leaves these open. Each has the answer that the program gives today.
    that went into it, whichever is less.
 6. **Is a volume that was paid for only in part kept?** Yes. Rights are whole years, and one paid
    month earns the year. In the same way, a journal that's free for one month is free for that year.
-7. **What's shown for a month outside the contract?** After it, the journals as they were in its last
-   month, and before it, as they were signed. So years later a title is still "in the package", and
-   its free years stop at the contract's last. The report could say that the deal has ended instead.
+7. **What's shown for a month before the contract?** The journals as they were signed.
 8. **Do free volumes stay readable once their journal is withdrawn or moved?** Yes, though the
    publisher may close them. The cautious answer would list only the permanent years.
 9. **Does a merger into a title that we canceled bring it back?** Yes, for no more than we were paying
@@ -32,6 +30,8 @@ SPEC.md leaves these open. Each has the answer that the program gives today.
 4. What we cancel in a year never comes to more than that year's allowance.
 5. We never pay for a title after it has left the package, and we're never credited more than we paid.
 6. Nothing that the publisher does to a title makes the package that we have cost more.
+7. Once the contract has ended, no journal is shown as in the package, and we still have every volume
+   that we paid for.
 
 ## Other rules
 - A percentage allowance is of the package as it was signed, at that year's prices, rounded down.
@@ -51,9 +51,9 @@ SPEC.md leaves these open. Each has the answer that the program gives today.
 - A merger into a title that's free, withdrawn or another publisher's ends the subscription. A merger
   into an upcoming title puts that title on offer.
 - A subscription gives only the volumes that it pays for, and no loan of older ones.
-- Free years are readable but not permanent. They're listed up to the month reported on or the
-  contract's end, and stop growing if the title leaves or merges. If it does so in the very month that
-  it became free, that year isn't free, but the older volumes that `free_back_to` opened are.
+- Free years are readable but not permanent. They're listed through the year reported on, and stop
+  growing if the title leaves or merges. If it does so in the very month that it became free, that
+  year isn't free, but the older volumes that `free_back_to` opened are.
 - The events of one month happen in the order listed.
 - These are mistakes that reject the whole deal: an unknown field or id, a repeated id, a wish that
   drops nothing or names a title twice, a date outside the contract (other than `as_of`, `announced`

@@ -104,15 +104,17 @@ table standing(availability: Availability) -> Str {
 }
 
 fn holdings(statement: Statement) -> Text {
+  has_ended = statement.is_after_contract()
   var rows = List<List<Text>>()
   for at, now in statement.holdings {
+    at_end = statement.holdings_at_end[at]
     rows.push([
       now.title,
       full_name(now),
-      status(now),
+      if has_ended and at_end.is_in_package { "package ended" } else { status(now) },
       years(now.readable),
       years(now.permanent),
-      years(statement.holdings_at_end[at].permanent),
+      years(at_end.permanent),
     ])
   }
 

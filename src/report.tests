@@ -169,7 +169,8 @@ fn spans_in(cell: Str) -> List<Span> {
 
 test "what a reader finds under each heading is what the statement says" (seed: u64) {
   var rng = random.new(seed)
-  statement = deal.adjust(random_deal(edit rng))
+  request = random_deal(edit rng)
+  statement = deal.adjust(request)
   report = write(statement)
 
   rows = rows_under("FEES", report)
@@ -205,6 +206,8 @@ test "what a reader finds under each heading is what the statement says" (seed: 
     at_end = statement.holdings_at_end.first_where(other => other.title == holding.title) else never
     expect row["Id"] == holding.title and row["Journal"].starts_with(holding.name)
     expect (row["Status"] == "in the package") == holding.is_in_package
+    expect (row["Status"] == "package ended")
+      == (at_end.is_in_package and request.as_of.year > request.contract.term().last)
     expect spans_in(row["Readable"]) == holding.readable
     expect spans_in(row["Permanent"]) == holding.permanent
     expect spans_in(row["Permanent at end"]) == at_end.permanent

@@ -89,6 +89,7 @@ pub fn adjust(request: Request) -> Statement fails Problem {
 
   proof all_are_answered(request, progress.invoices, progress.decisions)
   Progress { deal, rights, invoices, credits, decisions, holdings } = take progress
+  holdings_at_end = deal.holdings(rights)
   Statement {
     as_of: request.as_of,
     future_fees: invoices.filter(invoice => not invoice.is_paid).sum(invoice => invoice.total),
@@ -96,9 +97,32 @@ pub fn adjust(request: Request) -> Statement fails Problem {
     invoices,
     credits,
     decisions,
-    holdings,
-    holdings_at_end: deal.holdings(rights),
+    holdings: if request.as_of.year > request.contract.term().last {
+      after_contract(holdings_at_end, request)
+    } else {
+      holdings
+    },
+    holdings_at_end,
   }
+}
+
+// Carries the journals on from the contract's end to an `as_of` in a later year.
+fn after_contract(at_end: [Holding], request: Request) -> List<Holding> {
+  proved require request.as_of.year > request.contract.term().last
+  claim outlast_contract(result, at_end, request)
+  claim every holding in result { holding.reads_permanent_and_free() }
+
+  since = Span { first: Year(request.contract.term().last + 1), last: Year(request.as_of.year) }
+  at_end.map(holding => {
+    var free = YearSet.of(holding.free)
+    if holding.availability is :free { free.add(since) }
+    Holding {
+      ..holding,
+      is_in_package: false,
+      free: free.spans,
+      readable: YearSet.of(holding.permanent + free.spans).spans,
+    }
+  })
 }
 
 // What the months that have been played so far have led to.
@@ -157,9 +181,8 @@ fn Progress.play(edit self, request: Request, now: YearMonth, events: [Event]) f
   proof past_rights_stand(@holdings, request, before.invoices, @invoices, month)
 
   @deal.catalog.open_free_volumes(Year(now.year))
-  last_month = YearMonth { year: request.contract.term().last, month: 12 }
-  prove (now == min(request.as_of, last_month)) == (month == month_reported(request))
-  if now == min(request.as_of, last_month) { @holdings = @deal.holdings(@rights) }
+  prove (now == request.as_of) == (month == month_number(request.as_of))
+  if now == request.as_of { @holdings = @deal.holdings(@rights) }
 }
 
 // Tries the year's wishes, and bills the package that they leave.

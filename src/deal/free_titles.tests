@@ -1,7 +1,7 @@
 import time { YearMonth }
 import ./deal { adjust }
 import ./request { Change, Request }
-import ./samples { event, totals, with_events, written }
+import ./samples { event, month, totals, with_events, written }
 import ./statement { Holding }
 
 fn years_of(holding: Holding) -> List<Text> {
@@ -28,6 +28,18 @@ test "the free years stop when the title leaves" {
     event("2027-01", "dunes", :moved_to("Other Press")),
   ]))
   expect years_of(statement.holdings_at_end[3]) == ["", "2025-2026", "2025-2026"]
+}
+
+test "after the contract, the free years grow only for a title that was free at its end" {
+  var request = with_events([
+    event("2027-12", "coral", :free),
+    event("2026-01", "dunes", :free),
+    event("2027-12", "dunes", each(Change.withdrawn, Change.merged_into("coral"))),
+  ])
+  request.as_of = month("9999-12")
+  holdings = adjust(request).holdings
+  expect years_of(holdings[2]) == ["2025-2027", "2027-9999", "2025-9999"]
+  expect years_of(holdings[3]) == ["", "2026-2027", "2026-2027"]
 }
 
 test "a title that's opened as it leaves has only its older volumes free" {

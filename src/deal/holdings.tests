@@ -1,6 +1,7 @@
 import ./deal { adjust }
 import ./request { Request }
 import ./samples { month, permanent, sample }
+import ./statement { Holding }
 
 test "paid years are added to those that were owned, and a gap stays a gap" {
   expect permanent(adjust(sample()).holdings_at_end)
@@ -18,6 +19,7 @@ test "a volume isn't owned before it's paid for" {
 
 test "nothing more is earned after the contract ends" {
   statement = adjust(Request { ..sample(), as_of: month("9999-12") })
-  expect statement.holdings == statement.holdings_at_end
+  expect statement.holdings
+    == statement.holdings_at_end.map(holding => Holding { ..holding, is_in_package: false })
   expect permanent(statement.holdings)[2] == "coral 2025-2027"
 }

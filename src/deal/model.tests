@@ -212,7 +212,17 @@ fn modeled(request: Request) -> Figures {
     }
   }
 
-  Figures { ..figures, holdings_at_end: model.holdings() }
+  figures.holdings_at_end = model.holdings()
+  for year in 2025 + request.contract.years.size..=request.as_of.year {
+    for _, edit row in model.rows {
+      row.fees = none
+      if row.is_free { row.free.add(year) }
+    }
+
+    figures.holdings = model.holdings()
+  }
+
+  figures
 }
 
 fn figures_of(statement: Statement) -> Figures {

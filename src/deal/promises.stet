@@ -18,7 +18,7 @@ pub spec fn last_month_of(request: Request) -> Int {
   first_month_of(request) + 12 * request.contract.years.size - 1
 }
 
-// Nothing changes once the contract has ended.
+// No volume is earned once the contract has ended.
 pub spec fn month_reported(request: Request) -> Int {
   min(month_number(request.as_of), last_month_of(request))
 }

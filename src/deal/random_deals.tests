@@ -21,7 +21,7 @@ pub fn random_deal(edit rng: Rng) -> Request {
 
   rng.shuffle(edit wishes)
   Request {
-    as_of: YearMonth { year: 2024 + rng.below(years.size + 2), month: 1 + rng.below(12) },
+    as_of: YearMonth { year: 2024 + rng.below(years.size + 4), month: 1 + rng.below(12) },
     events,
     wishes,
     contract: Contract { years },

@@ -16,11 +16,15 @@ pub data Statement {
   invoices: List<Invoice>,
   credits: List<Credit>,
   decisions: List<Decision>,       // one for each wish, in the order that they were tried
-  holdings: List<Holding>,         // at the end of `as_of`, or of the contract if that's sooner
+  holdings: List<Holding>,         // at the end of `as_of`
   holdings_at_end: List<Holding>,  // when the contract ends, if the future fees are paid
 }
 
 pub Statement is Json
+
+pub fn Statement.is_after_contract(self) -> Bool {
+  @invoices.all(invoice => invoice.year < @as_of.year)
+}
 
 pub spec fn Statement.adds_up(self) -> Bool {
   @future_fees == @invoices.sum(invoice => if invoice.is_paid { 0 } else { invoice.total })

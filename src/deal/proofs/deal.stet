@@ -17,8 +17,8 @@ spec fn Progress.has_played(self, request: Request, month: Int) -> Bool {
     and bill_none_that_left(@invoices, request.events)
     and is_settled(@rights, request, @invoices, month)
     and is_accounted_for(@deal.plan, request, @invoices, month)
-    and if month_reported(request) <= month {
-      are_rights(@holdings, request, @invoices, month_reported(request))
+    and if month_number(request.as_of) <= month {
+      are_rights(@holdings, request, @invoices, month_number(request.as_of))
     }
 }
 
@@ -78,9 +78,9 @@ proof fn past_rights_stand(
   month: Int,
 ) {
   require are_continued(earlier, invoices, month)
-  claim if month_reported(request) < month
-      and are_rights(holdings, request, earlier, month_reported(request)) {
-    are_rights(holdings, request, invoices, month_reported(request))
+  claim if month_number(request.as_of) < month
+      and are_rights(holdings, request, earlier, month_number(request.as_of)) {
+    are_rights(holdings, request, invoices, month_number(request.as_of))
   }
 }
 
