@@ -32,6 +32,8 @@ SPEC.md leaves these open. Each has the answer that the program gives today.
 6. Nothing that the publisher does to a title makes the package that we have cost more.
 7. Once the contract has ended, no journal is shown as in the package, and we still have every volume
    that we paid for.
+8. Only whether an invoice counts as paid, the future fees and the holdings for the month depend on
+   `as_of`. No invoice's amount, credit or answer to a wish does.
 
 ## Other rules
 - A percentage allowance is of the package as it was signed, at that year's prices, rounded down.

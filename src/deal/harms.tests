@@ -5,6 +5,7 @@ import ./deal { adjust }
 import ./random_deals { random_deal }
 import ./request { Event, Request }
 import ./samples { month }
+import ./statement { Invoice, Statement }
 
 fn deal_from(seed: u64) -> Request {
   var rng = random.new(seed)
@@ -61,4 +62,23 @@ test "a refused wish might as well not have been made" (seed: u64) {
   without = adjust(Request { ..request, wishes: granted.map(decision => decision.wish) })
   expect without.invoices == statement.invoices
   expect without.holdings_at_end == statement.holdings_at_end
+}
+
+// Blanks what's allowed to depend on `as_of`.
+fn undated(statement: Statement) -> Statement {
+  Statement {
+    ..statement,
+    as_of: month("2025-01"),
+    future_fees: 0,
+    invoices: statement.invoices.map(invoice => Invoice { ..invoice, is_paid: false }),
+    holdings: [],
+  }
+}
+
+test "no amount, credit, answer or final holding depends on the month asked for" (seed: u64) {
+  request = deal_from(seed)
+  expected = undated(adjust(request))
+  for as_of in ["0000-01", "2024-12", "2025-01", "2026-01", "2026-07", "2029-01", "9999-12"] {
+    expect undated(adjust(Request { ..request, as_of: month(as_of) })) == expected
+  }
 }
