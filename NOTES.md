@@ -1,26 +1,5 @@
 # Notes
 
-## Open questions
-SPEC.md leaves these open. Each has the answer that the program gives today.
-
-2. **Does the minimum spend fall when the publisher takes a title out?** Yes, by that title's fee in
-   each remaining year. Otherwise the library would pay a top-up for the publisher's decision.
-3. **Does a swap use the allowance?** Only by the amount that it lowers that year's fees.
-4. **What if the list is under the minimum already?** The invoice is topped up to the minimum. A
-   swap that doesn't lower the fees is still granted, since it isn't the cause of the breach.
-   The top-up stays even if the publisher takes every title out. It could shrink in proportion.
-5. **What does a merged journal cost?** Its own price, or what the library was paying for the titles
-   that went into it, whichever is less.
-6. **Is a volume that was paid for only in part kept?** Yes. Rights are whole years, and one paid
-   month earns the year. In the same way, a journal that's free for one month is free for that year.
-7. **What's shown for a month before the contract?** The journals as they were signed.
-8. **Do free volumes stay readable once their journal is withdrawn or moved?** Yes, though the
-   publisher may close them. The cautious answer would list only the permanent years.
-9. **Does a merger into a title that we canceled bring it back?** Yes, for no more than we were paying
-   for the one that merged. It could end the subscription and earn a credit instead.
-10. **What if one of several titles in a wish has been withdrawn?** The whole wish is refused, so we
-    go on paying for the others until it's rewritten. They could be canceled without it instead.
-
 ## Rules that must always hold
 1. A title that has left, or is known to be leaving that year, never uses up our allowance.
 2. We never lose a volume that we paid for, whatever is canceled, renamed or merged, and we're never
@@ -37,25 +16,35 @@ SPEC.md leaves these open. Each has the answer that the program gives today.
 
 ## Other rules
 - A percentage allowance is of the package as it was signed, at that year's prices, rounded down.
+- A swap uses the allowance only by the amount that it lowers that year's fees.
 - Unused allowance isn't carried over, and a swap to dearer titles earns none back.
 - A wish is granted whole or not at all, and a refused one isn't tried again in a later year.
 - A wish has to keep to the minimum spend of every remaining year, and not just its own.
+- An invoice that's under the minimum is topped up to it, and that top-up stays even if the
+  publisher takes every title out. A swap that doesn't lower the fees isn't refused for the minimum.
 - A wish is refused for the first of these that stands in its way: a title's status, the minimum
   spend, a leaving title, the allowance.
 - A refusal for a leaving title names the first one, taking `drop` in order and then `add`, and the
   earliest `from` that makes it leaving. A title is leaving even if it's to arrive again that year.
-- A wish to drop a title that has left or merged is refused. It doesn't pass to the successor.
+- A wish to drop a title that has left or merged is refused whole, so its other titles are still
+  billed. It doesn't pass to the successor.
 - A title that's swapped in costs its own price for that year. A canceled one can be swapped back in.
 - Increases compound. Each year's price, and each credit, is rounded to the nearest cent, halves up.
 - Credits are in whole months, and are listed apart from the fees, which they don't reduce. Those
   for events after `as_of` are included. An event in January earns none, since it precedes the bill.
+- When the publisher takes a title out, the minimum spend of each remaining year falls by its fee.
+- A merged journal costs its own price, or what we were paying for the titles that went into it,
+  whichever is less. A merger into a title that we canceled brings it back, on those terms.
 - What a merger saves lowers the minimum spend, as a withdrawal does.
 - A merger into a title that's free, withdrawn or another publisher's ends the subscription. A merger
   into an upcoming title puts that title on offer.
 - A subscription gives only the volumes that it pays for, and no loan of older ones.
+- Rights are whole years. One paid month earns the year's volume, and one free month makes it free.
 - Free years are readable but not permanent. They're listed through the year reported on, and stop
   growing if the title leaves or merges. If it does so in the very month that it became free, that
   year isn't free, but the older volumes that `free_back_to` opened are.
+- Free volumes stay readable after their journal is withdrawn or moved.
+- For a month before the contract, the journals are shown as they were signed.
 - The events of one month happen in the order listed.
 - These are mistakes that reject the whole deal: an unknown field or id, a repeated id, a wish that
   drops nothing or names a title twice, a date outside the contract (other than `as_of`, `announced`
