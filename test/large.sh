@@ -28,6 +28,22 @@ grep -qxF 'Total credits: 375,000.00' out
 "$PROGRAM" --json wide.json > out
 grep -qF '"future_fees": 2000000.00' out
 
+# The same deal, long after its end. Each canceled title is now known to be leaving that year.
+awk 'BEGIN {
+  for (i = 3; i < 20000; i += 4)
+    printf "{\"from\": \"2028-07\", \"announced\": \"2027-09\", \"title\": \"t%d\", \"change\": \"withdrawn\"},", i
+}' > notices
+{
+  sed 's/2030-12/9999-12/; s/"events": \[.*/"events": [/' wide.json
+  cat notices
+  sed 's/.*"events": \[//' wide.json
+} > ended.json
+
+"$PROGRAM" ended.json > out
+[ "$(grep -c 'is leaving from 2028-07' out)" = 5000 ]
+[ "$(grep -c 'package ended' out)" = 5000 ]
+grep -qxF 'Total credits: 625,000.00' out
+
 awk 'BEGIN {
   printf "{\"as_of\": \"0001-01\", \"contract\": {\"years\": [{\"year\": 1}"
   for (year = 2; year <= 9999; year++) printf ",{\"year\": %d}", year
