@@ -7,15 +7,21 @@
 3. A swap or cancellation that would breach the minimum spend is refused, we're told the exact
    shortfall, and nothing changes.
 4. What we cancel in a year never comes to more than that year's allowance.
-5. We never pay for a title after it has left the package, and we're never credited more than we paid.
-6. Nothing that the publisher does to a title makes the package that we have cost more.
+5. We never pay for a title after it has left the package, or for a month before it joins, and we're
+   never credited more for a year than we paid for it.
+6. Nothing that the publisher does to a title makes the package that we have cost more, except a
+   transfer that joins it.
 7. Once the contract has ended, no journal is shown as in the package, and we still have every volume
    that we paid for.
-8. Only whether an invoice counts as paid, the future fees and the holdings for the month depend on
-   `as_of`. No invoice's amount, credit or answer to a wish does.
+8. Only whether an invoice or a charge counts as paid, the future fees and the holdings for the month
+   depend on `as_of`. No invoice's amount, credit, charge, or answer to a wish or a transfer does.
+9. The titles that join by transfer in a year never come to more than its cap, and one that doesn't
+   join costs us nothing unless a swap or a merger brings it in.
+10. A transfer never changes an earlier month's invoice, or any year's allowance.
 
 ## Other rules
-- A percentage allowance is of the package as it was signed, at that year's prices, rounded down.
+- A percentage allowance or transfer cap is of the package as it was signed, at that year's prices,
+  rounded down.
 - A swap uses the allowance only by the amount that it lowers that year's fees.
 - Unused allowance isn't carried over, and a swap to dearer titles earns none back.
 - A wish is granted whole or not at all, and a refused one isn't tried again in a later year.
@@ -29,15 +35,26 @@
 - A wish to drop a title that has left or merged is refused whole, so its other titles are still
   billed. It doesn't pass to the successor.
 - A title that's swapped in costs its own price for that year. A canceled one can be swapped back in.
-- Increases compound. Each year's price, and each credit, is rounded to the nearest cent, halves up.
-- Credits are in whole months, and are listed apart from the fees, which they don't reduce. Those
-  for events after `as_of` are included. An event in January earns none, since it precedes the bill.
+- Increases compound. Each year's price, credit and charge is rounded to the nearest cent, halves up.
+- Credits are in whole months, and are listed apart from the fees and charges, which they don't
+  reduce. Those for events after `as_of` are included. An event in January earns none, since it
+  precedes the bill.
+- If rounding would take a year's credits above its title fees and its charges so far, the credit
+  that does so is cut to fit. One that's cut to 0 isn't listed.
 - When the publisher takes a title out, the minimum spend of each remaining year falls by its fee.
 - A merged journal costs its own price, or what we were paying for the titles that went into it,
   whichever is less. A merger into a title that we canceled brings it back, on those terms.
 - What a merger saves lowers the minimum spend, as a withdrawal does.
 - A merger into a title that's free, withdrawn or another publisher's ends the subscription. A merger
   into an upcoming title puts that title on offer.
+- A title that joins by transfer costs its own price in each remaining year, even if we once canceled
+  it or had it for less. From then on it's like any other title.
+- It raises the minimum spend of each year that's not yet billed by its price for that year. A
+  minimum that stands at 0 stays 0, even if it only fell to 0 as titles left.
+- It uses its whole price of that year's cap, whatever the month, and none of a later year's. Nothing
+  gives room back, and none is carried over. Transfers use no allowance, and wishes use no cap.
+- It earns that year's volume if it's in the package at the end of a month, so not if it leaves or
+  merges in the month that it joined.
 - A subscription gives only the volumes that it pays for, and no loan of older ones.
 - Rights are whole years. One paid month earns the year's volume, and one free month makes it free.
 - Free years are readable but not permanent. They're listed through the year reported on, and stop
@@ -48,9 +65,10 @@
 - The events of one month happen in the order listed.
 - These are mistakes that reject the whole deal: an unknown field or id, a repeated id, a wish that
   drops nothing or names a title twice, a date outside the contract (other than `as_of`, `announced`
-  and volume years), an event that names a merged title, a title that merges into itself or arrives
-  when it's already on offer or free, and a `free_back_to` year or an `announced` month that's after
-  its event.
+  and volume years), an event that names a merged title, a title that merges into itself, one that
+  arrives or transfers in when it's already on offer or free, a transfer that would take a minimum
+  spend past 1,000,000,000,000, and a `free_back_to` year or an `announced` month that's after its
+  event.
 - In the report, a row with a cell of over 100 characters is printed whole, but isn't lined up.
 - There's one currency, with two decimal places. A year's whole price list can come to at most
   1,000,000,000,000, and years run from 1 to 9999.
