@@ -52,6 +52,7 @@ fn what_happened(change: Change) -> Text {
     :withdrawn => "was withdrawn"
     :moved_to(publisher) => "moved to {publisher}"
     :arrived => "arrived"
+    :transferred_in => "transferred in"
     :free | :free_back_to(_) => "became free"
     :renamed_to(name) => "was renamed {name}"
     :merged_into(successor) => "merged into {successor}"

@@ -1,9 +1,10 @@
 // The money of one contract year: its fees, its minimum spend and its cancellation allowance.
 
+import time { YearMonth }
 import ./books { YearBooks, sum_for }
 import ./contract { Terms }
 import ./money { Amount, Money }
-import ./request { TitleId, Wish }
+import ./request { Problem, TitleId, Wish }
 import ./years { Year }
 
 pub type Budget {
@@ -105,6 +106,21 @@ pub fn Budget.merge(edit self, title: TitleId, successor: TitleId) {
   @spend -= saving
   @minimum = max(@minimum - saving, 0)
   @books = proof_only(@books.after_merger(title, successor))
+}
+
+// A title transfers into the package, at its own price. Unless the year has been billed, the
+// minimum rises with the fees, so that there's no more room to cancel other titles.
+pub fn Budget.admit(edit self, title: TitleId, from: YearMonth) fails Problem {
+  require not @fees.has(title)
+
+  price = @prices[title]
+  is_billed = from.year == @year and from.month > 1
+  if @minimum > 0 and not is_billed {
+    @minimum = Money.of(@minimum + price) else fail :minimum_too_large(title, @year)
+  }
+
+  @fees[title] = price
+  @spend += price
 }
 
 pub fn Budget.allowance_left(self) -> Amount { @allowance - @allowance_used }

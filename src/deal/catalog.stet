@@ -91,7 +91,7 @@ pub fn Catalog.apply(edit self, event: Event) fails Problem {
       journal.availability = :elsewhere
       journal.moved_to = publisher
     }
-    :arrived => {
+    :arrived | :transferred_in => {
       if journal.availability is :on_offer | :free { fail :already_with_publisher(event) }
       journal.availability = :on_offer
       journal.moved_to = none

@@ -20,7 +20,7 @@ import ./replay {
 }
 import ./request { Event, Problem, Request, TitleId, Wish, have_own_ids }
 import ./rights { Rights }
-import ./statement { Credit, Decision, Holding, Invoice, Statement }
+import ./statement { Credit, Decision, Holding, Invoice, Statement, Transfer }
 import ./verdict { Obstacle, Verdict }
 import ./years { Span, Year, YearSet, covers }
 
@@ -88,14 +88,21 @@ pub fn adjust(request: Request) -> Statement fails Problem {
   }
 
   proof all_are_answered(request, progress.invoices, progress.decisions)
-  Progress { deal, rights, invoices, credits, decisions, holdings } = take progress
+  Progress { deal, rights, invoices, credits, transfers, decisions, holdings } = take progress
+  future_charges = transfers
+    .filter(transfer => transfer.event.from > request.as_of)
+    .sum(transfer => transfer.charge)
   holdings_at_end = deal.holdings(rights)
   Statement {
     as_of: request.as_of,
-    future_fees: invoices.filter(invoice => not invoice.is_paid).sum(invoice => invoice.total),
+    future_fees: invoices.filter(invoice => not invoice.is_paid).sum(invoice => invoice.total)
+      + future_charges,
     total_credits: credits.sum(credit => credit.amount),
+    total_charges: transfers.sum(transfer => transfer.charge),
+    future_charges,
     invoices,
     credits,
+    transfers,
     decisions,
     holdings: if request.as_of.year > request.contract.term().last {
       after_contract(holdings_at_end, request)
@@ -131,6 +138,7 @@ type Progress {
   rights: Rights,
   invoices: List<Invoice> = [],
   credits: List<Credit> = [],
+  transfers: List<Transfer> = [],
   decisions: List<Decision> = [],
   holdings: List<Holding>,  // those of the month to report on, once it has come
 }
@@ -157,8 +165,9 @@ fn Progress.play(edit self, request: Request, now: YearMonth, events: [Event]) f
   spec before = self
   spec month = month_number(now)
   if now.year > @deal.plan.this_year().year { @deal.plan.start_next_year() }
-  credits = @deal.apply_all(events)
+  (credits, transfers) = @deal.apply_all(events)
   @credits += credits
+  @transfers += transfers
   proof losses_are_noted(before.deal.catalog, @deal.catalog, request.events, events, now)
   proof month_is_replayed(request, month)
   prove identical(events, request.events.filter(event => month_number(event.from) == month))
@@ -230,16 +239,16 @@ fn Deal.new(request: Request) -> Deal fails Problem {
   }
 }
 
-fn Deal.apply_all(edit self, events: [Event]) -> List<Credit> fails Problem {
+fn Deal.apply_all(edit self, events: [Event]) -> (List<Credit>, List<Transfer>) fails Problem {
   claim if succeeds { identical(@books(), (old self).books().after_events(events)) }
   claim if succeeds {
-    identical(result[..], (old self).books().credits_for(events))
+    identical(result.0[..], (old self).books().credits_for(events))
   }
 
   claim @plan.is_no_worse_than(old @plan)
   claim if succeeds {
-    result.sum(credit => credit.amount) <= (old @plan).budgets[0].spend - @plan.budgets[0].spend
-      and every credit in result { events.has(credit.event) and credit.event.from.month > 1 }
+    result.0.sum(credit => credit.amount) <= (old @plan).budgets[0].spend - @plan.budgets[0].spend
+      and every credit in result.0 { events.has(credit.event) and credit.event.from.month > 1 }
   }
 
   claim every title: TitleId {
@@ -260,7 +269,7 @@ fn Deal.apply_all(edit self, events: [Event]) -> List<Credit> fails Problem {
     }
   }
 
-  var credits = List<Credit>()
+  var credits = List<Credit>(), transfers = List<Transfer>()
   for at, event in events {
     invariant identical(@books(), (old self).books().after_events(events[..at]))
     invariant identical(credits[..], (old self).books().credits_for(events[..at]))
@@ -268,9 +277,10 @@ fn Deal.apply_all(edit self, events: [Event]) -> List<Credit> fails Problem {
       <= (old @plan).budgets[0].spend - @plan.budgets[0].spend
 
     if @apply(event) is some(credit) { credits.push(credit) }
+    if event.change is :transferred_in { transfers.push(@admit(event)) }
   }
 
-  credits
+  (credits, transfers)
 }
 
 fn Deal.apply(edit self, event: Event) -> Credit? fails Problem {
@@ -308,13 +318,23 @@ fn Deal.apply(edit self, event: Event) -> Credit? fails Problem {
     } else {
       @plan.release(event.title)
     }
-    :arrived | :renamed_to(_) => {}
+    :arrived | :transferred_in | :renamed_to(_) => {}
   }
 
   // January's events come before the invoice, so nothing has been paid that could be refunded.
   if event.from.month == 1 { return none }
   amount = money.rest_of_year(Money(spend_before - @plan.this_year().spend), event.from.month)
   if amount > 0 { Credit { event, amount } } else { none }
+}
+
+// The second half of a transfer, in which the title that has just arrived joins the package.
+fn Deal.admit(edit self, event: Event) -> Transfer fails Problem {
+  price = @plan.this_year().prices[event.title]
+  @plan.admit(event.title, event.from)
+
+  // A title that joins in January is on that year's invoice instead.
+  charge = if event.from.month == 1 { 0 } else { money.rest_of_year(price, event.from.month) }
+  Transfer { event, price, charge }
 }
 
 fn Deal.decide_all(edit self, wishes: [Wish]) -> List<Decision> {

@@ -70,6 +70,7 @@ fn undated(statement: Statement) -> Statement {
     ..statement,
     as_of: month("2025-01"),
     future_fees: 0,
+    future_charges: 0,
     invoices: statement.invoices.map(invoice => Invoice { ..invoice, is_paid: false }),
     holdings: [],
   }

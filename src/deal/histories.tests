@@ -10,6 +10,7 @@ const changes: List<Change> = [
   :moved_to("Ebb"),
   :moved_to("Flow"),
   :arrived,
+  :transferred_in,
   :free,
   :free_back_to(2020),
   :renamed_to("Reefs"),
@@ -17,12 +18,12 @@ const changes: List<Change> = [
 ]
 
 table shown_after(change: Change, before: Availability) -> Availability {
-  :withdrawn                | _ => :withdrawn
-  :moved_to(_)              | _ => :elsewhere
-  :arrived                  | _ => :on_offer
-  :free or :free_back_to(_) | _ => :free
-  :renamed_to(_)            | _ => before
-  :merged_into(_)           | _ => :merged
+  :withdrawn                  | _ => :withdrawn
+  :moved_to(_)                | _ => :elsewhere
+  :arrived or :transferred_in | _ => :on_offer
+  :free or :free_back_to(_)   | _ => :free
+  :renamed_to(_)              | _ => before
+  :merged_into(_)             | _ => :merged
 }
 
 test "an event is rejected just if it can't have happened, and otherwise the journal shows it" {
@@ -37,14 +38,15 @@ test "an event is rejected just if it can't have happened, and otherwise the jou
       return
     }
 
-    if change is :arrived and before.availability is :on_offer | :free {
+    if change is :arrived | :transferred_in and before.availability is :on_offer | :free {
       expect adjust(request) fails :already_with_publisher(_)
       return
     }
 
     after = adjust(request).holdings[2]
     expect after.availability == shown_after(change, before.availability)
-    expect after.is_in_package == (before.is_in_package and change is :renamed_to(_))
+    expect after.is_in_package
+      == (change is :transferred_in or (before.is_in_package and change is :renamed_to(_)))
     if change is :moved_to(publisher) { expect after.moved_to == publisher }
 
     is_renamed = request.events.any(past => past.change is :renamed_to(_))

@@ -72,7 +72,7 @@ fn Model.apply(edit self, event: Event) {
   before = copy self
   match event.change {
     :renamed_to(_) => return
-    :arrived => {
+    :arrived | :transferred_in => {
       @rows[event.title] = Row { ..@rows[event.title], is_sold: true, is_upcoming: false }
       return
     }

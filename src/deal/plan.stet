@@ -1,5 +1,6 @@
 // The budgets of this year and of the years to come. A change to the package applies to them all.
 
+import time { YearMonth }
 import ./books {
   YearBooks, after_grant, are_shortfalls, price_after, price_list, signed_fees, signed_year,
 }
@@ -135,6 +136,10 @@ pub fn Plan.merge(edit self, title: TitleId, successor: TitleId) {
   }
 
   for edit budget in @budgets { budget.merge(title, successor) }
+}
+
+pub fn Plan.admit(edit self, title: TitleId, from: YearMonth) fails Problem {
+  for edit budget in @budgets { budget.admit(title, from) }
 }
 
 // Grants the wish if the contract's figures allow it, and none of its titles is `leaving`. The

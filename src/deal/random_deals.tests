@@ -109,7 +109,7 @@ fn random_events(edit rng: Rng, titles: [Title], year_count: Int) -> List<Event>
 
     match change {
       :withdrawn | :moved_to(_) => absent.extend([title])
-      :arrived | :free | :free_back_to(_) => absent.retain(id => id != title)
+      :arrived | :transferred_in | :free | :free_back_to(_) => absent.retain(id => id != title)
       :merged_into(successor) => absent.retain(id => id != successor)
       :renamed_to(_) => {}
     }

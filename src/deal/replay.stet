@@ -177,7 +177,7 @@ pub spec fn standing_after(standing: Standing, event: Event) -> Standing {
   match event.change {
     :withdrawn => standing.with_entry(event.title, :withdrawn)
     :moved_to(_) => standing.with_entry(event.title, :elsewhere)
-    :arrived => standing.with_entry(event.title, :on_offer)
+    :arrived | :transferred_in => standing.with_entry(event.title, :on_offer)
     :free | :free_back_to(_) => standing.with_entry(event.title, :free)
     :renamed_to(_) => standing
     :merged_into(successor) => if standing.get(successor) == :upcoming {

@@ -49,6 +49,7 @@ pub type Change =
   | withdrawn
   | moved_to(Name)      // another publisher
   | arrived             // from another publisher, or back on sale
+  | transferred_in      // the same, and it joins the package
   | free                // free to read, starting with that year's volume
   | free_back_to(Year)  // the same, along with the older volumes back to this one
   | renamed_to(Name)
@@ -60,7 +61,7 @@ pub spec fn Event.takes_out(self, title: TitleId) -> Bool {
 }
 
 pub spec fn Event.brings_back(self, title: TitleId) -> Bool {
-  @title == title and @change is :arrived
+  @title == title and @change is :arrived | :transferred_in
 }
 
 // A cancellation, or a swap if it adds titles. It's granted whole or not at all, from January on.
@@ -78,6 +79,7 @@ pub type Problem =
   | unknown_title(TitleId)
   | outside_contract(title: TitleId, year: Int)
   | prices_too_large
+  | minimum_too_large(title: TitleId, year: Int)
   | announced_too_late(Event)
   | back_to_later_year(Event)
   | already_with_publisher(Event)
@@ -102,6 +104,9 @@ pub Problem is Shown {
         "the year {year}, given for '{title}', isn't in the contract"
       :prices_too_large =>
         "a year's prices add up to more than {money.max_money.text().with_commas()}"
+      :minimum_too_large(title, year) =>
+        "the transfer of '{title}' would take the minimum spend of {year} past "
+          + money.max_money.text().with_commas()
     }
   }
 }

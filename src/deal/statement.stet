@@ -11,10 +11,13 @@ import ./years { Span, Year, covers }
 
 pub data Statement {
   as_of: YearMonth,
-  future_fees: Amount,  // the total of the invoices that aren't paid yet
+  future_fees: Amount,  // the total of the invoices and charges that aren't paid yet
   total_credits: Amount,
+  total_charges: Amount,
+  future_charges: Amount,  // those after `as_of`
   invoices: List<Invoice>,
   credits: List<Credit>,
+  transfers: List<Transfer>,       // in the order that they were tried
   decisions: List<Decision>,       // one for each wish, in the order that they were tried
   holdings: List<Holding>,         // at the end of `as_of`
   holdings_at_end: List<Holding>,  // when the contract ends, if the future fees are paid
@@ -46,8 +49,15 @@ pub data Invoice {
 
 pub data InvoiceLine { title: TitleId, fee: Money }
 
-// A refund of the months that were paid for in January and lost to a later event.
+// A refund of the months that were paid for and then lost to a later event.
 pub data Credit { event: Event, amount: Money }
+
+// A title that came from another publisher to join the package.
+pub data Transfer {
+  event: Event,
+  price: Money,   // for the whole of that year
+  charge: Money,  // for the months that are left, if that year had been billed
+}
 
 pub data Decision { wish: Wish, verdict: Verdict }
 

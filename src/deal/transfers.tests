@@ -1,0 +1,138 @@
+// Titles that move to this publisher and join the package.
+
+import ./contract { Contract, Terms }
+import ./deal { adjust }
+import ./money { Amount, max_money }
+import ./request { Event, Request, Title, TitleId, Wish }
+import ./samples { event, month, permanent, totals }
+import ./statement { Statement }
+import ./verdict { Breach, Grant, Shortfall }
+
+// The package costs 6,000 in 2027 and 6,300 in 2028.
+fn deal_with(take events: List<Event>) -> Request {
+  terms = Terms { year: 2027, allowance: :percent(10), minimum_spend: 5500 }
+  Request {
+    as_of: month("2027-03"),
+    contract: Contract {
+      years: [terms, Terms { ..terms, year: 2028, increase_percent: 5, minimum_spend: 5800 }],
+    },
+    titles: [
+      Title { id: "a", name: "A", price: 600 },
+      Title { id: "b", name: "B", price: 5400 },
+      Title { id: "m", name: "M", price: 1200, status: :elsewhere },
+      Title { id: "n", name: "N", price: 500, status: :elsewhere },
+      Title { id: "p", name: "P", price: 300, status: :elsewhere },
+    ],
+    events,
+  }
+}
+
+fn transfer(from: Str, title: TitleId) -> Event { event(from, title, :transferred_in) }
+
+fn minimums(statement: Statement) -> List<Amount> {
+  statement.invoices.map(invoice => Amount(invoice.minimum_spend))
+}
+
+fn charges(statement: Statement) -> List<Amount> {
+  statement.transfers.map(tried => Amount(tried.charge))
+}
+
+fn credits(statement: Statement) -> List<Amount> {
+  statement.credits.map(credit => Amount(credit.amount))
+}
+
+test "a title that transfers in January is on that year's invoice, with no charge" {
+  statement = adjust(deal_with([transfer("2027-01", "m")]))
+  expect charges(statement) == [0]
+  expect totals(statement) == [7200, 7560]
+  expect minimums(statement) == [6700, 7060]
+  expect statement.invoices.map(invoice => invoice.allowance) == [600, 630]
+  expect statement.future_fees == 7560
+  expect permanent(statement.holdings_at_end)[2..] == ["m 2027-2028"]
+}
+
+test "one that transfers later is charged for the months that are left, once its month has come" {
+  var request = deal_with([transfer("2027-08", "m")])
+  request.as_of = month(each("2027-03", "2027-07"))
+  before = adjust(request)
+  expect charges(before) == [500]
+  expect totals(before) == [6000, 7560]
+  expect minimums(before) == [5500, 7060]
+  expect before.future_fees == 8060 and before.future_charges == 500
+  expect before.holdings[2].availability == :elsewhere and before.holdings[2].readable.is_empty()
+
+  request.as_of = month("2027-08")
+  after = adjust(request)
+  expect after.future_fees == 7560 and after.future_charges == 0 and after.total_charges == 500
+  expect after.holdings[2].is_in_package
+  expect permanent(after.holdings)[2..] == ["m 2027"]
+}
+
+test "a transfer makes no room to cancel other titles" {
+  var request = deal_with([transfer("2027-01", "m")])
+  request.wishes = [Wish { year: 2027, drop: ["a"] }]
+  shortfalls: List<Shortfall> = [
+    Shortfall { year: 2027, amount: 100 },
+    Shortfall { year: 2028, amount: 130 },
+  ]
+  expect adjust(request).decisions[0].verdict == :below_minimum(Breach { shortfalls })
+
+  for edit terms in request.contract.years { terms.minimum_spend = 0 }
+  statement = adjust(request)
+  expect statement.decisions[0].verdict == :granted(Grant { allowance_used: 600 })
+  expect minimums(statement) == [0, 0]
+  expect totals(statement) == [6600, 6930]
+}
+
+test "a minimum that has fallen to 0 stays there" {
+  var request = deal_with([event("2027-02", "a", :withdrawn), transfer("2027-03", "m")])
+  request.contract.years[1].minimum_spend = 630
+  expect minimums(adjust(request)) == [5500, 0]
+  request.contract.years[1].minimum_spend = 630.01
+  expect minimums(adjust(request)) == [5500, 1260.01]
+}
+
+test "canceling a title that transferred in uses the allowance" {
+  var request = deal_with([transfer("2027-01", "p")])
+  request.wishes = [Wish { year: 2028, drop: ["p"] }]
+  statement = adjust(request)
+  expect statement.decisions[0].verdict == :granted(Grant { allowance_used: 315 })
+  expect totals(statement) == [6300, 6300]
+  expect minimums(statement) == [5800, 6115]
+  expect permanent(statement.holdings_at_end)[2..] == ["p 2027"]
+}
+
+test "a merger into a title that transferred in is credited as usual" {
+  statement =
+    adjust(deal_with([transfer("2027-04", "m"), event("2027-07", "a", :merged_into("m"))]))
+  expect charges(statement) == [900] and credits(statement) == [300]
+  expect totals(statement) == [6000, 6930]
+  expect minimums(statement) == [5500, 6430]
+  expect permanent(statement.holdings_at_end) == ["a 2027", "b 2027-2028", "m 2027-2028"]
+}
+
+test "a title that moved away can transfer back" {
+  statement =
+    adjust(deal_with([event("2027-03", "a", :moved_to("Harbor Press")), transfer("2027-09", "a")]))
+  expect credits(statement) == [500] and charges(statement) == [200]
+  expect totals(statement) == [6000, 6300]
+  expect minimums(statement) == [5500, 5800]
+}
+
+test "a title that leaves in the month that it joined is refunded, and earns no volume" {
+  statement = adjust(deal_with([transfer("2027-04", "m"), event("2027-04", "m", :withdrawn)]))
+  expect charges(statement) == [900] and credits(statement) == [900]
+  expect statement.holdings_at_end[2].permanent.is_empty()
+}
+
+test "a transfer can't take a minimum past the largest amount, unless that year is billed" {
+  var request = deal_with([transfer("2027-02", "m")])
+  request.contract.years[0].minimum_spend = max_money
+  request.contract.years[1].minimum_spend = max_money - 1260
+  expect minimums(adjust(request)) == [max_money, max_money]
+
+  request.contract.years[1].minimum_spend += 0.01
+  expect adjust(request) fails :minimum_too_large("m", 2028)
+  request.events = [transfer("2027-01", "m")]
+  expect adjust(request) fails :minimum_too_large("m", 2027)
+}
