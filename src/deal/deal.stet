@@ -5,7 +5,7 @@ part proofs/deal
 import time { YearMonth }
 import ./books { YearBooks }
 import ./catalog { Catalog }
-import ./money { Money }
+import ./money { Amount, Money }
 import ./notices { Notices }
 import ./plan { Plan }
 import ./promises {
@@ -214,11 +214,18 @@ fn Progress.renew(edit self, request: Request, year: Int) {
   proof renewal_is_added(@invoices, @decisions, invoice, decisions, request)
   proof charge_is_added(@invoices, @decisions, invoice, decisions)
   @decisions += decisions
+  @deal.refundable = invoice.title_fees
   @invoices.push(invoice)
 }
 
 // The package and its journals, as they are in one month of the contract.
-type Deal { plan: Plan, catalog: Catalog, notices: Notices }
+type Deal {
+  plan: Plan,
+  catalog: Catalog,
+  notices: Notices,
+  // the latest invoice's title fees and the charges since, less the credits
+  refundable: Amount = 0,
+}
   // No year bills a title that the publisher doesn't sell.
   claim every budget in @plan.budgets {
     every title, _ in budget.fees { @catalog.offers(title) }
@@ -323,7 +330,11 @@ fn Deal.apply(edit self, event: Event) -> Credit? fails Problem {
 
   // January's events come before the invoice, so nothing has been paid that could be refunded.
   if event.from.month == 1 { return none }
-  amount = money.rest_of_year(Money(spend_before - @plan.this_year().spend), event.from.month)
+  lost = money.rest_of_year(Money(spend_before - @plan.this_year().spend), event.from.month)
+
+  // Each credit is rounded on its own, so together they could come to more than a charge.
+  amount = Money(min(lost, @refundable))
+  @refundable -= amount
   if amount > 0 { Credit { event, amount } } else { none }
 }
 
@@ -334,6 +345,7 @@ fn Deal.admit(edit self, event: Event) -> Transfer fails Problem {
 
   // A title that joins in January is on that year's invoice instead.
   charge = if event.from.month == 1 { 0 } else { money.rest_of_year(price, event.from.month) }
+  @refundable += charge
   Transfer { event, price, charge }
 }
 

@@ -136,3 +136,51 @@ test "a transfer can't take a minimum past the largest amount, unless that year 
   request.events = [transfer("2027-01", "m")]
   expect adjust(request) fails :minimum_too_large("m", 2027)
 }
+
+// Nothing is subscribed. From July x transfers in and merges into y, which is then withdrawn.
+fn rounding_deal() -> Request {
+  Request {
+    as_of: month("2027-03"),
+    contract: Contract { years: [Terms { year: 2027 }] },
+    titles: [
+      Title { id: "x", name: "X", price: 1000.02, status: :elsewhere },
+      Title { id: "y", name: "Y", price: 1000.01, status: :offered },
+    ],
+    events: [
+      transfer("2027-07", "x"),
+      event("2027-07", "x", :merged_into("y")),
+      event("2027-07", "y", :withdrawn),
+    ],
+  }
+}
+
+test "a credit that rounding would take above what we paid is cut to fit" {
+  statement = adjust(rounding_deal())
+  expect charges(statement) == [500.01]
+  expect credits(statement) == [0.01, 500]
+}
+
+test "a credit that's cut to nothing isn't listed" {
+  var request = rounding_deal()
+  request.titles[0].price = 0.02
+  request.titles[1].price = 0.01
+  expect adjust(request).credits.map(credit => (credit.event.title, credit.amount)) == [("x", 0.01)]
+}
+
+test "a later charge doesn't save a credit from being cut, but an earlier one does" {
+  var request = rounding_deal()
+  request.titles.push(Title { id: "z", name: "Z", price: 10, status: :elsewhere })
+  (at, expected) = each((2, Amount(500.01)), (3, Amount(500)))
+  request.events.insert(at, transfer("2027-07", "z"))
+  expect credits(adjust(request)) == [0.01, expected]
+}
+
+test "that year's title fees save a credit from being cut, but a top-up or last year's fees don't" {
+  var request = rounding_deal()
+  request.contract.years = [Terms { year: 2026 }, Terms { year: 2027, minimum_spend: 100 }]
+  request.titles.push(Title { id: "z", name: "Z", price: 10 })
+  expect credits(adjust(request)) == [0.01, 500.01]
+
+  request.events.push(event("2027-01", "z", :withdrawn))
+  expect credits(adjust(request)) == [0.01, 500]
+}
