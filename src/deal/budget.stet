@@ -1,4 +1,4 @@
-// The money of one contract year: its fees, its minimum spend and its cancellation allowance.
+// The money of one contract year: its fees, its minimum spend, its allowance and its transfer cap.
 
 import time { YearMonth }
 import ./books { YearBooks, sum_for }
@@ -15,6 +15,7 @@ pub type Budget {
   pub readonly minimum: Money,
   pub readonly allowance: Money,
   pub readonly allowance_used: Amount = 0,
+  pub readonly cap_left: Money?,             // It's none if transfers have no cap.
   pub readonly books: ProofOnly<YearBooks>,  // the same figures, as the plain rules work them out
 }
   claim @spend == @fees.values().sum()
@@ -65,6 +66,7 @@ pub fn Budget.new(
     spend,
     minimum: terms.minimum_spend,
     allowance,
+    cap_left: terms.transfer_cap.map(cap => cap.value(spend)),
   }
 }
 
@@ -106,6 +108,16 @@ pub fn Budget.merge(edit self, title: TitleId, successor: TitleId) {
   @spend -= saving
   @minimum = max(@minimum - saving, 0)
   @books = proof_only(@books.after_merger(title, successor))
+}
+
+// How much more a title's price is than what's left of the cap, or 0 if it fits.
+pub fn Budget.over_cap_by(self, title: TitleId) -> Money {
+  if @cap_left is some(left) { max(@prices[title] - left, 0) } else { 0 }
+}
+
+// The title has to fit. It uses its whole price, whatever the month.
+pub fn Budget.use_cap(edit self, title: TitleId) {
+  if @cap_left is some(left) { @cap_left = Money(left - @prices[title]) }
 }
 
 // A title transfers into the package, at its own price. Unless the year has been billed, the

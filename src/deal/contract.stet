@@ -16,9 +16,10 @@ pub data Terms {
   increase_percent: Percent = 0,  // over the prices of the year before
   allowance: Allowance = :amount(0),
   minimum_spend: Money = 0,
+  transfer_cap: Allowance? = none,  // If it's none, any number of titles may transfer in.
 }
 
-// How far the library may lower a year's fees by its own choice.
+// How far the library may lower a year's fees by its own choice, or transfers may raise them.
 pub type Allowance = amount(Money) | percent(Portion)
 
 pub Contract is Json

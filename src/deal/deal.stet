@@ -338,15 +338,21 @@ fn Deal.apply(edit self, event: Event) -> Credit? fails Problem {
   if amount > 0 { Credit { event, amount } } else { none }
 }
 
-// The second half of a transfer, in which the title that has just arrived joins the package.
+// The second half of a transfer. The title has just arrived, and joins the package if it fits the
+// cap.
 fn Deal.admit(edit self, event: Event) -> Transfer fails Problem {
   price = @plan.this_year().prices[event.title]
+  over_cap_by = @plan.this_year().over_cap_by(event.title)
+  if over_cap_by > 0 {
+    return Transfer { event, price, has_joined: false, over_cap_by, charge: 0 }
+  }
+
   @plan.admit(event.title, event.from)
 
   // A title that joins in January is on that year's invoice instead.
   charge = if event.from.month == 1 { 0 } else { money.rest_of_year(price, event.from.month) }
   @refundable += charge
-  Transfer { event, price, charge }
+  Transfer { event, price, has_joined: true, over_cap_by, charge }
 }
 
 fn Deal.decide_all(edit self, wishes: [Wish]) -> List<Decision> {

@@ -138,7 +138,9 @@ pub fn Plan.merge(edit self, title: TitleId, successor: TitleId) {
   for edit budget in @budgets { budget.merge(title, successor) }
 }
 
+// The title has to fit this year's cap, and uses none of a later year's.
 pub fn Plan.admit(edit self, title: TitleId, from: YearMonth) fails Problem {
+  @budgets[0].use_cap(title)
   for edit budget in @budgets { budget.admit(title, from) }
 }
 

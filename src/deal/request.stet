@@ -49,7 +49,7 @@ pub type Change =
   | withdrawn
   | moved_to(Name)      // another publisher
   | arrived             // from another publisher, or back on sale
-  | transferred_in      // the same, and it joins the package
+  | transferred_in      // the same, and it joins the package if the year's cap allows
   | free                // free to read, starting with that year's volume
   | free_back_to(Year)  // the same, along with the older volumes back to this one
   | renamed_to(Name)

@@ -52,10 +52,12 @@ pub data InvoiceLine { title: TitleId, fee: Money }
 // A refund of the months that were paid for and then lost to a later event.
 pub data Credit { event: Event, amount: Money }
 
-// A title that came from another publisher to join the package.
+// A title that came to this publisher, and joined the package if the year's cap had room for it.
 pub data Transfer {
   event: Event,
-  price: Money,   // for the whole of that year
+  price: Money,  // for the whole of that year
+  has_joined: Bool,
+  over_cap_by: Money,
   charge: Money,  // for the months that are left, if that year had been billed
 }
 

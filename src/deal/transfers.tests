@@ -5,12 +5,18 @@ import ./deal { adjust }
 import ./money { Amount, max_money }
 import ./request { Event, Request, Title, TitleId, Wish }
 import ./samples { event, month, permanent, totals }
-import ./statement { Statement }
+import ./statement { Statement, Transfer }
 import ./verdict { Breach, Grant, Shortfall }
 
-// The package costs 6,000 in 2027 and 6,300 in 2028.
+// The package costs 6,000 in 2027 and 6,300 in 2028, so the caps are 1,500 and 1,575.
 fn deal_with(take events: List<Event>) -> Request {
-  terms = Terms { year: 2027, allowance: :percent(10), minimum_spend: 5500 }
+  terms = Terms {
+    year: 2027,
+    allowance: :percent(10),
+    minimum_spend: 5500,
+    transfer_cap: :percent(25),
+  }
+
   Request {
     as_of: month("2027-03"),
     contract: Contract {
@@ -37,13 +43,17 @@ fn charges(statement: Statement) -> List<Amount> {
   statement.transfers.map(tried => Amount(tried.charge))
 }
 
+fn excesses(statement: Statement) -> List<Amount> {
+  statement.transfers.map(tried => Amount(tried.over_cap_by))
+}
+
 fn credits(statement: Statement) -> List<Amount> {
   statement.credits.map(credit => Amount(credit.amount))
 }
 
 test "a title that transfers in January is on that year's invoice, with no charge" {
   statement = adjust(deal_with([transfer("2027-01", "m")]))
-  expect charges(statement) == [0]
+  expect statement.transfers[0].has_joined and charges(statement) == [0]
   expect totals(statement) == [7200, 7560]
   expect minimums(statement) == [6700, 7060]
   expect statement.invoices.map(invoice => invoice.allowance) == [600, 630]
@@ -135,6 +145,58 @@ test "a transfer can't take a minimum past the largest amount, unless that year 
   expect adjust(request) fails :minimum_too_large("m", 2028)
   request.events = [transfer("2027-01", "m")]
   expect adjust(request) fails :minimum_too_large("m", 2027)
+}
+
+fn three_transfers() -> List<Event> {
+  [transfer("2027-04", "m"), transfer("2027-06", "n"), transfer("2027-10", "p")]
+}
+
+test "a title that's over the cap only arrives, and leaves room for one that fits exactly" {
+  events = three_transfers()
+  statement = adjust(deal_with(each(events, events.reversed())))
+  expect statement.transfers == [
+    Transfer { event: events[0], price: 1200, has_joined: true, over_cap_by: 0, charge: 900 },
+    Transfer { event: events[1], price: 500, has_joined: false, over_cap_by: 200, charge: 0 },
+    Transfer { event: events[2], price: 300, has_joined: true, over_cap_by: 0, charge: 75 },
+  ]
+
+  n = statement.holdings_at_end[3]
+  expect n.availability == :on_offer and not n.is_in_package and n.readable.is_empty()
+  expect totals(statement) == [6000, 7875]
+  expect minimums(statement) == [5500, 7375]
+}
+
+test "a title that joins and leaves gives no room back" {
+  statement = adjust(deal_with(three_transfers() + [event("2027-05", "m", :withdrawn)]))
+  expect credits(statement) == [800]
+  expect excesses(statement) == [0, 200, 0]
+  expect totals(statement) == [6000, 6615]
+  expect minimums(statement) == [5500, 6115]
+}
+
+test "with no cap every transfer joins" {
+  var request = deal_with(three_transfers())
+  for edit terms in request.contract.years { terms.transfer_cap = none }
+  statement = adjust(request)
+  expect charges(statement) == [900, 291.67, 75]
+  expect totals(statement) == [6000, 8400]
+}
+
+test "each year has its own cap, which an earlier year neither uses nor adds to" {
+  var request =
+    deal_with([transfer("2027-12", "p"), transfer("2028-02", "m"), transfer("2028-02", "n")])
+  expect excesses(adjust(request)) == [0, 0, 210]
+  request.contract.years[1].transfer_cap = :amount(0)
+  expect excesses(adjust(request)) == [0, 1260, 525]
+}
+
+test "a title that didn't join can be swapped in, which uses no cap" {
+  var request =
+    deal_with([transfer("2027-01", "m"), transfer("2027-01", "n"), transfer("2027-10", "p")])
+  request.wishes = [Wish { year: 2027, drop: ["a"], add: ["n"] }]
+  statement = adjust(request)
+  expect statement.decisions[0].verdict == :granted(Grant { allowance_used: 100 })
+  expect excesses(statement) == [0, 200, 0]
 }
 
 // Nothing is subscribed. From July x transfers in and merges into y, which is then withdrawn.
