@@ -12,21 +12,53 @@ fn deal_from(seed: u64) -> Request {
   random_deal(edit rng)
 }
 
-test "a year's credits are never more than its titles' fees" (seed: u64) {
+test "a year's credits are never more than its titles' fees and its charges" (seed: u64) {
   statement = adjust(deal_from(seed))
   for invoice in statement.invoices {
     credits = statement.credits.filter(credit => credit.event.from.year == invoice.year)
-    expect credits.sum(credit => credit.amount) <= invoice.title_fees
+    transfers = statement.transfers.filter(tried => tried.event.from.year == invoice.year)
+    expect credits.sum(credit => credit.amount)
+      <= invoice.title_fees + transfers.sum(tried => tried.charge)
   }
 }
 
-test "the publisher's events raise no invoice, and change no allowance" (seed: u64) {
-  request = Request { ..deal_from(seed), wishes: [] }
+// The same deal, except that the chosen transfers only arrive.
+fn declining(request: Request, is_chosen: fn(Event) -> Bool) -> Request {
+  events = request.events.map(event => {
+    if event.change is :transferred_in and is_chosen(event) {
+      Event { ..event, change: :arrived }
+    } else {
+      event
+    }
+  })
+
+  Request { ..request, events }
+}
+
+test "the publisher's other events raise no invoice, and change no allowance" (seed: u64) {
+  request = Request { ..declining(deal_from(seed), _ => true), wishes: [] }
   undisturbed = adjust(Request { ..request, events: [] }).invoices
   for at, invoice in adjust(request).invoices {
     expect invoice.total <= undisturbed[at].total
     expect invoice.allowance == undisturbed[at].allowance and invoice.allowance_used == 0
   }
+}
+
+test "a transfer changes no earlier month's invoice, and no allowance" (seed: u64) {
+  request = deal_from(seed)
+  invoices = adjust(request).invoices
+  for at, invoice in invoices {
+    without = adjust(declining(request, event => event.from > month("{invoice.year}-01"))).invoices
+    expect without[..=at] == invoices[..=at]
+    expect without.map(other => other.allowance) == invoices.map(other => other.allowance)
+  }
+}
+
+test "transfers that don't join cost no more than arrivals" (seed: u64) {
+  var request = deal_from(seed)
+  for edit terms in request.contract.years { terms.transfer_cap = :amount(0) }
+  for edit title in request.titles { title.price += 0.01 }
+  expect Statement { ..adjust(request), transfers: [] } == adjust(declining(request, _ => true))
 }
 
 test "no wish or event causes a top-up" (seed: u64) {

@@ -2,6 +2,7 @@
 // no running totals, and tries a wish by carrying it out on a copy.
 
 import random
+import ./contract { Allowance }
 import ./deal { adjust }
 import ./random_deals { random_deal }
 import ./request { Event, Request, Title, Wish }
@@ -20,8 +21,16 @@ data Row {
   free: Set<Int> = Set(),
 }
 
-// `relief` is what the publisher's changes have taken off each year's fees.
-data Model { request: Request, rows: Map<Text, Row>, relief: List<Int>, used: Int = 0 }
+// `relief` is what the publisher's changes have taken off each year's minimum, less what transfers
+// have added.
+data Model {
+  request: Request,
+  rows: Map<Text, Row>,
+  relief: List<Int>,
+  used: Int = 0,
+  joined: List<Int> = [],    // the prices of this year's transfers that joined
+  payments: List<Int> = [],  // this year's title fees and charges, and its credits as negatives
+}
 
 fn nearest(numerator: Int, denominator: Int) -> Int {
   (2 * numerator + denominator) / (2 * denominator)
@@ -60,9 +69,11 @@ fn Model.minimum(self, at: Int) -> Int {
   max(0, @request.contract.years[at].minimum_spend.units - @relief[at])
 }
 
-fn Model.allowance(self, at: Int) -> Int {
+fn Model.allowance(self, at: Int) -> Int { @worth(@request.contract.years[at].allowance, at) }
+
+fn Model.worth(self, limit: Allowance, at: Int) -> Int {
   signed = @request.titles.sum(title => row_for(@request, title).fee(at))
-  match @request.contract.years[at].allowance {
+  match limit {
     :amount(amount) => amount.units
     :percent(percent) => signed * percent.units / 1_000_000
   }
@@ -97,6 +108,38 @@ fn Model.apply(edit self, event: Event) {
   }
 
   for at in 0..@relief.size { @relief[at] += before.spend(at) - @spend(at) }
+}
+
+fn Model.transfer(edit self, event: Event, now: Int, edit figures: Figures) {
+  prices = copy @rows[event.title].prices
+  if @request.contract.years[now].transfer_cap is some(cap) {
+    over = @joined.sum() + prices[now] - @worth(cap, now)
+    if over > 0 {
+      figures.transfers.push("{event} false {[prices[now], over, 0]}")
+      return
+    }
+  }
+
+  @joined.push(prices[now])
+  @rows[event.title].fees = prices
+  first_unbilled = if event.from.month == 1 { now } else { now + 1 }
+  for at in first_unbilled..@relief.size {
+    if @minimum(at) != 0 { @relief[at] -= prices[at] }
+  }
+
+  charge = if first_unbilled == now {
+    0
+  } else {
+    nearest(prices[now] * (13 - event.from.month), 12)
+  }
+
+  @payments.push(charge)
+  figures.transfers.push("{event} true {[prices[now], 0, charge]}")
+  figures.total_charges += charge
+  if (event.from.year, event.from.month) > (@request.as_of.year, @request.as_of.month) {
+    figures.future_charges += charge
+    figures.future_fees += charge
+  }
 }
 
 fn Model.leaving_month(self, title: Str, year: Int) -> Int? {
@@ -158,8 +201,11 @@ fn Model.holdings(self) -> List<Text> {
 data Figures {
   future_fees: Int = 0,
   total_credits: Int = 0,
+  total_charges: Int = 0,
+  future_charges: Int = 0,
   invoices: List<Text> = [],
   credits: List<Text> = [],
+  transfers: List<Text> = [],
   verdicts: List<Text> = [],
   holdings: List<Text> = [],
   holdings_at_end: List<Text> = [],
@@ -171,6 +217,7 @@ fn Model.renew(edit self, at: Int, edit figures: Figures) {
     if wish.year == 2025 + at { figures.verdicts.push(@decide(wish, at)) }
   }
 
+  @payments = [@spend(at)]
   total = max(@spend(at), @minimum(at))
   lines = @rows.filter_map((title, row) => (title, (try row.fees)[at]))
   figures.invoices.push(
@@ -189,13 +236,16 @@ fn modeled(request: Request) -> Figures {
   var figures = Figures { holdings: model.holdings() }
   for at in 0..request.contract.years.size {
     year = 2025 + at
+    model.joined = []
     for month in 1..=12 {
       for event in request.events {
         if (event.from.year, event.from.month) != (year, month) { continue }
         paid = model.spend(at)
         model.apply(event)
-        credit = nearest((paid - model.spend(at)) * (13 - month), 12)
+        credit = min(nearest((paid - model.spend(at)) * (13 - month), 12), model.payments.sum())
+        if event.change is :transferred_in { model.transfer(event, at, edit figures) }
         if month == 1 or credit == 0 { continue }
+        model.payments.push(-credit)
         figures.credits.push("{event} {credit}")
         figures.total_credits += credit
       }
@@ -229,11 +279,17 @@ fn figures_of(statement: Statement) -> Figures {
   Figures {
     future_fees: statement.future_fees.units,
     total_credits: statement.total_credits.units,
+    total_charges: statement.total_charges.units,
+    future_charges: statement.future_charges.units,
     invoices: statement.invoices.map(bill => {
       amounts = [bill.total, bill.top_up, bill.minimum_spend, bill.allowance, bill.allowance_used]
       "{amounts.map(amount => amount.units)} {bill.lines.map(line => (line.title, line.fee.units))}"
     }),
     credits: statement.credits.map(credit => "{credit.event} {credit.amount.units}"),
+    transfers: statement.transfers.map(tried => {
+      amounts = [tried.price, tried.over_cap_by, tried.charge]
+      "{tried.event} {tried.has_joined} {amounts.map(amount => amount.units)}"
+    }),
     verdicts: statement.decisions.map(decision => verdict_text(decision.verdict)),
     holdings: statement.holdings.map(holding_text),
     holdings_at_end: statement.holdings_at_end.map(holding_text),
@@ -264,15 +320,18 @@ test "every figure matches the model's" (seed: u64) {
 }
 
 test "a fixed run of deals matches the model, and gets every kind of answer often" {
-  var rng = random.new(1), answers = List<Text>()
+  var rng = random.new(1), answers = List<Text>(), transfers = List<Text>()
   for _ in 0..4000 {
     request = random_deal(edit rng)
     expected = modeled(request)
     expect figures_of(adjust(request)) == expected
     answers += expected.verdicts
+    transfers += expected.transfers
   }
 
   for kind in ["granted", "can't drop", "can't add", "short", "leaving", "needs"] {
     expect answers.count(answer => answer.starts_with(kind)) >= 100
   }
+
+  for kind in [" true ", " false "] { expect transfers.count(tried => tried.contains(kind)) >= 500 }
 }

@@ -2,14 +2,15 @@
 
 import random { Rng }
 import time { YearMonth }
-import ./contract { Contract, Terms }
+import ./contract { Allowance, Contract, Terms }
 import ./money { Amount, Money, Rate }
 import ./request { Change, Event, Request, StartingStatus, Title, TitleId, Wish }
 import ./years { Span }
 
 const ids: List<TitleId> = ["a", "b", "c", "d", "e", "f"]
 
-// The request has no mistakes: no event names a merged title, and only absent titles arrive.
+// The request has no mistakes: no event names a merged title, and only absent titles arrive or
+// transfer in.
 pub fn random_deal(edit rng: Rng) -> Request {
   years = List.filled_by(1 + rng.below(4), at => random_terms(edit rng, 2025 + at))
   titles = ids.map(id => random_title(edit rng, id, years.size))
@@ -42,12 +43,17 @@ fn random_terms(edit rng: Rng, year: Int) -> Terms {
   Terms {
     year,
     increase_percent: Rate.units(rng.below(2) * rng.below(150_000)),
-    allowance: if rng.below(2) == 0 {
-      :amount(random_money(edit rng, 600))
-    } else {
-      :percent(Rate.units(rng.below(600_000)))
-    },
+    allowance: random_allowance(edit rng),
     minimum_spend: random_money(edit rng, 1000),
+    transfer_cap: if rng.below(3) == 0 { none } else { random_allowance(edit rng) },
+  }
+}
+
+fn random_allowance(edit rng: Rng) -> Allowance {
+  if rng.below(2) == 0 {
+    :amount(random_money(edit rng, 600))
+  } else {
+    :percent(Rate.units(rng.below(600_000)))
   }
 }
 
@@ -86,7 +92,7 @@ fn random_wish_about(edit rng: Rng, event: Event) -> Wish {
 }
 
 fn random_events(edit rng: Rng, titles: [Title], year_count: Int) -> List<Event> {
-  months = List.filled_by(rng.below(7), _ => YearMonth {
+  months = List.filled_by(rng.below(10), _ => YearMonth {
     year: 2025 + rng.below(year_count),
     month: [1, 1, 2, 7, 7, 12][rng.below(6)],
   })
@@ -96,8 +102,13 @@ fn random_events(edit rng: Rng, titles: [Title], year_count: Int) -> List<Event>
     Set.of(titles.filter(title => title.status is :upcoming | :elsewhere).map(title => title.id))
   for from in months.sorted() {
     rng.shuffle(edit living)
+
+    // A third of the time, a title that's absent transfers in.
+    incoming = if rng.below(3) == 0 { living.find_where(id => absent.has(id)) } else { none }
+    if incoming is some(at) { living.swap(0, at) }
     title = living[0]
     change: Change = match rng.below(8) {
+      _ if incoming is not none => :transferred_in
       0 => :withdrawn
       1 => :moved_to("Other Press")
       2 => :free
