@@ -146,6 +146,65 @@ test "an event that's announced after it happens is a mistake" with scenarios {
   })
 }
 
+const transfers_example: [u8] = embed "../examples/transfers.json"
+
+test "transfers are reported between the credits and the wishes" with scenarios {
+  section = """
+    Total credits: 0.00
+
+    TRANSFERS IN
+    From     Title     Price  Charge  Answer
+    2027-04  moss   1,200.00  900.00  joined
+    2027-06  newts    500.00    0.00  not joined: over the cap by 200.00
+    2027-10  ponds    300.00   75.00  joined
+    Total charges: 975.00, of which 75.00 is in the future fees
+
+    WISHES
+    """
+
+  with_tool(() => {
+    report = run_command("", input: transfers_example).stdout
+    expect report.contains(section) and report.contains("\nFuture fees: 7,950.00\n")
+  })
+}
+
+fn compact_json(input: [u8]) -> Text {
+  run_command("--json", input: input).stdout.words().list().join("")
+}
+
+test "the JSON always has the charges and the transfers" with scenarios {
+  with_tool(() => {
+    expect compact_json(small_deal).contains(`"total_charges":0.00,"future_charges":0.00`)
+    expect compact_json(small_deal).contains(`"transfers":[]`)
+
+    output = compact_json(transfers_example)
+    expect output.contains(`"total_charges":975.00,"future_charges":75.00`)
+    expect output.contains(
+      `{"event":{"from":"2027-06","title":"newts","change":"transferred_in"},`
+        + `"price":500.00,"has_joined":false,"over_cap_by":200.00,"charge":0.00}`
+    )
+  })
+}
+
+test "a transfer that can't happen is a mistake" with scenarios {
+  (right, wrong, message) = each(
+    (
+      `"title": "moss"`,
+      `"title": "birds"`,
+      "'birds' can't arrive in 2027-04, since it's already with the publisher",
+    ),
+    (
+      "5800",
+      "999999999999",
+      "the transfer of 'moss' would take the minimum spend of 2028 past 1,000,000,000,000.00",
+    ),
+  )
+
+  with_tool(() => {
+    expect run_command("", input: transfers_example.replace(right, wrong)) == complaint(1, message)
+  })
+}
+
 test "a misspelled term isn't ignored" with scenarios {
   with_tool(() => {
     result = run_command("", input: small_deal.replace("increase_percent", "increase"))

@@ -4,17 +4,20 @@ import unicode { Align }
 import ./deal/catalog { Availability }
 import ./deal/money { Amount }
 import ./deal/request { Change, Wish }
-import ./deal/statement { Credit, Decision, Holding, Invoice, Statement }
+import ./deal/statement { Credit, Decision, Holding, Invoice, Statement, Transfer }
 import ./deal/verdict { Verdict }
 import ./deal/years { Span }
 
 pub fn write(statement: Statement) -> Text {
-  [
+  var sections: List<Text> = [
     invoices(statement.invoices) + "Future fees: {figure(statement.future_fees)}\n",
     credits(statement.credits) + "Total credits: {figure(statement.total_credits)}\n",
-    decisions(statement.decisions),
-    holdings(statement),
-  ].join("\n")
+  ]
+
+  if not statement.transfers.is_empty() { sections.push(transfers(statement)) }
+  sections.push(decisions(statement.decisions))
+  sections.push(holdings(statement))
+  sections.join("\n")
 }
 
 fn invoices(items: [Invoice]) -> Text {
@@ -57,6 +60,32 @@ fn what_happened(change: Change) -> Text {
     :renamed_to(name) => "was renamed {name}"
     :merged_into(successor) => "merged into {successor}"
   }
+}
+
+fn transfers(statement: Statement) -> Text {
+  rows: List<List<Text>> = statement.transfers.map(transfer => [
+    "{transfer.event.from}",
+    "{transfer.event.title}",
+    figure(transfer.price),
+    figure(transfer.charge),
+    outcome(transfer),
+  ])
+
+  "TRANSFERS IN\n"
+    + columns(["From", "Title", "Price", "Charge", "Answer"], rows, [
+      :left,
+      :left,
+      :right,
+      :right,
+      :left,
+    ])
+    + "Total charges: {figure(statement.total_charges)}, "
+    + "of which {figure(statement.future_charges)} is in the future fees\n"
+}
+
+fn outcome(transfer: Transfer) -> Text {
+  if transfer.has_joined { return "joined" }
+  "not joined: over the cap by {figure(transfer.over_cap_by)}"
 }
 
 fn decisions(items: [Decision]) -> Text {

@@ -189,6 +189,20 @@ test "what a reader finds under each heading is what the statement says" (seed: 
   expect rows_under("CREDITS", report).map(row => (month(row["From"]), amount_in(row["Amount"])))
     == statement.credits.map(credit => (credit.event.from, Amount(credit.amount)))
 
+  expect report.contains("TRANSFERS IN")
+    == request.events.any(news => news.change is :transferred_in)
+  if not statement.transfers.is_empty() {
+    transfers = rows_under("TRANSFERS IN", report)
+    expect transfers.size == statement.transfers.size
+    for at, transfer in statement.transfers {
+      row = transfers[at]
+      expect month(row["From"]) == transfer.event.from and row["Title"] == transfer.event.title
+      expect amount_in(row["Price"]) == transfer.price
+      expect amount_in(row["Charge"]) == transfer.charge
+      expect (row["Answer"] == "joined") == transfer.has_joined
+    }
+  }
+
   wishes = rows_under("WISHES", report)
   expect wishes.size == statement.decisions.size
   for at, decision in statement.decisions {
