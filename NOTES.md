@@ -72,3 +72,5 @@
 - In the report, a row with a cell of over 100 characters is printed whole, but isn't lined up.
 - There's one currency, with two decimal places. A year's whole price list can come to at most
   1,000,000,000,000, and years run from 1 to 9999.
+- A deal is rejected if its invoices and charges together are too large to add up, which is above
+  about 92,000,000,000,000,000.

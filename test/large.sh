@@ -53,3 +53,44 @@ awk 'BEGIN {
 "$PROGRAM" long.json > out
 grep -qxF 'Future fees: 9,998,000,000,000,000.00' out
 tail -n 1 out | grep -q ' 1-9999$'
+
+# Ten years in which 20,000 titles transfer in, and the cap has room for half of each year's.
+awk 'BEGIN {
+  printf "{\"as_of\": \"2030-12\", \"contract\": {\"years\": ["
+  for (year = 2025; year < 2035; year++)
+    printf "%s{\"year\": %d, \"transfer_cap\": {\"amount\": 100000}}", (year > 2025 ? "," : ""), year
+  printf "]}, \"titles\": ["
+  for (i = 0; i < 20000; i++)
+    printf "%s{\"id\": \"t%d\", \"name\": \"T\", \"price\": 100, \"status\": \"elsewhere\"}", (i ? "," : ""), i
+  printf "], \"events\": ["
+  for (i = 0; i < 20000; i++)
+    printf "%s{\"from\": \"%d-07\", \"title\": \"t%d\", \"change\": \"transferred_in\"}", (i ? "," : ""), 2025 + i % 10, i
+  print "]}"
+}' > transfers.json
+
+"$PROGRAM" transfers.json > out
+[ "$(grep -c 'not joined: over the cap by 100.00' out)" = 10000 ]
+grep -qxF 'Total charges: 500,000.00, of which 200,000.00 is in the future fees' out
+grep -qxF 'Future fees: 3,200,000.00' out
+
+# The dearest title joins and leaves so many times, and is charged for half a year each time.
+revolving_deal() {
+  awk -v count="$1" 'BEGIN {
+    printf "{\"as_of\": \"2025-01\", \"contract\": {\"years\": [{\"year\": 2025}]}, \"titles\": ["
+    printf "{\"id\": \"a\", \"name\": \"A\", \"price\": 1000000000000, \"status\": \"elsewhere\"}], \"events\": ["
+    for (i = 0; i < count; i++) {
+      printf "%s{\"from\": \"2025-07\", \"title\": \"a\", \"change\": \"transferred_in\"},", (i ? "," : "")
+      printf "{\"from\": \"2025-07\", \"title\": \"a\", \"change\": \"withdrawn\"}"
+    }
+    print "]}"
+  }'
+}
+
+revolving_deal 184467 | "$PROGRAM" > out
+grep -qxF 'Future fees: 92,233,500,000,000,000.00' out
+grep -qxF 'Total credits: 92,233,500,000,000,000.00' out
+
+code=0
+revolving_deal 184468 | "$PROGRAM" > out 2> err || code=$?
+[ "$code" = 1 ]
+grep -qF 'too large to add up' err

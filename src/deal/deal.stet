@@ -89,6 +89,7 @@ pub fn adjust(request: Request) -> Statement fails Problem {
 
   proof all_are_answered(request, progress.invoices, progress.decisions)
   Progress { deal, rights, invoices, credits, transfers, decisions, holdings } = take progress
+  check_sum(invoices, transfers)
   future_charges = transfers
     .filter(transfer => transfer.event.from > request.as_of)
     .sum(transfer => transfer.charge)
@@ -110,6 +111,15 @@ pub fn adjust(request: Request) -> Statement fails Problem {
       holdings
     },
     holdings_at_end,
+  }
+}
+
+// The limit on prices doesn't bound the charges, since a title can join and leave any number of
+// times. None of the statement's totals is more than this sum.
+fn check_sum(invoices: [Invoice], transfers: [Transfer]) fails Problem {
+  var sum = invoices.sum(invoice => invoice.total)
+  for transfer in transfers {
+    sum = sum.checked_add(transfer.charge) else fail :charges_too_large
   }
 }
 

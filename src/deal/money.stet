@@ -5,7 +5,7 @@ import time { Month }
 // A sum or a difference of amounts.
 pub type Amount = Decimal(2)
 
-// A year's whole price list has to fit in this too, so that no total over the years can overflow.
+// A year's whole price list has to fit in this too, so that no total of invoices can overflow.
 pub const max_money: Amount = 1_000_000_000_000
 
 // A price, or a figure in the contract.

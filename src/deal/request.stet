@@ -80,6 +80,7 @@ pub type Problem =
   | outside_contract(title: TitleId, year: Int)
   | prices_too_large
   | minimum_too_large(title: TitleId, year: Int)
+  | charges_too_large
   | announced_too_late(Event)
   | back_to_later_year(Event)
   | already_with_publisher(Event)
@@ -107,6 +108,7 @@ pub Problem is Shown {
       :minimum_too_large(title, year) =>
         "the transfer of '{title}' would take the minimum spend of {year} past "
           + money.max_money.text().with_commas()
+      :charges_too_large => "the fees and the transfers' charges are too large to add up"
     }
   }
 }
