@@ -1,6 +1,7 @@
 // The contract's rules about money, written as plain values for claims to use. None of this runs.
 
-import ./contract { Terms }
+import time { YearMonth }
+import ./contract { Allowance, Terms }
 import ./money { Amount, Money, share, share_at_most }
 import ./request { Title, TitleId, Wish }
 import ./verdict { Shortfall }
@@ -14,6 +15,7 @@ pub spec data YearBooks {
   minimum: Amount,
   allowance: Amount,
   allowance_used: Amount,
+  cap_left: Amount?,
 }
 
 // One of the contract's years, with the package as it was signed.
@@ -29,11 +31,16 @@ pub spec fn signed_year(years: [Terms], at: Int, titles: [Title]) -> YearBooks {
     fees,
     spend,
     minimum: terms.minimum_spend,
-    allowance: match terms.allowance {
-      :amount(amount) => amount
-      :percent(portion) => share_at_most(spend, portion)
-    },
+    allowance: worth(terms.allowance, spend),
     allowance_used: 0,
+    cap_left: if terms.transfer_cap is some(cap) { worth(cap, spend) } else { none },
+  }
+}
+
+spec fn worth(limit: Allowance, signed_package: Amount) -> Amount {
+  match limit {
+    :amount(amount) => amount
+    :percent(portion) => share_at_most(signed_package, portion)
   }
 }
 
@@ -85,6 +92,32 @@ pub spec fn YearBooks.after_merger(self, title: TitleId, successor: TitleId) -> 
   both = fee + (others.get(successor) else 0)
   merged_fee = min(both, @prices.get(successor) else 0)
   YearBooks { ..@relieved_of(both - merged_fee), fees: others.with_entry(successor, merged_fee) }
+}
+
+pub spec fn YearBooks.price_of(self, title: TitleId) -> Money { @prices.get(title) else 0 }
+
+pub spec fn YearBooks.after_using_cap(self, title: TitleId) -> YearBooks {
+  left = @cap_left else return self
+  YearBooks { ..self, cap_left: left - @price_of(title) }
+}
+
+// A title joins by transfer, and what it adds to the fees goes on a minimum that's yet to be
+// billed.
+pub spec fn YearBooks.after_entry(self, title: TitleId, from: YearMonth) -> YearBooks {
+  price = @price_of(title)
+  is_raised = @minimum != 0 and (from.year != @year or from.month == 1)
+  YearBooks {
+    ..self,
+    fees: @fees.with_entry(title, price),
+    spend: @spend + price,
+    minimum: if is_raised { @minimum + price } else { @minimum },
+  }
+}
+
+// Only this year's cap pays for the title.
+pub spec fn after_joining(years: [YearBooks], title: TitleId, from: YearMonth) -> [YearBooks] {
+  first = years.first() else return []
+  years.with_item_at(0, first.after_using_cap(title)).map(books => books.after_entry(title, from))
 }
 
 pub spec fn YearBooks.after_exchange(self, wish: Wish) -> YearBooks {

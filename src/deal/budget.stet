@@ -23,17 +23,23 @@ pub type Budget {
   claim every title, _ in @fees { @prices.has(title) }
   claim @books.year == @year and @books.spend == @spend and @books.minimum == @minimum
   claim @books.allowance == @allowance and @books.allowance_used == @allowance_used
+  claim @books.cap_left == @cap_left
   claim every title: TitleId {
     @books.prices.get(title) == @prices.get(title) and @books.fees.get(title) == @fees.get(title)
   }
 
 // What holds of anything that the publisher does to a title.
-pub spec fn Budget.is_no_worse_than(self, before: Budget) -> Bool {
+pub spec fn Budget.keeps_terms_of(self, before: Budget) -> Bool {
   @year == before.year
+    and identical(@books.prices, before.books.prices)
     and @allowance == before.allowance
     and @allowance_used == before.allowance_used
-    and @spend <= before.spend
     and @under_minimum() <= before.under_minimum()
+}
+
+// What holds of anything but a transfer.
+pub spec fn Budget.is_no_worse_than(self, before: Budget) -> Bool {
+  @keeps_terms_of(before) and @spend <= before.spend and @cap_left == before.cap_left
 }
 
 pub spec fn Budget.under_minimum(self) -> Amount { max(@minimum - @spend, 0) }
@@ -48,6 +54,7 @@ pub fn Budget.new(
 
   spend = Money(fees.values().sum())
   allowance = terms.allowance.value(spend)
+  cap_left = terms.transfer_cap.map(cap => cap.value(spend))
   Budget {
     books: proof_only(
       YearBooks {
@@ -58,6 +65,7 @@ pub fn Budget.new(
         minimum: terms.minimum_spend,
         allowance,
         allowance_used: 0,
+        cap_left,
       }
     ),
     year: terms.year,
@@ -66,7 +74,7 @@ pub fn Budget.new(
     spend,
     minimum: terms.minimum_spend,
     allowance,
-    cap_left: terms.transfer_cap.map(cap => cap.value(spend)),
+    cap_left,
   }
 }
 
@@ -118,12 +126,15 @@ pub fn Budget.over_cap_by(self, title: TitleId) -> Money {
 // The title has to fit. It uses its whole price, whatever the month.
 pub fn Budget.use_cap(edit self, title: TitleId) {
   if @cap_left is some(left) { @cap_left = Money(left - @prices[title]) }
+  @books = proof_only(@books.after_using_cap(title))
 }
 
 // A title transfers into the package, at its own price. Unless the year has been billed, the
 // minimum rises with the fees, so that there's no more room to cancel other titles.
 pub fn Budget.admit(edit self, title: TitleId, from: YearMonth) fails Problem {
   require not @fees.has(title)
+  claim if succeeds { identical(@books, (old @books).after_entry(title, from)) }
+  claim if succeeds { @keeps_terms_of(old self) } else { identical(self, old self) }
 
   price = @prices[title]
   is_billed = from.year == @year and from.month > 1
@@ -133,6 +144,7 @@ pub fn Budget.admit(edit self, title: TitleId, from: YearMonth) fails Problem {
 
   @fees[title] = price
   @spend += price
+  @books = proof_only(@books.after_entry(title, from))
 }
 
 pub fn Budget.allowance_left(self) -> Amount { @allowance - @allowance_used }

@@ -9,6 +9,7 @@ import ./money { Amount, Money }
 import ./notices { Notices }
 import ./plan { Plan }
 import ./promises {
+  added_by, charge_only_months_held, charged_in, joined_in, joins, keep_to_caps, signed_for,
   allowance_granted, are_rights, are_yearly, bill_none_that_left, charge_only_grants, cost_no_more,
   credited_in, drop_none_that_left, first_month_of, grant_none_leaving, has_left, has_swaps,
   is_as_good_as_signed, is_billed, is_fair, is_successor, january, last_month_of, month_number,
@@ -16,7 +17,7 @@ import ./promises {
 }
 import ./replay {
   Books, after_month, are_renewals, as_signed, before_wishes, credits_until, is_invoice_for,
-  is_renewal, wishes_in,
+  has_transfers, is_renewal, transfers_until, wishes_in,
 }
 import ./request { Event, Problem, Request, TitleId, Wish, have_own_ids }
 import ./rights { Rights }
@@ -33,11 +34,17 @@ pub fn adjust(request: Request) -> Statement fails Problem {
 
   // The years that patrons may read are right, both in the month asked for and at the end.
   claim if succeeds {
-    are_rights(result.holdings, request, result.invoices, month_reported(request))
+    are_rights(result.holdings, request, result.invoices, result.transfers, month_reported(request))
   }
 
   claim if succeeds {
-    are_rights(result.holdings_at_end, request, result.invoices, last_month_of(request))
+    are_rights(
+      result.holdings_at_end,
+      request,
+      result.invoices,
+      result.transfers,
+      last_month_of(request),
+    )
   }
 
   // Once the contract has ended, nothing is in the package, and a free journal is still free.
@@ -48,11 +55,20 @@ pub fn adjust(request: Request) -> Statement fails Problem {
   // A title that the publisher has taken out stays off the bill, whatever is swapped or merged.
   claim if succeeds { bill_none_that_left(result.invoices, request.events) }
 
-  // Each invoice, the answer to each wish, and each credit is what the plain rules give.
+  // Each invoice, the answer to each wish, each credit and each transfer is what the plain rules
+  // give.
   claim if succeeds { are_renewals(result.invoices, result.decisions, request) }
   claim if succeeds {
     identical(result.credits[..], credits_until(request, last_month_of(request)))
   }
+
+  claim if succeeds {
+    identical(result.transfers[..], transfers_until(request, last_month_of(request)))
+  }
+
+  // The titles that join by transfer keep to each year's cap, and are charged from when they join.
+  claim if succeeds { keep_to_caps(result.transfers, request) }
+  claim if succeeds { charge_only_months_held(result.transfers) }
 
   // Every wish is answered. Only a granted one uses the allowance, and none is granted that drops a
   // title that has left, or names one that's known to be leaving that year.
@@ -66,11 +82,15 @@ pub fn adjust(request: Request) -> Statement fails Problem {
   claim if succeeds { drop_none_that_left(result.decisions, request.events) }
   claim if succeeds { grant_none_leaving(result.decisions, request.events) }
 
-  // Nothing shrinks a year's allowance or raises its top-up, and only a swap can raise its fees.
-  claim if succeeds { cost_no_more(result.invoices, request) }
+  // Nothing changes a year's allowance or raises its top-up. Only a swap can raise its fees by more
+  // than the prices of the titles that have joined by transfer.
+  claim if succeeds { cost_no_more(result.invoices, result.transfers, request) }
 
   // We're never credited more for a year than its titles cost, and the statement's totals add up.
-  claim if succeeds { refund_only_fees(result.credits, result.invoices) }
+  claim if succeeds {
+    refund_only_fees(result.credits, result.invoices, result.transfers)
+  }
+
   claim if succeeds { result.adds_up() }
 
   request.check()
@@ -94,6 +114,7 @@ pub fn adjust(request: Request) -> Statement fails Problem {
     .filter(transfer => transfer.event.from > request.as_of)
     .sum(transfer => transfer.charge)
   holdings_at_end = deal.holdings(rights)
+  prove are_rights(holdings_at_end, request, invoices, transfers, last_month_of(request))
   Statement {
     as_of: request.as_of,
     future_fees: invoices.filter(invoice => not invoice.is_paid).sum(invoice => invoice.total)
@@ -127,6 +148,14 @@ fn check_sum(invoices: [Invoice], transfers: [Transfer]) fails Problem {
 fn after_contract(at_end: [Holding], request: Request) -> List<Holding> {
   proved require request.as_of.year > request.contract.term().last
   claim outlast_contract(result, at_end, request)
+  claim every invoices: List<Invoice> {
+    every transfers: List<Transfer> {
+      if are_rights(at_end, request, invoices, transfers, last_month_of(request)) {
+        are_rights(result, request, invoices, transfers, last_month_of(request))
+      }
+    }
+  }
+
   claim every holding in result { holding.reads_permanent_and_free() }
 
   since = Span { first: Year(request.contract.term().last + 1), last: Year(request.as_of.year) }
@@ -175,6 +204,7 @@ fn Progress.play(edit self, request: Request, now: YearMonth, events: [Event]) f
   spec before = self
   spec month = month_number(now)
   if now.year > @deal.plan.this_year().year { @deal.plan.start_next_year() }
+  spec opening = @deal.plan
   (credits, transfers) = @deal.apply_all(events)
   @credits += credits
   @transfers += transfers
@@ -184,20 +214,29 @@ fn Progress.play(edit self, request: Request, now: YearMonth, events: [Event]) f
   prove identical(@deal.books(), before_wishes(request, month))
   proof month_is_credited(request, month)
   prove identical(@credits[..], credits_until(request, month))
+  prove identical(@transfers[..], transfers_until(request, month))
+  proof caps_are_kept(opening, @deal.plan, before.transfers, transfers, request, now)
+  proof costs_are_bounded(opening, @deal.plan, @invoices, before.transfers, transfers, request, now)
+
+  proof entries_are_noted(
+    opening, @deal.plan, request, @invoices, before.transfers, transfers, events, now,
+  )
 
   if now.month == 1 { @renew(request, now.year) }
   prove identical(@deal.books(), after_month(request, month))
   prove @is_on_schedule(request, month) and @deal.plan.budgets[0].year == now.year
-  prove is_accounted_for(@deal.plan, request, @invoices, month)
+  prove is_accounted_for(@deal.plan, request, @invoices, @transfers, month)
   prove are_continued(before.invoices, @invoices, month)
-  prove bill_none_that_left(@invoices, request.events)
-  proof credits_are_covered(before, credits, self, now)
+  proof credits_are_covered(before, credits, transfers, self, now)
 
   @deal.earn_volumes(edit @rights)
   proof earning_is_fair(
-    before.rights, @rights, @deal.plan, request, before.invoices, @invoices, month,
+    before.rights, @rights, @deal.plan, request, before.invoices, @invoices, before.transfers,
+    @transfers, month,
   )
-  proof past_rights_stand(@holdings, request, before.invoices, @invoices, month)
+  proof past_rights_stand(
+    @holdings, request, before.invoices, @invoices, before.transfers, @transfers, month,
+  )
 
   @deal.catalog.open_free_volumes(Year(now.year))
   prove (now == request.as_of) == (month == month_number(request.as_of))
@@ -213,14 +252,27 @@ fn Progress.renew(edit self, request: Request, year: Int) {
   proved require identical(@deal.notices.events, request.events)
   proved require knows_what_left(@deal.catalog, request.events, january(year))
   proved require @has_renewed_fairly(request)
+  proved require cost_no_more(@invoices, @transfers, request)
+  proved require are_as_good_as_signed(@deal.plan, @transfers, request, january(year))
+  proved require are_caps_tracked(@deal.plan, @transfers, request)
 
   claim @has_renewed_fairly(request)
+  claim cost_no_more(@invoices, @transfers, request)
+  claim are_as_good_as_signed(@deal.plan, @transfers, request, january(year) + 1)
+  claim are_caps_tracked(@deal.plan, @transfers, request)
+  claim @invoices.last() is some(invoice)
+    and identical(@invoices[..], old @invoices + [invoice])
+    and invoice.year == year
+    and invoice.title_fees == @deal.refundable
+    and is_invoice_for(invoice, @deal.plan.budgets[0].books)
   claim every at in 1..@deal.plan.budgets.size { @deal.plan.budgets[at].allowance_used == 0 }
-  claim identical(@deal.books(), (old @deal).books().after_wishes(wishes_in(request, year)))
+  claim identical(
+    @deal.books(),
+    (old @deal).books().after_wishes(wishes_in(request, year)).billed(),
+  )
 
   decisions = @deal.decide_all(request.wishes.filter(wish => wish.year == year))
   invoice = Invoice.of(@deal.plan.this_year(), request.as_of)
-  prove is_invoice_for(invoice, @deal.plan.budgets[0].books)
   proof renewal_is_added(@invoices, @decisions, invoice, decisions, request)
   proof charge_is_added(@invoices, @decisions, invoice, decisions)
   @decisions += decisions
@@ -236,13 +288,19 @@ type Deal {
   // the latest invoice's title fees and the charges since, less the credits
   refundable: Amount = 0,
 }
+  claim @refundable >= 0
   // No year bills a title that the publisher doesn't sell.
   claim every budget in @plan.budgets {
     every title, _ in budget.fees { @catalog.offers(title) }
   }
 
 spec fn Deal.books(self) -> Books {
-  Books { years: @plan.books(), standing: @catalog.standing, events: @notices.events }
+  Books {
+    years: @plan.books(),
+    standing: @catalog.standing,
+    events: @notices.events,
+    refundable: @refundable,
+  }
 }
 
 fn Deal.new(request: Request) -> Deal fails Problem {
@@ -257,24 +315,43 @@ fn Deal.new(request: Request) -> Deal fails Problem {
 }
 
 fn Deal.apply_all(edit self, events: [Event]) -> (List<Credit>, List<Transfer>) fails Problem {
+  proved require every event in events { @notices.events.has(event) }
+  proved require every event in events { event.from.year == @plan.budgets[0].year }
+  proved require @has_paid_for_package() or every event in events { event.from.month == 1 }
+
   claim if succeeds { identical(@books(), (old self).books().after_events(events)) }
   claim if succeeds {
     identical(result.0[..], (old self).books().credits_for(events))
   }
 
-  claim @plan.is_no_worse_than(old @plan)
   claim if succeeds {
-    result.0.sum(credit => credit.amount) <= (old @plan).budgets[0].spend - @plan.budgets[0].spend
+    identical(result.1[..], (old self).books().transfers_for(events))
+  }
+
+  claim if succeeds { is_no_worse_but_for(result.1, @plan, old @plan) }
+  claim if succeeds and (old self).has_paid_for_package() { @has_paid_for_package() }
+  claim if succeeds {
+    @refundable
+        == old @refundable
+          + result.1.sum(transfer => transfer.charge)
+          - result.0.sum(credit => credit.amount)
       and every credit in result.0 { events.has(credit.event) and credit.event.from.month > 1 }
+  }
+
+  claim if succeeds {
+    charge_only_months_held(result.1) and every transfer in result.1 { events.has(transfer.event) }
   }
 
   claim every title: TitleId {
     @catalog.journals.has(title) == (old @catalog).journals.has(title)
   }
 
-  claim every title, _ in @plan.budgets[0].fees {
-    (old @plan).budgets[0].fees.has(title)
-      or any event in events { event.change == :merged_into(title) }
+  claim if succeeds {
+    every title, _ in @plan.budgets[0].fees {
+      (old @plan).budgets[0].fees.has(title)
+        or (any event in events { event.change == :merged_into(title) })
+        or any transfer in result.1 { transfer.has_joined and transfer.event.title == title }
+    }
   }
 
   claim if succeeds {
@@ -290,8 +367,18 @@ fn Deal.apply_all(edit self, events: [Event]) -> (List<Credit>, List<Transfer>) 
   for at, event in events {
     invariant identical(@books(), (old self).books().after_events(events[..at]))
     invariant identical(credits[..], (old self).books().credits_for(events[..at]))
-    invariant credits.sum(credit => credit.amount)
-      <= (old @plan).budgets[0].spend - @plan.budgets[0].spend
+    invariant identical(transfers[..], (old self).books().transfers_for(events[..at]))
+    invariant is_no_worse_but_for(transfers, @plan, old @plan)
+    invariant if (old self).has_paid_for_package() { @has_paid_for_package() }
+    invariant @refundable
+      == old @refundable
+        + transfers.sum(transfer => transfer.charge)
+        - credits.sum(credit => credit.amount)
+    invariant every title, _ in @plan.budgets[0].fees {
+      (old @plan).budgets[0].fees.has(title)
+        or (any earlier in events { earlier.change == :merged_into(title) })
+        or any transfer in transfers { transfer.has_joined and transfer.event.title == title }
+    }
 
     if @apply(event) is some(credit) { credits.push(credit) }
     if event.change is :transferred_in { transfers.push(@admit(event)) }
@@ -301,7 +388,9 @@ fn Deal.apply_all(edit self, events: [Event]) -> (List<Credit>, List<Transfer>) 
 }
 
 fn Deal.apply(edit self, event: Event) -> Credit? fails Problem {
-  claim if succeeds { identical(@books(), (old self).books().after_event(event)) }
+  proved require @has_paid_for_package() or event.from.month == 1
+
+  claim if succeeds { identical(@books(), (old self).books().after_credit(event)) }
   claim if succeeds { identical(result, (old self).books().credit_for(event)) }
   claim @plan.is_no_worse_than(old @plan)
   claim if succeeds and event.change is :withdrawn | :moved_to(_) | :free | :free_back_to(_) {
@@ -316,7 +405,7 @@ fn Deal.apply(edit self, event: Event) -> Credit? fails Problem {
     }
   }
 
-  // Only a merger can bring a title into the package.
+  // Here only a merger can bring a title into the package.
   claim every title, _ in @plan.budgets[0].fees {
     (old @plan).budgets[0].fees.has(title) or event.change == :merged_into(title)
   }
@@ -325,6 +414,9 @@ fn Deal.apply(edit self, event: Event) -> Credit? fails Problem {
   claim if succeeds and result is some(credit) {
     credit.amount <= (old @plan).budgets[0].spend - @plan.budgets[0].spend
   }
+
+  claim if succeeds { @refundable == old @refundable - (result?.amount else 0) }
+  claim if succeeds and event.change is :transferred_in { @catalog.offers(event.title) }
 
   @catalog.apply(event)
   spend_before = @plan.this_year().spend
@@ -351,6 +443,22 @@ fn Deal.apply(edit self, event: Event) -> Credit? fails Problem {
 // The second half of a transfer. The title has just arrived, and joins the package if it fits the
 // cap.
 fn Deal.admit(edit self, event: Event) -> Transfer fails Problem {
+  proved require @catalog.offers(event.title) and event.from.year == @plan.budgets[0].year
+
+  claim if succeeds {
+    identical(@books(), (old self).books().after_transfer(event))
+  }
+
+  claim if succeeds { identical(result, (old self).books().transfer_for(event)) }
+  claim if succeeds { is_no_worse_but_for([result], @plan, old @plan) }
+  claim if succeeds { charge_only_months_held([result]) and result.event == event }
+  claim if succeeds { @refundable == old @refundable + result.charge }
+  claim if succeeds {
+    every title, _ in @plan.budgets[0].fees {
+      (old @plan).budgets[0].fees.has(title) or (result.has_joined and title == event.title)
+    }
+  }
+
   price = @plan.this_year().prices[event.title]
   over_cap_by = @plan.this_year().over_cap_by(event.title)
   if over_cap_by > 0 {
@@ -376,6 +484,8 @@ fn Deal.decide_all(edit self, wishes: [Wish]) -> List<Decision> {
 
   claim every at, budget in @plan.budgets {
     budget.allowance == (old @plan).budgets[at].allowance
+      and budget.cap_left == (old @plan).budgets[at].cap_left
+      and identical(budget.books.prices, (old @plan).budgets[at].books.prices)
       and budget.under_minimum() <= (old @plan).budgets[at].under_minimum()
       and (budget.spend <= (old @plan).budgets[at].spend or has_swaps(wishes))
   }

@@ -2,7 +2,8 @@
 
 import time { YearMonth }
 import ./books {
-  YearBooks, after_grant, are_shortfalls, price_after, price_list, signed_fees, signed_year,
+  YearBooks, after_grant, after_joining, are_shortfalls, price_after, price_list, signed_fees,
+  signed_year,
 }
 import ./budget { Budget }
 import ./contract { Contract, Terms }
@@ -140,8 +141,25 @@ pub fn Plan.merge(edit self, title: TitleId, successor: TitleId) {
 
 // The title has to fit this year's cap, and uses none of a later year's.
 pub fn Plan.admit(edit self, title: TitleId, from: YearMonth) fails Problem {
+  claim if succeeds {
+    identical(@books(), after_joining((old self).books(), title, from))
+  }
+
+  claim @budgets.size == (old @budgets).size
+  claim every at, budget in @budgets { budget.keeps_terms_of((old @budgets)[at]) }
+  claim every at, budget in @budgets {
+    every other, _ in budget.fees { other == title or (old @budgets)[at].fees.has(other) }
+  }
+
   @budgets[0].use_cap(title)
-  for edit budget in @budgets { budget.admit(title, from) }
+  spec capped = @budgets
+  for at, edit budget in @budgets {
+    invariant every i in 0..at {
+      identical(@budgets[i].books, capped[i].books.after_entry(title, from))
+    }
+
+    budget.admit(title, from)
+  }
 }
 
 // Grants the wish if the contract's figures allow it, and none of its titles is `leaving`. The

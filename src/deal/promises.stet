@@ -1,11 +1,12 @@
 // What `adjust` promises of a statement, in terms of the request and the statement alone.
 
 import time { YearMonth }
-import ./money { Amount }
+import ./books { YearBooks }
+import ./money { Amount, Money, twelfths }
 import ./replay { as_signed }
 import ./request { Change, Event, Request, TitleId, Wish }
 import ./rights { was_bought }
-import ./statement { Credit, Decision, Holding, Invoice }
+import ./statement { Credit, Decision, Holding, Invoice, Transfer }
 import ./years { covers }
 
 // Claims count months from the year 0, so that each has a month before it.
@@ -33,11 +34,12 @@ pub spec fn are_yearly(request: Request, invoices: [Invoice]) -> Bool {
 }
 
 // Whatever happens to a journal, it's still listed. It has every volume that was paid for by the
-// end of `month`, and no other unless a merger into it may have earned that one.
+// end of `month`, and no other unless a merger into it or its transfer may have earned that one.
 pub spec fn are_rights(
   holdings: [Holding],
   request: Request,
   invoices: [Invoice],
+  transfers: [Transfer],
   month: Int,
 ) -> Bool {
   opaque
@@ -47,7 +49,15 @@ pub spec fn are_rights(
     and (every holding in holdings { holding.reads_permanent_and_free() })
     and every holding in holdings {
       every year: Int {
-        is_fair(covers(holding.permanent, year), request, invoices, holding.title, year, month)
+        is_fair(
+          covers(holding.permanent, year),
+          request,
+          invoices,
+          transfers,
+          holding.title,
+          year,
+          month,
+        )
       }
     }
 }
@@ -56,6 +66,7 @@ pub spec fn is_fair(
   is_owned: Bool,
   request: Request,
   invoices: [Invoice],
+  transfers: [Transfer],
   title: TitleId,
   year: Int,
   month: Int,
@@ -66,6 +77,7 @@ pub spec fn is_fair(
   } else {
     not is_owned
       or is_successor(request.events, title, january(year), min(month, january(year) + 11))
+      or joins(transfers, title, january(year), min(month, january(year) + 11))
   }
 }
 
@@ -77,6 +89,15 @@ pub spec fn is_billed(invoices: [Invoice], title: TitleId, year: Int) -> Bool {
 pub spec fn is_successor(events: [Event], title: TitleId, after: Int, until: Int) -> Bool {
   any event in events {
     event.change == :merged_into(title) and after < month_number(event.from) <= until
+  }
+}
+
+// The title joins by transfer, later than the month `after` and no later than `until`.
+pub spec fn joins(transfers: [Transfer], title: TitleId, after: Int, until: Int) -> Bool {
+  any transfer in transfers {
+    transfer.has_joined
+      and transfer.event.title == title
+      and after < month_number(transfer.event.from) <= until
   }
 }
 
@@ -148,10 +169,10 @@ pub spec fn gives_notice(event: Event, title: TitleId, year: Int) -> Bool {
     and month_number(event.announced else event.from) <= january(year)
 }
 
-pub spec fn cost_no_more(invoices: [Invoice], request: Request) -> Bool {
+pub spec fn cost_no_more(invoices: [Invoice], transfers: [Transfer], request: Request) -> Bool {
   every invoice in invoices {
     is_as_good_as_signed(
-      request, invoice.year, invoice.allowance, invoice.top_up, invoice.title_fees,
+      request, transfers, invoice.year, invoice.allowance, invoice.top_up, invoice.title_fees,
     )
   }
 }
@@ -159,24 +180,70 @@ pub spec fn cost_no_more(invoices: [Invoice], request: Request) -> Bool {
 // Compares a year's figures with what they'd be if there were no events and no wishes.
 pub spec fn is_as_good_as_signed(
   request: Request,
+  transfers: [Transfer],
   year: Int,
   allowance: Amount,
   top_up: Amount,
   fees: Amount,
 ) -> Bool {
-  signed = as_signed(request).years.get(year - request.contract.years[0].year) else return false
+  signed = signed_for(request, year) else return false
   allowance == signed.allowance
     and top_up <= max(signed.minimum - signed.spend, 0)
-    and (fees <= signed.spend or has_swaps(request.wishes))
+    and (fees <= signed.spend + added_by(transfers, year, signed.prices)
+      or has_swaps(request.wishes))
+}
+
+pub spec fn signed_for(request: Request, year: Int) -> YearBooks? {
+  as_signed(request).years.get(year - request.contract.years[0].year)
+}
+
+// The prices of the titles that had joined by transfer when the year was billed.
+pub spec fn added_by(transfers: [Transfer], year: Int, prices: SpecMap<TitleId, Money>) -> Amount {
+  transfers.sum(transfer => {
+    is_in_time = transfer.has_joined and month_number(transfer.event.from) <= january(year)
+    if is_in_time { prices.get(transfer.event.title) else 0 } else { 0 }
+  })
+}
+
+pub spec fn keep_to_caps(transfers: [Transfer], request: Request) -> Bool {
+  every year: Int {
+    if signed_for(request, year) is some(signed) and signed.cap_left is some(cap) {
+      joined_in(transfers, year) <= cap
+    }
+  }
+}
+
+pub spec fn joined_in(transfers: [Transfer], year: Int) -> Amount {
+  transfers.sum(transfer => if transfer.has_joined and transfer.event.from.year == year {
+    transfer.price
+  } else {
+    0
+  })
+}
+
+// There's no charge for a title that didn't join, for a month before it did, or on top of an
+// invoice.
+pub spec fn charge_only_months_held(transfers: [Transfer]) -> Bool {
+  every transfer in transfers {
+    month = transfer.event.from.month
+    transfer.charge
+      == if transfer.has_joined and month > 1 { twelfths(transfer.price, 13 - month) } else { 0 }
+  }
 }
 
 pub spec fn has_swaps(wishes: [Wish]) -> Bool {
   any wish in wishes { wish.add.size > 0 }
 }
 
-// Each credit belongs to an invoiced year, whose titles' fees cover all of its credits.
-pub spec fn refund_only_fees(credits: [Credit], invoices: [Invoice]) -> Bool {
-  (every invoice in invoices { credited_in(credits, invoice.year) <= invoice.title_fees })
+// Each credit belongs to an invoiced year, whose titles' fees and charges cover all of its credits.
+pub spec fn refund_only_fees(
+  credits: [Credit],
+  invoices: [Invoice],
+  transfers: [Transfer],
+) -> Bool {
+  (every invoice in invoices {
+    credited_in(credits, invoice.year) <= invoice.title_fees + charged_in(transfers, invoice.year)
+  })
     and every credit in credits {
       any invoice in invoices { invoice.year == credit.event.from.year }
     }
@@ -184,6 +251,10 @@ pub spec fn refund_only_fees(credits: [Credit], invoices: [Invoice]) -> Bool {
 
 pub spec fn credited_in(credits: [Credit], year: Int) -> Amount {
   credits.sum(credit => if credit.event.from.year == year { credit.amount } else { 0 })
+}
+
+pub spec fn charged_in(transfers: [Transfer], year: Int) -> Amount {
+  transfers.sum(transfer => if transfer.event.from.year == year { transfer.charge } else { 0 })
 }
 
 // By the end of `month` the title has been withdrawn, moved, made free or merged into another, and

@@ -2,18 +2,19 @@
 // was tried on, which the statement doesn't show. None of this runs.
 
 import time { YearMonth }
-import ./books { YearBooks, after_grant, are_shortfalls, signed_year }
+import ./books { YearBooks, after_grant, after_joining, are_shortfalls, signed_year }
 import ./catalog { Availability }
 import ./money { Amount, Money, twelfths }
 import ./promises { first_month_of, gives_notice, is_leaving, january, month_number, names_leaving }
 import ./request { Event, Request, Title, TitleId, Wish, have_own_ids }
-import ./statement { Credit, Decision, Invoice }
+import ./statement { Credit, Decision, Invoice, Transfer }
 import ./verdict { Departure, Verdict }
 
 pub spec data Books {
   years: List<YearBooks>,  // this year, and those to come
   standing: Standing,
   events: List<Event>,  // those of the whole contract, since some are known in advance
+  refundable: Amount,   // what's been paid for this year's titles, and not yet credited
 }
 
 pub type Standing = SpecMap<TitleId, Availability>
@@ -137,7 +138,11 @@ pub spec fn Books.after_wishes(self, wishes: [Wish]) -> Books {
   @after_wishes(wishes[..wishes.size - 1]).after_wish(last)
 }
 
-pub spec fn Books.after_event(self, event: Event) -> Books {
+// January's invoice is paid.
+pub spec fn Books.billed(self) -> Books { Books { ..self, refundable: @spend() } }
+
+// Here a title that transfers in only arrives.
+spec fn Books.after_change(self, event: Event) -> Books {
   standing = standing_after(@standing, event)
   years = if event.change is :merged_into(successor) and standing.get(successor) == :on_offer {
     @years.map(year => year.after_merger(event.title, successor))
@@ -150,6 +155,26 @@ pub spec fn Books.after_event(self, event: Event) -> Books {
   Books { ..self, years, standing }
 }
 
+pub spec fn Books.after_credit(self, event: Event) -> Books {
+  credited = @credit_for(event)?.amount else 0
+  Books { ..@after_change(event), refundable: @refundable - credited }
+}
+
+pub spec fn Books.after_transfer(self, event: Event) -> Books {
+  transfer = @transfer_for(event)
+  if not transfer.has_joined { return self }
+  Books {
+    ..self,
+    years: after_joining(@years, event.title, event.from),
+    refundable: @refundable + transfer.charge,
+  }
+}
+
+pub spec fn Books.after_event(self, event: Event) -> Books {
+  books = @after_credit(event)
+  if event.change is :transferred_in { books.after_transfer(event) } else { books }
+}
+
 pub spec fn Books.after_events(self, events: [Event]) -> Books {
   last = events.last() else return self
   @after_events(events[..events.size - 1]).after_event(last)
@@ -160,9 +185,10 @@ spec fn Books.spend(self) -> Amount {
 }
 
 // What an event takes off a year that's already billed comes back, for the months that are left.
+// It's only ever cut to fit in a deal that has a transfer.
 pub spec fn Books.credit_for(self, event: Event) -> Credit? {
-  lost = @spend() - @after_event(event).spend()
-  amount = try Money.of(twelfths(lost, 13 - event.from.month))
+  earned = twelfths(@spend() - @after_change(event).spend(), 13 - event.from.month)
+  amount = try Money.of(if has_transfers(@events) { min(earned, @refundable) } else { earned })
   if event.from.month > 1 and amount > 0 { Credit { event, amount } } else { none }
 }
 
@@ -171,6 +197,30 @@ pub spec fn Books.credits_for(self, events: [Event]) -> [Credit] {
   earlier = events[..events.size - 1]
   credits = @credits_for(earlier)
   if @after_events(earlier).credit_for(last) is some(credit) { credits + [credit] } else { credits }
+}
+
+pub spec fn has_transfers(events: [Event]) -> Bool {
+  any event in events { event.change is :transferred_in }
+}
+
+// A title joins if its whole price fits what's left of the cap.
+pub spec fn Books.transfer_for(self, event: Event) -> Transfer {
+  price = @years.first()?.price_of(event.title) else 0
+  if @years.first() is some(year) and year.cap_left is some(left) and price > left {
+    over_cap_by = Money.of(price - left) else 0
+    return Transfer { event, price, has_joined: false, over_cap_by, charge: 0 }
+  }
+
+  months = if event.from.month == 1 { 0 } else { 13 - event.from.month }
+  charge = Money.of(twelfths(price, months)) else 0
+  Transfer { event, price, has_joined: true, over_cap_by: 0, charge }
+}
+
+pub spec fn Books.transfers_for(self, events: [Event]) -> [Transfer] {
+  last = events.last() else return []
+  earlier = events[..events.size - 1]
+  if last.change is not :transferred_in { return @transfers_for(earlier) }
+  @transfers_for(earlier) + [@after_events(earlier).after_credit(last).transfer_for(last)]
 }
 
 pub spec fn standing_after(standing: Standing, event: Event) -> Standing {
@@ -216,6 +266,7 @@ pub spec fn as_signed(request: Request) -> Books {
     years: range_list(0, years.size).map(at => signed_year(years, at, request.titles)),
     standing: standing_at_start(request.titles),
     events: request.events,
+    refundable: 0,
   }
 }
 
@@ -226,7 +277,7 @@ pub spec fn after_month(request: Request, month: Int) -> Books {
 
   if month < first_month_of(request) { return as_signed(request) }
   books = before_wishes(request, month)
-  if month % 12 == 0 { books.after_wishes(wishes_in(request, month / 12)) } else { books }
+  if month % 12 == 0 { books.after_wishes(wishes_in(request, month / 12)).billed() } else { books }
 }
 
 pub spec fn before_wishes(request: Request, month: Int) -> Books {
@@ -235,10 +286,13 @@ pub spec fn before_wishes(request: Request, month: Int) -> Books {
   decreases (max(month - first_month_of(request) + 1, 0), 0)
 
   if month < first_month_of(request) { return as_signed(request) }
-  books = after_month(request, month - 1)
-  is_new_year = month % 12 == 0 and month > first_month_of(request) and books.years.size > 1
-  current = if is_new_year { Books { ..books, years: books.years[1..] } } else { books }
-  current.after_events(request.events.filter(event => month_number(event.from) == month))
+  books = after_month(request, month - 1).carried_into(request, month)
+  books.after_events(request.events.filter(event => month_number(event.from) == month))
+}
+
+pub spec fn Books.carried_into(self, request: Request, month: Int) -> Books {
+  is_new_year = month % 12 == 0 and month > first_month_of(request) and @years.size > 1
+  if is_new_year { Books { ..self, years: @years[1..] } } else { self }
 }
 
 // The credits of every month up to and including this one, in order.
@@ -254,6 +308,18 @@ pub spec fn credits_until(request: Request, month: Int) -> [Credit] {
   earlier + after_month(request, month - 1).credits_for(events)
 }
 
+// The transfers of every month up to and including this one, in order.
+pub spec fn transfers_until(request: Request, month: Int) -> [Transfer] {
+  opaque
+
+  decreases max(month - first_month_of(request) + 1, 0)
+
+  if month < first_month_of(request) { return [] }
+  books = after_month(request, month - 1).carried_into(request, month)
+  events = request.events.filter(event => month_number(event.from) == month)
+  transfers_until(request, month - 1) + books.transfers_for(events)
+}
+
 // The replay is the same whatever month is asked for, and so are the figures that it gives.
 pub proof fn as_of_is_ignored(request: Request, as_of: YearMonth, month: Int) {
   spec other = Request { ..request, as_of }
@@ -261,6 +327,7 @@ pub proof fn as_of_is_ignored(request: Request, as_of: YearMonth, month: Int) {
   claim identical(before_wishes(other, month), before_wishes(request, month))
   claim identical(after_month(other, month), after_month(request, month))
   claim identical(credits_until(other, month), credits_until(request, month))
+  claim identical(transfers_until(other, month), transfers_until(request, month))
 
   decreases max(month - first_month_of(request) + 1, 0)
 

@@ -5,6 +5,7 @@ import time { YearMonth }
 import ./budget { Budget }
 import ./catalog { Availability }
 import ./money { Amount, Money }
+import ./replay { is_invoice_for }
 import ./request { Event, Name, TitleId, Wish }
 import ./verdict { Verdict }
 import ./years { Span, Year, covers }
@@ -30,8 +31,12 @@ pub fn Statement.is_after_contract(self) -> Bool {
 }
 
 pub spec fn Statement.adds_up(self) -> Bool {
-  @future_fees == @invoices.sum(invoice => if invoice.is_paid { 0 } else { invoice.total })
+  @future_fees
+      == @invoices.sum(invoice => if invoice.is_paid { 0 } else { invoice.total }) + @future_charges
     and @total_credits == @credits.sum(credit => credit.amount)
+    and @total_charges == @transfers.sum(transfer => transfer.charge)
+    and @future_charges
+      == @transfers.sum(transfer => if transfer.event.from > @as_of { transfer.charge } else { 0 })
 }
 
 // A year's bill, which is paid in advance in January.
@@ -96,6 +101,7 @@ pub spec fn Invoice.bills(self, title: TitleId) -> Bool {
 
 pub fn Invoice.of(budget: Budget, as_of: YearMonth) -> Invoice {
   claim result.year == budget.year and result.is_within_terms()
+  claim is_invoice_for(result, budget.books)
   claim result.is_paid == (budget.year <= as_of.year)
   claim every title: TitleId { result.bills(title) == budget.fees.has(title) }
   claim every line in result.lines { budget.fees.get(line.title) == line.fee }

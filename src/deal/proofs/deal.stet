@@ -10,15 +10,20 @@ spec fn Progress.has_played(self, request: Request, month: Int) -> Bool {
       if january(budget.year) > month { budget.allowance_used == 0 }
     })
     and identical(@credits[..], credits_until(request, month))
-    and are_covered(@credits, @invoices, @deal.plan.budgets[0].books)
+    and identical(@transfers[..], transfers_until(request, month))
+    and are_covered(@credits, @invoices, @transfers, @deal.plan.budgets[0].year, @deal.refundable)
+    and (@invoices.size == 0 or @deal.has_paid_for_package())
+    and cost_no_more(@invoices, @transfers, request)
+    and are_as_good_as_signed(@deal.plan, @transfers, request, month + 1)
+    and are_caps_tracked(@deal.plan, @transfers, request)
+    and charge_only_months_held(@transfers)
     and @deal.catalog.lists(request.titles)
     and identical(@deal.notices.events, request.events)
     and knows_what_left(@deal.catalog, request.events, month)
-    and bill_none_that_left(@invoices, request.events)
-    and is_settled(@rights, request, @invoices, month)
-    and is_accounted_for(@deal.plan, request, @invoices, month)
+    and is_settled(@rights, request, @invoices, @transfers, month)
+    and is_accounted_for(@deal.plan, request, @invoices, @transfers, month)
     and if month_number(request.as_of) <= month {
-      are_rights(@holdings, request, @invoices, month_number(request.as_of))
+      are_rights(@holdings, request, @invoices, @transfers, month_number(request.as_of))
     }
 }
 
@@ -35,32 +40,152 @@ spec fn Progress.has_renewed_fairly(self, request: Request) -> Bool {
     and charge_only_grants(@invoices, @decisions)
     and drop_none_that_left(@decisions, request.events)
     and grant_none_leaving(@decisions, request.events)
-    and cost_no_more(@invoices, request)
-    and every budget in @deal.plan.budgets {
-      is_as_good_as_signed(
-        request,
-        budget.year,
-        budget.allowance,
-        budget.under_minimum(),
-        budget.spend,
-      )
-    }
+    and bill_none_that_left(@invoices, request.events)
 }
 
-spec fn is_settled(rights: Rights, request: Request, invoices: [Invoice], month: Int) -> Bool {
-  opaque
-  every title: TitleId {
-    every year: Int {
-      is_fair(rights.owns(title, year), request, invoices, title, year, month)
+// What the publisher's events do to the budgets, given the transfers among them.
+spec fn is_no_worse_but_for(transfers: [Transfer], plan: Plan, before: Plan) -> Bool {
+  plan.budgets.size == before.budgets.size and every at, budget in plan.budgets {
+    was = before.budgets[at]
+    budget.keeps_terms_of(was)
+      and ((any transfer in transfers { january(was.year) < month_number(transfer.event.from) })
+        or budget.spend <= was.spend + added_by(transfers, was.year, was.books.prices))
+      and has_cap_left(budget.books, was.books, transfers)
+  }
+}
+
+spec fn has_cap_left(books: YearBooks, before: YearBooks, transfers: [Transfer]) -> Bool {
+  cap = before.cap_left else return books.cap_left is none
+  books.cap_left is some(left) and left + joined_in(transfers, books.year) == cap
+}
+
+// The years that are billed in `month` or later cost no more than the signed ones and the
+// transfers.
+spec fn are_as_good_as_signed(
+  plan: Plan,
+  transfers: [Transfer],
+  request: Request,
+  month: Int,
+) -> Bool {
+  every budget in plan.budgets {
+    if january(budget.year) >= month {
+      signed_for(request, budget.year) is some(signed)
+        and identical(budget.books.prices, signed.prices)
+        and is_as_good_as_signed(
+          request,
+          transfers,
+          budget.year,
+          budget.allowance,
+          budget.under_minimum(),
+          budget.spend,
+        )
     }
   }
 }
 
-// Each title in the package is on this year's invoice, or has come in by a merger since.
-spec fn is_accounted_for(plan: Plan, request: Request, invoices: [Invoice], month: Int) -> Bool {
+proof fn costs_are_bounded(
+  before: Plan,
+  plan: Plan,
+  invoices: [Invoice],
+  earlier: [Transfer],
+  transfers: [Transfer],
+  request: Request,
+  now: YearMonth,
+) {
+  require is_no_worse_but_for(transfers, plan, before)
+  require every transfer in transfers { transfer.event.from == now }
+  require cost_no_more(invoices, earlier, request)
+  require are_as_good_as_signed(before, earlier, request, month_number(now))
+
+  claim cost_no_more(invoices, earlier + transfers, request)
+  claim are_as_good_as_signed(plan, earlier + transfers, request, month_number(now))
+}
+
+spec fn are_caps_tracked(plan: Plan, transfers: [Transfer], request: Request) -> Bool {
+  keep_to_caps(transfers, request) and every budget in plan.budgets {
+    signed_for(request, budget.year) is some(signed)
+      and has_cap_left(budget.books, signed, transfers)
+  }
+}
+
+proof fn caps_are_kept(
+  before: Plan,
+  plan: Plan,
+  earlier: [Transfer],
+  transfers: [Transfer],
+  request: Request,
+  now: YearMonth,
+) {
+  require is_no_worse_but_for(transfers, plan, before), before.budgets[0].year == now.year
+  require every transfer in transfers { transfer.event.from == now }
+  require are_caps_tracked(before, earlier, request)
+
+  claim are_caps_tracked(plan, earlier + transfers, request)
+}
+
+// With no transfer in the deal, what's refundable covers all the fees, so no credit is ever cut.
+spec fn Deal.has_paid_for_package(self) -> Bool {
+  has_transfers(@notices.events) or @refundable >= @plan.budgets[0].spend
+}
+
+spec fn is_settled(
+  rights: Rights,
+  request: Request,
+  invoices: [Invoice],
+  transfers: [Transfer],
+  month: Int,
+) -> Bool {
+  opaque
+  every title: TitleId {
+    every year: Int {
+      is_fair(rights.owns(title, year), request, invoices, transfers, title, year, month)
+    }
+  }
+}
+
+// Each title in the package is on this year's invoice, or has come in by a merger or a transfer
+// since.
+spec fn is_accounted_for(
+  plan: Plan,
+  request: Request,
+  invoices: [Invoice],
+  transfers: [Transfer],
+  month: Int,
+) -> Bool {
   invoice = invoices.last() else return true
   every title, _ in plan.budgets[0].fees {
-    invoice.bills(title) or is_successor(request.events, title, january(invoice.year), month)
+    invoice.bills(title)
+      or is_successor(request.events, title, january(invoice.year), month)
+      or joins(transfers, title, january(invoice.year), month)
+  }
+}
+
+proof fn entries_are_noted(
+  before: Plan,
+  plan: Plan,
+  request: Request,
+  invoices: [Invoice],
+  earlier: [Transfer],
+  transfers: [Transfer],
+  events: [Event],
+  now: YearMonth,
+) {
+  require if now.month > 1 {
+    is_accounted_for(before, request, invoices, earlier, month_number(now) - 1)
+      and invoices.last() is some(invoice)
+      and invoice.year == now.year
+  }
+
+  require identical(events, request.events.filter(event => event.from == now))
+  require every transfer in transfers { transfer.event.from == now }
+  require every title, _ in plan.budgets[0].fees {
+    before.budgets[0].fees.has(title)
+      or (any event in events { event.change == :merged_into(title) })
+      or any transfer in transfers { transfer.has_joined and transfer.event.title == title }
+  }
+
+  claim if now.month > 1 {
+    is_accounted_for(plan, request, invoices, earlier + transfers, month_number(now))
   }
 }
 
@@ -75,12 +200,14 @@ proof fn past_rights_stand(
   request: Request,
   earlier: [Invoice],
   invoices: [Invoice],
+  tried: [Transfer],
+  transfers: [Transfer],
   month: Int,
 ) {
-  require are_continued(earlier, invoices, month)
+  require are_continued(earlier, invoices, month), tried.is_prefix_of(transfers)
   claim if month_number(request.as_of) < month
-      and are_rights(holdings, request, earlier, month_number(request.as_of)) {
-    are_rights(holdings, request, invoices, month_number(request.as_of))
+      and are_rights(holdings, request, earlier, tried, month_number(request.as_of)) {
+    are_rights(holdings, request, invoices, transfers, month_number(request.as_of))
   }
 }
 
@@ -91,14 +218,17 @@ proof fn earning_is_fair(
   request: Request,
   earlier: [Invoice],
   invoices: [Invoice],
+  tried: [Transfer],
+  transfers: [Transfer],
   month: Int,
 ) {
   spec budget = plan.budgets[0]
 
-  require is_settled(before, request, earlier, month - 1), are_continued(earlier, invoices, month)
+  require is_settled(before, request, earlier, tried, month - 1)
+  require are_continued(earlier, invoices, month), tried.is_prefix_of(transfers)
   require january(budget.year) <= month < january(budget.year + 1)
   require invoices.last() is some(invoice) and invoice.year == budget.year
-  require is_accounted_for(plan, request, invoices, month)
+  require is_accounted_for(plan, request, invoices, transfers, month)
   require if month == january(budget.year) {
     every title: TitleId {
       if is_billed(invoices, title, budget.year) { budget.fees.has(title) }
@@ -112,7 +242,7 @@ proof fn earning_is_fair(
     }
   }
 
-  claim is_settled(rights, request, invoices, month)
+  claim is_settled(rights, request, invoices, transfers, month)
 }
 
 spec fn knows_what_left(catalog: Catalog, events: [Event], month: Int) -> Bool {
@@ -144,6 +274,7 @@ proof fn losses_are_noted(
 proof fn starts_as_signed(request: Request) {
   claim identical(after_month(request, first_month_of(request) - 1), as_signed(request))
   claim credits_until(request, first_month_of(request) - 1).size == 0
+  claim transfers_until(request, first_month_of(request) - 1).size == 0
 }
 
 proof fn month_is_credited(request: Request, month: Int) {
@@ -164,17 +295,17 @@ proof fn month_is_credited(request: Request, month: Int) {
 proof fn month_is_replayed(request: Request, month: Int) {
   require month >= first_month_of(request)
 
-  spec books = after_month(request, month - 1)
-  spec is_new_year = month % 12 == 0 and month > first_month_of(request) and books.years.size > 1
-  spec current = if is_new_year { Books { ..books, years: books.years[1..] } } else { books }
+  spec books = after_month(request, month - 1).carried_into(request, month)
+  spec events = request.events.filter(event => month_number(event.from) == month)
+  claim identical(before_wishes(request, month), books.after_events(events))
   claim identical(
-    before_wishes(request, month),
-    current.after_events(request.events.filter(event => month_number(event.from) == month)),
+    transfers_until(request, month),
+    transfers_until(request, month - 1) + books.transfers_for(events),
   )
   claim identical(
     after_month(request, month),
     if month % 12 == 0 {
-      before_wishes(request, month).after_wishes(wishes_in(request, month / 12))
+      before_wishes(request, month).after_wishes(wishes_in(request, month / 12)).billed()
     } else {
       before_wishes(request, month)
     },
@@ -229,38 +360,56 @@ proof fn charge_is_added(
   claim charge_only_grants(invoices + [invoice], earlier + decisions)
 }
 
-// This year's invoice covers both its credits so far and the fees that could still be credited.
-spec fn are_covered(credits: [Credit], invoices: [Invoice], books: YearBooks) -> Bool {
+// This year's invoice and charges cover both its credits so far and what could still be credited.
+spec fn are_covered(
+  credits: [Credit],
+  invoices: [Invoice],
+  transfers: [Transfer],
+  year: Int,
+  refundable: Amount,
+) -> Bool {
   opaque
 
-  claim if result { refund_only_fees(credits, invoices) }
+  claim if result { refund_only_fees(credits, invoices, transfers) }
   claim if credits.size == 0 and invoices.size == 0 { result }
 
-  refund_only_fees(credits, invoices) and every invoice in invoices {
-    if invoice.year == books.year {
-      credited_in(credits, invoice.year) + books.spend <= invoice.title_fees
+  refund_only_fees(credits, invoices, transfers) and every invoice in invoices {
+    if invoice.year == year {
+      credited_in(credits, year) + refundable <= invoice.title_fees + charged_in(transfers, year)
     }
   }
 }
 
-proof fn credits_are_covered(before: Progress, credits: [Credit], after: Progress, now: YearMonth) {
-  spec was = before.deal.plan.budgets[0].books
-  spec books = after.deal.plan.budgets[0].books
+proof fn credits_are_covered(
+  before: Progress,
+  credits: [Credit],
+  transfers: [Transfer],
+  after: Progress,
+  now: YearMonth,
+) {
+  spec year = before.deal.plan.budgets[0].year
 
-  require are_covered(before.credits, before.invoices, was)
-  require identical(after.credits[..], before.credits + credits), books.year == now.year
+  require are_covered(
+    before.credits, before.invoices, before.transfers, year, before.deal.refundable,
+  )
+  require identical(after.credits[..], before.credits + credits)
+  require identical(after.transfers[..], before.transfers + transfers)
+  require every transfer in transfers { transfer.event.from == now }
   require every credit in credits { credit.event.from == now and now.month > 1 }
   require after.invoices.last() is some(invoice)
     and invoice.year == now.year
     and if now.month == 1 {
       identical(after.invoices[..], before.invoices + [invoice])
-        and invoice.title_fees == books.spend
+        and invoice.title_fees == after.deal.refundable
         and every other in before.invoices { other.year < now.year }
     } else {
       identical(after.invoices, before.invoices)
-        and was.year == now.year
-        and credits.sum(credit => credit.amount) <= was.spend - books.spend
+        and year == now.year
+        and after.deal.refundable
+          == before.deal.refundable
+            + transfers.sum(transfer => transfer.charge)
+            - credits.sum(credit => credit.amount)
     }
 
-  claim are_covered(after.credits, after.invoices, books)
+  claim are_covered(after.credits, after.invoices, after.transfers, now.year, after.deal.refundable)
 }
