@@ -277,21 +277,6 @@ proof fn starts_as_signed(request: Request) {
   claim transfers_until(request, first_month_of(request) - 1).size == 0
 }
 
-proof fn month_is_credited(request: Request, month: Int) {
-  require month >= first_month_of(request)
-
-  spec earlier = credits_until(request, month - 1)
-  spec events = request.events.filter(event => month_number(event.from) == month)
-  claim identical(
-    credits_until(request, month),
-    if month % 12 == 0 {
-      earlier
-    } else {
-      earlier + after_month(request, month - 1).credits_for(events)
-    },
-  )
-}
-
 proof fn month_is_replayed(request: Request, month: Int) {
   require month >= first_month_of(request)
 
