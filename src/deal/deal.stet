@@ -500,6 +500,16 @@ fn Deal.decide_all(edit self, wishes: [Wish]) -> List<Decision> {
     invariant identical(@books(), (old self).books().after_wishes(wishes[..at]))
     invariant @plan.budgets[0].allowance_used
       == (old @plan).budgets[0].allowance_used + allowance_granted(decisions)
+    invariant @plan.budgets.size == (old @plan).budgets.size and every i, budget in @plan.budgets {
+      was = (old @plan).budgets[i]
+      budget.year == was.year
+        and budget.allowance == was.allowance
+        and (i == 0 or budget.allowance_used == was.allowance_used)
+        and budget.cap_left == was.cap_left
+        and identical(budget.books.prices, was.books.prices)
+        and budget.under_minimum() <= was.under_minimum()
+        and (budget.spend <= was.spend or has_swaps(wishes))
+    }
 
     decisions.push(Decision { wish, verdict: @decide(wish) })
   }

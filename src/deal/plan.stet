@@ -11,7 +11,7 @@ import ./money { Money }
 import ./request { Problem, Title, TitleId, Wish }
 import ./verdict { Breach, Departure, Excess, Grant, Shortfall, Verdict }
 
-pub type Plan { pub readonly budgets: List<Budget> } where budgets.size > 0
+pub type Plan { pub readonly budgets: Deque<Budget> } where budgets.size > 0
   claim every at, budget in @budgets { budget.year == @budgets[0].year + at }
 
 pub spec fn Plan.is_no_worse_than(self, before: Plan) -> Bool {
@@ -55,7 +55,7 @@ pub fn Plan.new(contract: Contract, titles: [Title]) -> Plan fails Problem {
     budgets.push(signed_budget(contract.years, at, titles, schedules))
   }
 
-  Plan { budgets }
+  Plan { budgets: Deque.of(budgets) }
 }
 
 // `schedules` has each title's price in each year.
@@ -109,7 +109,7 @@ pub fn Plan.this_year(self) -> read Budget { @budgets[0] }
 pub fn Plan.start_next_year(edit self) {
   require @budgets.size > 1
 
-  _ = @budgets.remove(0)
+  _ = @budgets.pop_front()
 }
 
 pub fn Plan.release(edit self, title: TitleId) {
@@ -121,7 +121,18 @@ pub fn Plan.release(edit self, title: TitleId) {
     }
   }
 
-  for edit budget in @budgets { budget.release(title) }
+  spec before = @budgets
+  for at in 0..@budgets.size {
+    invariant @budgets.size == before.size and every i in 0..before.size {
+      if i < at {
+        identical(@budgets[i].books, before[i].books.after_exit(title))
+      } else {
+        identical(@budgets[i], before[i])
+      }
+    }
+
+    @budgets[at].release(title)
+  }
 }
 
 pub fn Plan.merge(edit self, title: TitleId, successor: TitleId) {
@@ -136,7 +147,18 @@ pub fn Plan.merge(edit self, title: TitleId, successor: TitleId) {
     }
   }
 
-  for edit budget in @budgets { budget.merge(title, successor) }
+  spec before = @budgets
+  for at in 0..@budgets.size {
+    invariant @budgets.size == before.size and every i in 0..before.size {
+      if i < at {
+        identical(@budgets[i].books, before[i].books.after_merger(title, successor))
+      } else {
+        identical(@budgets[i], before[i])
+      }
+    }
+
+    @budgets[at].merge(title, successor)
+  }
 }
 
 // The title has to fit this year's cap, and uses none of a later year's.
@@ -153,12 +175,16 @@ pub fn Plan.admit(edit self, title: TitleId, from: YearMonth) fails Problem {
 
   @budgets[0].use_cap(title)
   spec capped = @budgets
-  for at, edit budget in @budgets {
-    invariant every i in 0..at {
-      identical(@budgets[i].books, capped[i].books.after_entry(title, from))
+  for at in 0..@budgets.size {
+    invariant @budgets.size == capped.size and every i in 0..capped.size {
+      if i < at {
+        identical(@budgets[i].books, capped[i].books.after_entry(title, from))
+      } else {
+        identical(@budgets[i], capped[i])
+      }
     }
 
-    budget.admit(title, from)
+    @budgets[at].admit(title, from)
   }
 }
 
@@ -208,6 +234,15 @@ pub fn Plan.decide(edit self, wish: Wish, leaving: Departure?) -> Verdict {
   claim @budgets[0].allowance_used
     == before[0].allowance_used + max(before[0].spend - @budgets[0].spend, 0)
 
+  // It leaves the other terms alone, including the transfer cap, and only a swap raises the fees.
+  claim every at, budget in @budgets {
+    budget.allowance == before[at].allowance
+      and budget.cap_left == before[at].cap_left
+      and identical(budget.books.prices, before[at].books.prices)
+      and (at == 0 or budget.allowance_used == before[at].allowance_used)
+      and (budget.spend <= before[at].spend or wish.add.size > 0)
+  }
+
   // A later year counts too, since its minimum may have risen faster than the prices.
   shortfalls = @budgets.filter_map(budget => {
     amount = budget.shortfall(wish)
@@ -222,6 +257,18 @@ pub fn Plan.decide(edit self, wish: Wish, leaving: Departure?) -> Verdict {
   if needed > left { return :over_allowance(Excess { needed, left }) }
 
   @budgets[0].use_allowance(needed)
-  for edit budget in @budgets { budget.exchange(wish) }
+  spec charged = @budgets
+  for at in 0..@budgets.size {
+    invariant @budgets.size == charged.size and every i in 0..charged.size {
+      if i < at {
+        identical(@budgets[i].books, charged[i].books.after_exchange(wish))
+      } else {
+        identical(@budgets[i], charged[i])
+      }
+    }
+
+    @budgets[at].exchange(wish)
+  }
+
   :granted(Grant { allowance_used: needed })
 }
