@@ -496,7 +496,6 @@ fn Deal.decide_all(edit self, wishes: [Wish]) -> List<Decision> {
 
   var decisions = List<Decision>()
   for at, wish in wishes {
-    invariant (old self).books().has_answers(wishes[..at], decisions)
     invariant identical(@books(), (old self).books().after_wishes(wishes[..at]))
     invariant @plan.budgets[0].allowance_used
       == (old @plan).budgets[0].allowance_used + allowance_granted(decisions)
