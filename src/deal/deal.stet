@@ -9,15 +9,15 @@ import ./money { Amount, Money }
 import ./notices { Notices }
 import ./plan { Plan }
 import ./promises {
-  added_by, charge_only_months_held, charged_in, joined_in, joins, keep_to_caps, signed_for,
-  allowance_granted, are_rights, are_yearly, bill_none_that_left, charge_only_grants, cost_no_more,
-  credited_in, drop_none_that_left, first_month_of, grant_none_leaving, has_left, has_swaps,
-  is_as_good_as_signed, is_billed, is_fair, is_successor, january, last_month_of, month_number,
-  month_reported, outlast_contract, refund_only_fees,
+  added_by, allowance_granted, are_rights, are_yearly, bill_none_that_left, charge_only_grants,
+  charge_only_months_held, charged_in, cost_no_more, credited_in, drop_none_that_left,
+  first_month_of, grant_none_leaving, has_left, has_swaps, is_as_good_as_signed, is_billed, is_fair,
+  is_successor, january, joined_in, joins, keep_to_caps, last_month_of, month_number,
+  month_reported, outlast_contract, refund_only_fees, signed_for,
 }
 import ./replay {
-  Books, after_month, are_renewals, as_signed, before_wishes, credits_until, is_invoice_for,
-  has_transfers, is_renewal, transfers_until, wishes_in,
+  Books, after_month, are_renewals, as_signed, before_wishes, credits_until, has_transfers,
+  is_invoice_for, is_renewal, transfers_until, wishes_in,
 }
 import ./request { Event, Problem, Request, TitleId, Wish, have_own_ids }
 import ./rights { Rights }
@@ -284,8 +284,7 @@ type Deal {
   plan: Plan,
   catalog: Catalog,
   notices: Notices,
-  // the latest invoice's title fees and the charges since, less the credits
-  refundable: Amount = 0,
+  refundable: Amount = 0,  // this year's title fees and charges so far, less its credits
 }
   claim @refundable >= 0
   // No year bills a title that the publisher doesn't sell.
