@@ -1,5 +1,11 @@
 # Notes
 
+## Open question
+- Should a new price that's higher than what we pay raise our fee? The ticket for new prices speaks
+  only of savings, and rule 6 forbids a rise, so for now it doesn't. That holds even for a title that
+  goes back up after a cut: repriced from 630 to 400, and later to 500, it's still billed from the
+  400. The higher price does count in a swap, a transfer or a merger.
+
 ## Rules that must always hold
 1. A title that has left, or is known to be leaving that year, never uses up our allowance.
 2. We never lose a volume that we paid for, whatever is canceled, renamed or merged, and we're never
@@ -18,6 +24,7 @@
 9. The titles that join by transfer in a year never come to more than its cap, and one that doesn't
    join costs us nothing unless a swap or a merger brings it in.
 10. A transfer never changes an earlier month's invoice, or any year's allowance.
+11. A new price never changes an earlier year's invoice, or any year's allowance or cap.
 
 ## Other rules
 - A percentage allowance or transfer cap is of the package as it was signed, at that year's prices,
@@ -55,6 +62,11 @@
   gives room back, and none is carried over. Transfers use no allowance, and wishes use no cap.
 - It earns that year's volume if it's in the package at the end of a month, so not if it leaves or
   merges in the month that it joined.
+- Any title that hasn't merged can be repriced, in the package or not, and more than once. It keeps
+  its status, and from then on the new price is its own price.
+- In each remaining year, a repriced title in the package costs its new price or what we were to pay
+  for it, whichever is less. A later cancellation, credit or merger goes by that fee.
+- What a new price saves lowers that year's minimum spend, uses no allowance and earns no credit.
 - A subscription gives only the volumes that it pays for, and no loan of older ones.
 - Rights are whole years. One paid month earns the year's volume, and one free month makes it free.
 - Free years are readable but not permanent. They're listed through the year reported on, and stop
@@ -67,10 +79,11 @@
   drops nothing or names a title twice, a date outside the contract (other than `as_of`, `announced`
   and volume years), an event that names a merged title, a title that merges into itself, one that
   arrives or transfers in when it's already on offer or free, a transfer that would take a minimum
-  spend past 1,000,000,000,000, and a `free_back_to` year or an `announced` month that's after its
-  event.
+  spend past 1,000,000,000,000, a new price from any month but January, and a `free_back_to` year or
+  an `announced` month that's after its event.
 - In the report, a row with a cell of over 100 characters is printed whole, but isn't lined up.
 - There's one currency, with two decimal places. A year's whole price list can come to at most
-  1,000,000,000,000, and years run from 1 to 9999.
+  1,000,000,000,000, and years run from 1 to 9999. The list has to fit as it was signed and after
+  each new price in its turn, even if a later one would bring it down again.
 - A deal is rejected if its invoices and charges together are too large to add up, which is above
   about 92,000,000,000,000,000.
