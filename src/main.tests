@@ -205,6 +205,39 @@ test "a transfer that can't happen is a mistake" with scenarios {
   })
 }
 
+fn with_new_price(from: Str, price: Str) -> Text {
+  event = "\{\"from\": \"{from}\", \"title\": \"algae\", \"change\": \{\"repriced_to\": {price}}}"
+  small_deal.replace(`"titles"`, "\"events\": [{event}], \"titles\"")
+}
+
+test "a new price changes the figures, and adds no part to the report or the JSON" with scenarios {
+  with_tool(() => {
+    options = each("", "--json")
+    expected = run_command(options, input: small_deal).stdout.replace("104.50", "100.25")
+    expect run_command(options, input: with_new_price("2026-01", "100.25"))
+      == CommandResult { stdout: expected }
+  })
+}
+
+test "a new price that can't be given is a mistake" with scenarios {
+  field = `"events[0].change.repriced_to"`
+  (from, price, message) = each(
+    (
+      "2026-02",
+      "40",
+      "'algae' can't be repriced from 2026-02, since prices only change in January",
+    ),
+    ("2026-01", "-1", "{field}: must be 0 to 1000000000000"),
+    ("2026-01", "1000000000000.01", "{field}: must be 0 to 1000000000000"),
+    ("2026-01", "1.005", "{field}: must have at most 2 digits after the point"),
+    ("2025-01", "1000000000000", "a year's prices add up to more than 1,000,000,000,000.00"),
+  )
+
+  with_tool(() => {
+    expect run_command("", input: with_new_price(from, price)) == complaint(1, message)
+  })
+}
+
 test "a misspelled term isn't ignored" with scenarios {
   with_tool(() => {
     result = run_command("", input: small_deal.replace("increase_percent", "increase"))

@@ -58,6 +58,7 @@ fn what_happened(change: Change) -> Text {
     :transferred_in => "transferred in"
     :free | :free_back_to(_) => "became free"
     :renamed_to(name) => "was renamed {name}"
+    :repriced_to(price) => "was repriced to {figure(price)}"
     :merged_into(successor) => "merged into {successor}"
   }
 }

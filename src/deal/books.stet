@@ -94,6 +94,14 @@ pub spec fn YearBooks.after_merger(self, title: TitleId, successor: TitleId) -> 
   YearBooks { ..@relieved_of(both - merged_fee), fees: others.with_entry(successor, merged_fee) }
 }
 
+// A title in the package costs its new price or what it was costing, whichever is less.
+pub spec fn YearBooks.after_repricing(self, title: TitleId, price: Money) -> YearBooks {
+  listed = YearBooks { ..self, prices: @prices.with_entry(title, price) }
+  fee = @fees.get(title) else return listed
+  new_fee = min(fee, price)
+  YearBooks { ..listed.relieved_of(fee - new_fee), fees: @fees.with_entry(title, new_fee) }
+}
+
 pub spec fn YearBooks.price_of(self, title: TitleId) -> Money { @prices.get(title) else 0 }
 
 pub spec fn YearBooks.after_using_cap(self, title: TitleId) -> YearBooks {

@@ -118,6 +118,20 @@ pub fn Budget.merge(edit self, title: TitleId, successor: TitleId) {
   @books = proof_only(@books.after_merger(title, successor))
 }
 
+// The publisher gives a title a new price. If it's in the package, a saving comes off the fees and
+// the minimum, but its fee never rises.
+pub fn Budget.reprice(edit self, title: TitleId, price: Money) {
+  @prices[title] = price
+  if @fees.get(title) is some(fee) and price < fee {
+    saving = fee - price
+    @fees[title] = price
+    @spend -= saving
+    @minimum = max(@minimum - saving, 0)
+  }
+
+  @books = proof_only(@books.after_repricing(title, price))
+}
+
 // How much more a title's price is than what's left of the cap, or 0 if it fits.
 pub fn Budget.over_cap_by(self, title: TitleId) -> Money {
   if @cap_left is some(left) { max(@prices[title] - left, 0) } else { 0 }

@@ -107,6 +107,7 @@ pub fn Catalog.apply(edit self, event: Event) fails Problem {
     :renamed_to(name) => if name != journal.name {
       journal.former_names.push(replace(edit journal.name, name))
     }
+    :repriced_to(_) => {}
     :merged_into(successor) => {
       journal.availability = :merged
       journal.merged_into = successor

@@ -5,6 +5,7 @@ part proofs/deal
 import time { YearMonth }
 import ./books { YearBooks }
 import ./catalog { Catalog }
+import ./contract { Contract }
 import ./money { Amount, Money }
 import ./notices { Notices }
 import ./plan { Plan }
@@ -281,6 +282,7 @@ fn Progress.renew(edit self, request: Request, year: Int) {
 
 // The package and its journals, as they are in one month of the contract.
 type Deal {
+  contract: Contract,
   plan: Plan,
   catalog: Catalog,
   notices: Notices,
@@ -306,6 +308,7 @@ fn Deal.new(request: Request) -> Deal fails Problem {
   claim if succeeds { identical(result.books(), as_signed(request)) }
 
   Deal {
+    contract: request.contract,
     plan: Plan.new(request.contract, request.titles),
     catalog: Catalog.new(request.titles),
     notices: Notices.new(request.events),
@@ -421,6 +424,7 @@ fn Deal.apply(edit self, event: Event) -> Credit? fails Problem {
     } else {
       @plan.release(event.title)
     }
+    :repriced_to(price) => @plan.reprice(event.title, price, @contract)
     :arrived | :transferred_in | :renamed_to(_) => {}
   }
 

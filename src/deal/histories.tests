@@ -14,6 +14,7 @@ const changes: List<Change> = [
   :free,
   :free_back_to(2020),
   :renamed_to("Reefs"),
+  :repriced_to(100),
   :merged_into("algae"),
 ]
 
@@ -23,6 +24,7 @@ table shown_after(change: Change, before: Availability) -> Availability {
   :arrived or :transferred_in | _ => :on_offer
   :free or :free_back_to(_)   | _ => :free
   :renamed_to(_)              | _ => before
+  :repriced_to(_)             | _ => before
   :merged_into(_)             | _ => :merged
 }
 
@@ -33,6 +35,11 @@ test "an event is rejected just if it can't have happened, and otherwise the jou
     before = adjust(request).holdings[2]
     change = each(changes)
     request.events.push(event(from, "coral", change))
+    if change is :repriced_to(_) and not from.ends_with("-01") {
+      expect adjust(request) fails :repriced_mid_year(_)
+      return
+    }
+
     if before.availability is :merged {
       expect adjust(request) fails :already_merged("coral", _)
       return
@@ -45,8 +52,8 @@ test "an event is rejected just if it can't have happened, and otherwise the jou
 
     after = adjust(request).holdings[2]
     expect after.availability == shown_after(change, before.availability)
-    expect after.is_in_package
-      == (change is :transferred_in or (before.is_in_package and change is :renamed_to(_)))
+    stays = before.is_in_package and change is :renamed_to(_) | :repriced_to(_)
+    expect after.is_in_package == (change is :transferred_in or stays)
     if change is :moved_to(publisher) { expect after.moved_to == publisher }
 
     is_renamed = request.events.any(past => past.change is :renamed_to(_))

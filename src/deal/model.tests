@@ -2,7 +2,7 @@
 // no running totals, and tries a wish by carrying it out on a copy.
 
 import random
-import ./contract { Allowance }
+import ./contract { Allowance, Terms }
 import ./deal { adjust }
 import ./random_deals { random_deal }
 import ./request { Event, Request, Title, Wish }
@@ -36,6 +36,10 @@ fn nearest(numerator: Int, denominator: Int) -> Int {
   (2 * numerator + denominator) / (2 * denominator)
 }
 
+fn increased(price: Int, terms: Terms) -> Int {
+  nearest(price * (1_000_000 + terms.increase_percent.units), 1_000_000)
+}
+
 fn years_in(spans: [Span]) -> List<Int> {
   spans.flat_map(span => List.filled_by(span.last - span.first + 1, at => span.first + at))
 }
@@ -43,10 +47,7 @@ fn years_in(spans: [Span]) -> List<Int> {
 fn row_for(request: Request, title: Title) -> Row {
   var prices = List<Int>(), price = title.price.units
   for terms in request.contract.years {
-    if terms.year > (title.price_year else 0) {
-      price = nearest(price * (1_000_000 + terms.increase_percent.units), 1_000_000)
-    }
-
+    if terms.year > (title.price_year else 0) { price = increased(price, terms) }
     prices.push(price)
   }
 
@@ -83,6 +84,10 @@ fn Model.apply(edit self, event: Event) {
   before = copy self
   match event.change {
     :renamed_to(_) => return
+    :repriced_to(price) => {
+      @reprice(event.title, price.units, event.from.year - 2025)
+      return
+    }
     :arrived | :transferred_in => {
       @rows[event.title] = Row { ..@rows[event.title], is_sold: true, is_upcoming: false }
       return
@@ -108,6 +113,18 @@ fn Model.apply(edit self, event: Event) {
   }
 
   for at in 0..@relief.size { @relief[at] += before.spend(at) - @spend(at) }
+}
+
+fn Model.reprice(edit self, title: Str, first_price: Int, now: Int) {
+  var price = first_price
+  for at in now..@relief.size {
+    if at > now { price = increased(price, @request.contract.years[at]) }
+    spend_before = @spend(at)
+    edit row = @rows[title]
+    row.prices[at] = price
+    if edit row.fees is some(fees) { fees[at] = min(fees[at], price) }
+    @relief[at] += spend_before - @spend(at)
+  }
 }
 
 fn Model.transfer(edit self, event: Event, now: Int, edit figures: Figures) {

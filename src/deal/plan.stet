@@ -161,6 +161,14 @@ pub fn Plan.merge(edit self, title: TitleId, successor: TitleId) {
   }
 }
 
+// `price` is for this year, and each of the contract's later increases applies to it.
+pub fn Plan.reprice(edit self, title: TitleId, price: Money, contract: Contract) fails Problem {
+  prices = contract.prices(price, @this_year().year) else fail :prices_too_large
+  for at in 0..@budgets.size {
+    @budgets[at].reprice(title, prices[@budgets[at].year - contract.term().first])
+  }
+}
+
 // The title has to fit this year's cap, and uses none of a later year's.
 pub fn Plan.admit(edit self, title: TitleId, from: YearMonth) fails Problem {
   claim if succeeds {

@@ -122,7 +122,7 @@ fn random_events(edit rng: Rng, titles: [Title], year_count: Int) -> List<Event>
       :withdrawn | :moved_to(_) => absent.extend([title])
       :arrived | :transferred_in | :free | :free_back_to(_) => absent.retain(id => id != title)
       :merged_into(successor) => absent.retain(id => id != successor)
-      :renamed_to(_) => {}
+      :renamed_to(_) | :repriced_to(_) => {}
     }
 
     announced = if rng.below(4) == 0 { none } else { from.plus_months(-rng.below(30)) }

@@ -229,7 +229,7 @@ pub spec fn standing_after(standing: Standing, event: Event) -> Standing {
     :moved_to(_) => standing.with_entry(event.title, :elsewhere)
     :arrived | :transferred_in => standing.with_entry(event.title, :on_offer)
     :free | :free_back_to(_) => standing.with_entry(event.title, :free)
-    :renamed_to(_) => standing
+    :renamed_to(_) | :repriced_to(_) => standing
     :merged_into(successor) => if standing.get(successor) == :upcoming {
       standing.with_entry(successor, :on_offer).with_entry(event.title, :merged)
     } else {

@@ -53,6 +53,7 @@ pub type Change =
   | free                // free to read, starting with that year's volume
   | free_back_to(Year)  // the same, along with the older volumes back to this one
   | renamed_to(Name)
+  | repriced_to(Money)    // its price for that year, with that year's increase already in it
   | merged_into(TitleId)  // If several titles merge, each has its own event.
 
 pub spec fn Event.takes_out(self, title: TitleId) -> Bool {
@@ -83,6 +84,7 @@ pub type Problem =
   | charges_too_large
   | announced_too_late(Event)
   | back_to_later_year(Event)
+  | repriced_mid_year(Event)
   | already_with_publisher(Event)
   | merged_into_itself(TitleId)
   | already_merged(title: TitleId, month: YearMonth)
@@ -96,6 +98,8 @@ pub Problem is Shown {
         "'{event.title}' changes from {event.from}, so that can't be announced in a later month"
       :back_to_later_year(event) =>
         "'{event.title}' becomes free in {event.from}, so it can't be free back to a later year"
+      :repriced_mid_year(event) =>
+        "'{event.title}' can't be repriced from {event.from}, since prices only change in January"
       :merged_into_itself(title) => "'{title}' can't merge into itself"
       :already_merged(title, month) =>
         "an event in {month} names '{title}', which has already merged into another title"
@@ -145,6 +149,7 @@ pub fn Request.check(self) fails Problem {
       fail :back_to_later_year(event)
     }
 
+    if event.change is :repriced_to(_) and event.from.month != 1 { fail :repriced_mid_year(event) }
     if event.change is :merged_into(successor) {
       check_known(ids, successor)
       if successor == event.title { fail :merged_into_itself(successor) }

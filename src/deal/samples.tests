@@ -43,6 +43,14 @@ pub fn totals(statement: Statement) -> List<Amount> {
   statement.invoices.map(invoice => invoice.total)
 }
 
+pub fn minimums(statement: Statement) -> List<Amount> {
+  statement.invoices.map(invoice => Amount(invoice.minimum_spend))
+}
+
+pub fn credits(statement: Statement) -> List<Amount> {
+  statement.credits.map(credit => Amount(credit.amount))
+}
+
 // Writes each title that has permanent volumes, as in "algae 2010-2014 2025".
 pub fn permanent(holdings: [Holding]) -> List<Text> {
   holdings

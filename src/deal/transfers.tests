@@ -4,7 +4,7 @@ import ./contract { Contract, Terms }
 import ./deal { adjust }
 import ./money { Amount, max_money }
 import ./request { Event, Request, Title, TitleId, Wish }
-import ./samples { event, month, permanent, totals }
+import ./samples { credits, event, minimums, month, permanent, totals }
 import ./statement { Statement, Transfer }
 import ./verdict { Breach, Grant, Shortfall }
 
@@ -35,20 +35,12 @@ fn deal_with(take events: List<Event>) -> Request {
 
 fn transfer(from: Str, title: TitleId) -> Event { event(from, title, :transferred_in) }
 
-fn minimums(statement: Statement) -> List<Amount> {
-  statement.invoices.map(invoice => Amount(invoice.minimum_spend))
-}
-
 fn charges(statement: Statement) -> List<Amount> {
   statement.transfers.map(tried => Amount(tried.charge))
 }
 
 fn excesses(statement: Statement) -> List<Amount> {
   statement.transfers.map(tried => Amount(tried.over_cap_by))
-}
-
-fn credits(statement: Statement) -> List<Amount> {
-  statement.credits.map(credit => Amount(credit.amount))
 }
 
 test "a title that transfers in January is on that year's invoice, with no charge" {

@@ -1,0 +1,169 @@
+// Titles that the publisher gives a new price.
+
+import ./contract { Contract, Terms }
+import ./deal { adjust }
+import ./money { Amount, Money }
+import ./request { Event, Request, Title, TitleId, Wish }
+import ./samples { credits, event, minimums, month, permanent, totals }
+import ./statement { Statement, Transfer }
+import ./verdict { Grant }
+
+// As signed, the package costs 6,000 in 2027, 6,300 in 2028 and 6,615 in 2029.
+fn deal_with(take events: List<Event>, take wishes: List<Wish> = []) -> Request {
+  terms = Terms {
+    year: 2027,
+    allowance: :percent(10),
+    minimum_spend: 5500,
+    transfer_cap: :percent(10),
+  }
+
+  Request {
+    as_of: month("2027-03"),
+    contract: Contract {
+      years: [
+        terms,
+        Terms { ..terms, year: 2028, increase_percent: 5, minimum_spend: 5800 },
+        Terms { ..terms, year: 2029, increase_percent: 5, minimum_spend: 6100 },
+      ],
+    },
+    titles: [
+      Title { id: "a", name: "A", price: 600 },
+      Title { id: "b", name: "B", price: 5400 },
+      Title { id: "c", name: "C", price: 500, status: :offered },
+      Title { id: "m", name: "M", price: 1200, status: :elsewhere },
+    ],
+    events,
+    wishes,
+  }
+}
+
+fn new_price(year: Int, title: TitleId, price: Money) -> Event {
+  event("{year}-01", title, :repriced_to(price))
+}
+
+// Whatever the case, the allowances are those that were signed.
+fn adjusted(request: Request) -> Statement {
+  statement = adjust(request)
+  expect statement.invoices.map(invoice => invoice.allowance) == [600, 630, 661.50]
+  statement
+}
+
+// The title's fee on each invoice that bills it.
+fn fees(statement: Statement, title: TitleId) -> List<Amount> {
+  lines = statement.invoices.flat_map(invoice => invoice.lines)
+  lines.filter(line => line.title == title).map(line => Amount(line.fee))
+}
+
+test "a saving comes off the remaining fees and minimums, with no credit and no allowance used" {
+  statement = adjusted(deal_with([new_price(2028, "a", 400)]))
+  expect fees(statement, "a") == [600, 400, 420]
+  expect totals(statement) == [6000, 6070, 6373.50]
+  expect minimums(statement) == [5500, 5570, 5858.50]
+  expect statement.future_fees == 12_443.50
+  expect statement.credits.is_empty()
+  expect statement.invoices.all(invoice => invoice.allowance_used == 0)
+}
+
+test "a cancellation goes by the new fee" {
+  statement = adjusted(deal_with([new_price(2028, "a", 400)], [Wish { year: 2028, drop: ["a"] }]))
+  expect statement.decisions[0].verdict == :granted(Grant { allowance_used: 400 })
+  expect totals(statement) == [6000, 5670, 5953.50]
+}
+
+test "a credit goes by the new fee" {
+  statement = adjusted(deal_with([new_price(2028, "a", 400), event("2028-07", "a", :withdrawn)]))
+  expect credits(statement) == [200]
+  expect minimums(statement)[2] == 5438.50
+}
+
+test "a title is swapped in at its new price" {
+  swap = Wish { year: 2028, drop: ["a"], add: ["c"] }
+  statement = adjusted(deal_with([new_price(2028, "c", 450)], [swap]))
+  expect statement.decisions[0].verdict == :granted(Grant { allowance_used: 180 })
+  expect totals(statement) == [6000, 6120, 6426]
+  expect minimums(statement) == [5500, 5800, 6100]
+}
+
+test "a title transfers in at its new price" {
+  transfer = event("2028-07", "m", :transferred_in)
+  statement = adjusted(deal_with([new_price(2028, "m", 630), transfer]))
+  expect statement.transfers
+    == [Transfer { event: transfer, price: 630, has_joined: true, over_cap_by: 0, charge: 315 }]
+  expect totals(statement)[2] == 7276.50 and minimums(statement)[2] == 6761.50
+}
+
+test "a merger goes by the successor's new price" {
+  statement =
+    adjusted(deal_with([new_price(2028, "c", 300), event("2028-07", "a", :merged_into("c"))]))
+  expect credits(statement) == [165]
+  expect totals(statement)[2] == 6268.50 and minimums(statement)[2] == 5753.50
+}
+
+test "a title can be repriced twice, and at 0 it still earns its volumes" {
+  var request = deal_with([new_price(2027, "a", 400), new_price(2029, "a", 0)])
+  request.titles[0].price_year = 2027
+  statement = adjusted(request)
+  expect fees(statement, "a") == [400, 420, 0]
+  expect totals(statement) == [5800, 6090, 5953.50]
+  expect minimums(statement) == [5300, 5590, 5438.50]
+  expect statement.holdings_at_end[0].is_in_package
+  expect permanent(statement.holdings_at_end)[0] == "a 2027-2029"
+}
+
+test "a new price has to start in a January" {
+  late = event("2028-{each(2..=12).zero_pad(2)}", "a", :repriced_to(400))
+  expect adjust(deal_with([late])) fails :repriced_mid_year(Event { title: "a", .. })
+}
+
+test "a new price takes its turn among January's events, and leaves the cap as it was signed" {
+  events: List<Event> = [
+    new_price(2028, "b", 100),
+    new_price(2028, "m", 630),
+    event("2028-01", "m", :transferred_in),
+  ]
+
+  expect fees(adjusted(deal_with(events)), "m") == [630, 661.50]
+  expect adjusted(deal_with(events.reversed())).transfers[0].over_cap_by == 630
+}
+
+test "a higher price doesn't raise a fee, even after a cut" {
+  expect adjusted(deal_with([new_price(2028, "a", 900)])) == adjusted(deal_with([]))
+
+  cut = new_price(2028, "a", 400)
+  rise = new_price(each(2028, 2029), "a", 500)
+  expect adjusted(deal_with([cut, rise])) == adjusted(deal_with([cut]))
+}
+
+test "a higher price counts when a title is swapped back in" {
+  wishes: List<Wish> = [
+    Wish { year: 2028, drop: ["a"], add: ["c"] },
+    Wish { year: 2029, drop: ["c"], add: ["a"] },
+  ]
+
+  expect fees(adjusted(deal_with([new_price(2027, "a", 800)], wishes)), "a") == [600, 882]
+}
+
+test "later increases apply whatever the price year, but take no fee above what it was to be" {
+  var request = deal_with([new_price(2027, "a", 560)])
+  request.titles[0].price_year = 2029
+  statement = adjust(request)
+  expect fees(statement, "a") == [560, 588, 600]
+  expect minimums(statement) == [5460, 5788, 6100]
+}
+
+test "a successor's new price saves only what it takes off the fee that it inherited" {
+  var request = deal_with([event("2027-07", "a", :merged_into("c")), new_price(2028, "c", 700)])
+  request.titles[2].price = 1000
+  expect fees(adjusted(request), "c") == [630, 661.50]
+  expect minimums(adjusted(request)) == [5500, 5800, 6100]
+
+  request.events[1] = new_price(2028, "c", 600)
+  expect fees(adjusted(request), "c") == [600, 630]
+  expect minimums(adjusted(request)) == [5500, 5770, 6068.50]
+}
+
+test "a saving takes a minimum no lower than 0" {
+  var request = deal_with([new_price(2028, "b", 0)])
+  request.contract.years[1].minimum_spend = 1000
+  expect minimums(adjusted(request)) == [5500, 0, 146.50]
+}
