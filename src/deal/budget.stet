@@ -10,6 +10,7 @@ import ./years { Year }
 pub type Budget {
   pub readonly year: Year,
   pub readonly prices: Map<TitleId, Money>,  // every title, in the order that the desk listed them
+  pub readonly list_total: Money,            // what all those prices come to
   pub readonly fees: Map<TitleId, Money>,    // the titles that are in the package
   pub readonly spend: Amount,
   pub readonly minimum: Money,
@@ -48,6 +49,7 @@ pub spec fn Budget.under_minimum(self) -> Amount { max(@minimum - @spend, 0) }
 pub fn Budget.new(
   terms: Terms,
   take prices: Map<TitleId, Money>,
+  list_total: Money,
   take fees: Map<TitleId, Money>,
 ) -> Budget {
   proved require every title, _ in fees { prices.has(title) }
@@ -70,6 +72,7 @@ pub fn Budget.new(
     ),
     year: terms.year,
     prices,
+    list_total,
     fees,
     spend,
     minimum: terms.minimum_spend,
@@ -120,7 +123,8 @@ pub fn Budget.merge(edit self, title: TitleId, successor: TitleId) {
 
 // The publisher gives a title a new price. If it's in the package, a saving comes off the fees and
 // the minimum, but its fee never rises.
-pub fn Budget.reprice(edit self, title: TitleId, price: Money) {
+pub fn Budget.reprice(edit self, title: TitleId, price: Money) fails Problem {
+  @list_total = Money.of(Amount(@list_total) - @prices[title] + price) else fail :prices_too_large
   @prices[title] = price
   if @fees.get(title) is some(fee) and price < fee {
     saving = fee - price

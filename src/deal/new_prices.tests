@@ -2,7 +2,7 @@
 
 import ./contract { Contract, Terms }
 import ./deal { adjust }
-import ./money { Amount, Money }
+import ./money { Amount, Money, max_money }
 import ./request { Event, Request, Title, TitleId, Wish }
 import ./samples { credits, event, minimums, month, permanent, totals }
 import ./statement { Statement, Transfer }
@@ -166,4 +166,23 @@ test "a saving takes a minimum no lower than 0" {
   var request = deal_with([new_price(2028, "b", 0)])
   request.contract.years[1].minimum_spend = 1000
   expect minimums(adjusted(request)) == [5500, 0, 146.50]
+}
+
+test "a new price can take a year's price list to the largest amount, and no further" {
+  (title, others) = each((TitleId("a"), Amount(7827.75)), (TitleId("m"), Amount(7166.25)))
+  _ = adjusted(deal_with([new_price(2029, title, max_money - others)]))
+  expect adjust(deal_with([
+    new_price(2029, title, max_money - others + 0.01),
+  ])) fails :prices_too_large
+}
+
+test "a new price has to fit in a later year's price list too" {
+  // With 5% more, this is 999,999,999,999.99.
+  expect adjust(deal_with([new_price(2028, "m", 952_380_952_380.94)])) fails :prices_too_large
+}
+
+test "a price that has been cut leaves room in the list for a later one" {
+  events: List<Event> = [new_price(2029, "b", 0), new_price(2029, "m", max_money - 1212.75)]
+  _ = adjusted(deal_with(events))
+  expect adjust(deal_with(events.reversed())) fails :prices_too_large
 }

@@ -86,7 +86,7 @@ fn signed_budget(years: [Terms], at: Int, titles: [Title], schedules: [List<Mone
     }
   }
 
-  Budget.new(years[at], prices, fees)
+  Budget.new(years[at], prices, total, fees)
 }
 
 proof fn one_more_title(years: [Terms], titles: [Title], row: Int) {
