@@ -58,7 +58,61 @@ test "transfers that don't join cost no more than arrivals" (seed: u64) {
   var request = deal_from(seed)
   for edit terms in request.contract.years { terms.transfer_cap = :amount(0) }
   for edit title in request.titles { title.price += 0.01 }
+  for edit event in request.events {
+    if event.change is :repriced_to(price) { event.change = :repriced_to(price + 0.01) }
+  }
+
   expect Statement { ..adjust(request), transfers: [] } == adjust(declining(request, _ => true))
+}
+
+test "a new price changes no earlier year's invoice, and no allowance" (seed: u64) {
+  request = deal_from(seed)
+  invoices = adjust(request).invoices
+  for at, invoice in invoices {
+    events = request.events.filter(event => {
+      event.change is not :repriced_to(_) or event.from.year <= invoice.year
+    })
+
+    without = adjust(Request { ..request, events }).invoices
+    expect without[..=at] == invoices[..=at]
+    expect without.map(other => other.allowance) == invoices.map(other => other.allowance)
+  }
+}
+
+test "a new price raises no fee of the package that we have, and takes nothing from it" (
+  seed: u64,
+) {
+  request = deal_from(seed)
+  events = request.events.sorted_by(event => (event.from.year, event.from.month))
+  for turn, event in events {
+    if event.change is not :repriced_to(_) { continue }
+    wishes = request.wishes.filter(wish => wish.year < event.from.year)
+    before = adjust(Request { ..request, wishes, events: events[..turn] })
+    after = adjust(Request { ..request, wishes, events: events[..=turn] })
+    expect Statement { ..after, invoices: before.invoices, future_fees: before.future_fees }
+      == before
+    for at, invoice in after.invoices {
+      was = before.invoices[at]
+      expect invoice.total <= was.total and invoice.allowance_used == was.allowance_used
+      expect invoice.lines.map(line => line.title) == was.lines.map(line => line.title)
+      for row, line in invoice.lines { expect line.fee <= was.lines[row].fee }
+    }
+  }
+}
+
+test "no title is billed more than the last price that it was given for that year" (seed: u64) {
+  request = deal_from(seed)
+  for invoice in adjust(request).invoices {
+    for line in invoice.lines {
+      latest = request.events.last_where(event => {
+        event.title == line.title
+          and event.from.year == invoice.year
+          and event.change is :repriced_to(_)
+      })
+
+      if latest?.change is some(:repriced_to(price)) { expect line.fee <= price }
+    }
+  }
 }
 
 test "no wish or event causes a top-up" (seed: u64) {

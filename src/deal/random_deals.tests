@@ -92,9 +92,9 @@ fn random_wish_about(edit rng: Rng, event: Event) -> Wish {
 }
 
 fn random_events(edit rng: Rng, titles: [Title], year_count: Int) -> List<Event> {
-  months = List.filled_by(rng.below(10), _ => YearMonth {
+  months = List.filled_by(rng.below(13), _ => YearMonth {
     year: 2025 + rng.below(year_count),
-    month: [1, 1, 2, 7, 7, 12][rng.below(6)],
+    month: [1, 1, 1, 1, 2, 7, 7, 12][rng.below(8)],
   })
 
   var events = List<Event>(), living = copy ids
@@ -102,6 +102,17 @@ fn random_events(edit rng: Rng, titles: [Title], year_count: Int) -> List<Event>
     Set.of(titles.filter(title => title.status is :upcoming | :elsewhere).map(title => title.id))
   for from in months.sorted() {
     rng.shuffle(edit living)
+
+    // Half of January's events are new prices, which may be higher than the old ones.
+    if from.month == 1 and rng.below(2) == 0 {
+      events.push(Event {
+        from,
+        title: living[0],
+        change: :repriced_to(random_money(edit rng, 400)),
+      })
+
+      continue
+    }
 
     // A third of the time, a title that's absent transfers in.
     incoming = if rng.below(3) == 0 { living.find_where(id => absent.has(id)) } else { none }
