@@ -73,6 +73,39 @@ awk 'BEGIN {
 grep -qxF 'Total charges: 500,000.00, of which 200,000.00 is in the future fees' out
 grep -qxF 'Future fees: 3,200,000.00' out
 
+# Ten years in which each of 20,000 titles is repriced twice: down to 80, and later up to 90.
+awk 'BEGIN {
+  printf "{\"as_of\": \"2030-12\", \"contract\": {\"years\": ["
+  for (year = 2025; year < 2035; year++)
+    printf "%s{\"year\": %d, \"minimum_spend\": 2000000}", (year > 2025 ? "," : ""), year
+  printf "]}, \"titles\": ["
+  for (i = 0; i < 20000; i++)
+    printf "%s{\"id\": \"t%d\", \"name\": \"T\", \"price\": 100}", (i ? "," : ""), i
+  printf "], \"events\": ["
+  for (i = 0; i < 20000; i++) {
+    printf "%s{\"from\": \"2026-01\", \"title\": \"t%d\", \"change\": {\"repriced_to\": 80}},", (i ? "," : ""), i
+    printf "{\"from\": \"2032-01\", \"title\": \"t%d\", \"change\": {\"repriced_to\": 90}}", i
+  }
+  print "]}"
+}' > new_prices.json
+
+"$PROGRAM" new_prices.json > out
+grep -qxF 'Future fees: 6,400,000.00' out
+grep -qxF 'Total credits: 0.00' out
+
+# The longest term, in which the dearest title's price falls by 1 in every tenth year.
+{
+  sed 's/}$/, "events": [/' long.json
+  awk 'BEGIN {
+    for (i = 1; i <= 999; i++)
+      printf "%s{\"from\": \"%04d-01\", \"title\": \"a\", \"change\": {\"repriced_to\": 999999999%03d}}", (i > 1 ? "," : ""), 10 * i, 1000 - i
+    print "]}"
+  }'
+} > falling.json
+
+"$PROGRAM" falling.json > out
+grep -qxF 'Future fees: 9,997,999,995,005,000.00' out
+
 # The dearest title joins and leaves so many times, and is charged for half a year each time.
 revolving_deal() {
   awk -v count="$1" 'BEGIN {
