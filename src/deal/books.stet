@@ -1,7 +1,7 @@
 // The contract's rules about money, written as plain values for claims to use. None of this runs.
 
 import time { YearMonth }
-import ./contract { Allowance, Terms }
+import ./contract { Allowance, Contract, Terms }
 import ./money { Amount, Money, share, share_at_most }
 import ./request { Title, TitleId, Wish }
 import ./verdict { Shortfall }
@@ -74,6 +74,12 @@ pub spec fn price_after(years: [Terms], price: Money, price_year: Year?) -> Mone
   before = price_after(years[..years.size - 1], price, price_year)
   if price_year is some(year) and terms.year <= year { return before }
   Money.of(before + share(before, terms.increase_percent)) else 0
+}
+
+// What a new price that's given for the year `from` has come to in `year`.
+pub spec fn new_price_in(year: Int, price: Money, from: Int, contract: Contract) -> Money {
+  years = contract.years.first_items(max(year - contract.years[0].year + 1, 0))
+  price_after(years, price, Year.of(from))
 }
 
 // What the publisher takes off the fees comes off the minimum too.

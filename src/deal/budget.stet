@@ -20,6 +20,7 @@ pub type Budget {
   pub readonly books: ProofOnly<YearBooks>,  // the same figures, as the plain rules work them out
 }
   claim @spend == @fees.values().sum()
+  claim @list_total == @prices.values().sum()
   claim 0 <= @allowance_used <= @allowance
   claim every title, _ in @fees { @prices.has(title) }
   claim @books.year == @year and @books.spend == @spend and @books.minimum == @minimum
@@ -32,7 +33,6 @@ pub type Budget {
 // What holds of anything that the publisher does to a title.
 pub spec fn Budget.keeps_terms_of(self, before: Budget) -> Bool {
   @year == before.year
-    and identical(@books.prices, before.books.prices)
     and @allowance == before.allowance
     and @allowance_used == before.allowance_used
     and @under_minimum() <= before.under_minimum()
@@ -53,6 +53,7 @@ pub fn Budget.new(
   take fees: Map<TitleId, Money>,
 ) -> Budget {
   proved require every title, _ in fees { prices.has(title) }
+  proved require list_total == prices.values().sum()
 
   spend = Money(fees.values().sum())
   allowance = terms.allowance.value(spend)
@@ -124,6 +125,17 @@ pub fn Budget.merge(edit self, title: TitleId, successor: TitleId) {
 // The publisher gives a title a new price. If it's in the package, a saving comes off the fees and
 // the minimum, but its fee never rises.
 pub fn Budget.reprice(edit self, title: TitleId, price: Money) fails Problem {
+  claim @is_no_worse_than(old self)
+  claim if succeeds {
+    identical(@books, (old @books).after_repricing(title, price))
+  }
+
+  claim fails == ((old @prices).values().sum() - (old @prices)[title] + price > money.max_money)
+
+  // The package has the same titles, and none of them costs more.
+  claim every id: TitleId { @fees.has(id) == (old @fees).has(id) }
+  claim every id, fee in @fees { fee <= (old @fees)[id] }
+
   @list_total = Money.of(Amount(@list_total) - @prices[title] + price) else fail :prices_too_large
   @prices[title] = price
   if @fees.get(title) is some(fee) and price < fee {

@@ -12,9 +12,9 @@ import ./plan { Plan }
 import ./promises {
   added_by, allowance_granted, are_rights, are_yearly, bill_none_that_left, charge_only_grants,
   charge_only_months_held, charged_in, cost_no_more, credited_in, drop_none_that_left,
-  first_month_of, grant_none_leaving, has_left, has_swaps, is_as_good_as_signed, is_billed, is_fair,
-  is_successor, january, joined_in, joins, keep_to_caps, last_month_of, month_number,
-  month_reported, outlast_contract, refund_only_fees, signed_for,
+  first_month_of, grant_none_leaving, has_left, has_swaps, highest_price, is_as_good_as_signed,
+  is_billed, is_fair, is_successor, january, joined_in, joins, keep_to_caps, last_month_of,
+  month_number, month_reported, outlast_contract, refund_only_fees, signed_for,
 }
 import ./replay {
   Books, after_month, are_renewals, as_signed, before_wishes, credits_until, has_transfers,
@@ -190,6 +190,7 @@ fn Progress.new(request: Request) -> Progress fails Problem {
 
   deal = Deal.new(request)
   proof starts_as_signed(request)
+  proof signed_prices_were_given(deal.plan, request)
   rights = Rights.new(request.titles)
   Progress { holdings: deal.holdings(rights), deal, rights }
 }
@@ -206,7 +207,8 @@ fn Progress.play(edit self, request: Request, now: YearMonth, events: [Event]) f
   spec month = month_number(now)
   if now.year > @deal.plan.this_year().year { @deal.plan.start_next_year() }
   spec opening = @deal.plan
-  (credits, transfers) = @deal.apply_all(events)
+  proof past_prices_stand(before.deal.plan, opening, request)
+  (credits, transfers) = @deal.apply_all(events, proof_only(request))
   @credits += credits
   @transfers += transfers
   proof losses_are_noted(before.deal.catalog, @deal.catalog, request.events, events, now)
@@ -224,7 +226,15 @@ fn Progress.play(edit self, request: Request, now: YearMonth, events: [Event]) f
     opening, @deal.plan, request, @invoices, before.transfers, transfers, events, now,
   )
 
+  prove every budget in @deal.plan.budgets {
+    if january(budget.year) >= month { budget.allowance_used == 0 }
+  }
+
   if now.month == 1 { @renew(request, now.year) }
+  prove every budget in @deal.plan.budgets {
+    if january(budget.year) > month { budget.allowance_used == 0 }
+  }
+
   prove identical(@deal.books(), after_month(request, month))
   prove @is_on_schedule(request, month) and @deal.plan.budgets[0].year == now.year
   proof credits_are_covered(before, credits, transfers, self, now)
@@ -255,11 +265,13 @@ fn Progress.renew(edit self, request: Request, year: Int) {
   proved require cost_no_more(@invoices, @transfers, request)
   proved require are_as_good_as_signed(@deal.plan, @transfers, request, january(year))
   proved require are_caps_tracked(@deal.plan, @transfers, request)
+  proved require were_prices_given(@deal.plan, request)
 
   claim @has_renewed_fairly(request)
   claim cost_no_more(@invoices, @transfers, request)
   claim are_as_good_as_signed(@deal.plan, @transfers, request, january(year) + 1)
   claim are_caps_tracked(@deal.plan, @transfers, request)
+  claim were_prices_given(@deal.plan, request)
   claim @invoices.last() is some(invoice)
     and identical(@invoices[..], old @invoices + [invoice])
     and invoice.year == year
@@ -296,6 +308,7 @@ type Deal {
 
 spec fn Deal.books(self) -> Books {
   Books {
+    contract: @contract,
     years: @plan.books(),
     standing: @catalog.standing,
     events: @notices.events,
@@ -315,7 +328,14 @@ fn Deal.new(request: Request) -> Deal fails Problem {
   }
 }
 
-fn Deal.apply_all(edit self, events: [Event]) -> (List<Credit>, List<Transfer>) fails Problem {
+fn Deal.apply_all(
+  edit self,
+  events: [Event],
+  request: ProofOnly<Request>,
+) -> (List<Credit>, List<Transfer>) fails Problem {
+  proved require identical(@notices.events, request.events)
+    and identical(@contract, request.contract)
+  proved require were_prices_given(@plan, request)
   proved require every event in events { @notices.events.has(event) }
   proved require every event in events { event.from.year == @plan.budgets[0].year }
   proved require @has_paid_for_package() or every event in events { event.from.month == 1 }
@@ -329,7 +349,8 @@ fn Deal.apply_all(edit self, events: [Event]) -> (List<Credit>, List<Transfer>) 
     identical(result.1[..], (old self).books().transfers_for(events))
   }
 
-  claim if succeeds { is_no_worse_but_for(result.1, @plan, old @plan) }
+  claim if succeeds { is_no_worse_but_for(result.1, @plan, old @plan, request) }
+  claim if succeeds { were_prices_given(@plan, request) }
   claim if succeeds and (old self).has_paid_for_package() { @has_paid_for_package() }
   claim if succeeds {
     @refundable
@@ -366,7 +387,8 @@ fn Deal.apply_all(edit self, events: [Event]) -> (List<Credit>, List<Transfer>) 
 
   var credits = List<Credit>(), transfers = List<Transfer>()
   for event in events {
-    invariant is_no_worse_but_for(transfers, @plan, old @plan)
+    invariant is_no_worse_but_for(transfers, @plan, old @plan, request)
+    invariant were_prices_given(@plan, request)
     invariant @refundable
       == old @refundable
         + transfers.sum(transfer => transfer.charge)
@@ -377,8 +399,10 @@ fn Deal.apply_all(edit self, events: [Event]) -> (List<Credit>, List<Transfer>) 
         or any transfer in transfers { transfer.has_joined and transfer.event.title == title }
     }
 
+    spec before = self
     if @apply(event) is some(credit) { credits.push(credit) }
-    if event.change is :transferred_in { transfers.push(@admit(event)) }
+    proof new_price_is_noted(before, self, event, request)
+    if event.change is :transferred_in { transfers.push(@admit(event, request)) }
   }
 
   (credits, transfers)
@@ -386,6 +410,7 @@ fn Deal.apply_all(edit self, events: [Event]) -> (List<Credit>, List<Transfer>) 
 
 fn Deal.apply(edit self, event: Event) -> Credit? fails Problem {
   proved require @has_paid_for_package() or event.from.month == 1
+  proved require event.from.year == @plan.budgets[0].year
 
   claim if succeeds { identical(@books(), (old self).books().after_credit(event)) }
   claim if succeeds { identical(result, (old self).books().credit_for(event)) }
@@ -440,7 +465,8 @@ fn Deal.apply(edit self, event: Event) -> Credit? fails Problem {
 
 // The second half of a transfer. The title has just arrived, and joins the package if it fits the
 // cap.
-fn Deal.admit(edit self, event: Event) -> Transfer fails Problem {
+fn Deal.admit(edit self, event: Event, request: ProofOnly<Request>) -> Transfer fails Problem {
+  proved require were_prices_given(@plan, request)
   proved require @catalog.offers(event.title) and event.from.year == @plan.budgets[0].year
 
   claim if succeeds {
@@ -448,7 +474,8 @@ fn Deal.admit(edit self, event: Event) -> Transfer fails Problem {
   }
 
   claim if succeeds { identical(result, (old self).books().transfer_for(event)) }
-  claim if succeeds { is_no_worse_but_for([result], @plan, old @plan) }
+  claim if succeeds { is_no_worse_but_for([result], @plan, old @plan, request) }
+  claim if succeeds { were_prices_given(@plan, request) }
   claim if succeeds { charge_only_months_held([result]) and result.event == event }
   claim if succeeds { @refundable == old @refundable + result.charge }
   claim if succeeds {

@@ -2,13 +2,13 @@
 
 import time { YearMonth }
 import ./books {
-  YearBooks, after_grant, after_joining, are_shortfalls, price_after, price_list, signed_fees,
-  signed_year,
+  YearBooks, after_grant, after_joining, are_shortfalls, new_price_in, price_after, price_list,
+  signed_fees, signed_year,
 }
 import ./budget { Budget }
 import ./contract { Contract, Terms }
 import ./money { Money }
-import ./request { Problem, Title, TitleId, Wish }
+import ./request { Problem, Title, TitleId, Wish, have_own_ids }
 import ./verdict { Breach, Departure, Excess, Grant, Shortfall, Verdict }
 
 pub type Plan { pub readonly budgets: Deque<Budget> } where budgets.size > 0
@@ -26,6 +26,7 @@ pub spec fn Plan.never_bills(self, title: TitleId) -> Bool {
 }
 
 pub fn Plan.new(contract: Contract, titles: [Title]) -> Plan fails Problem {
+  proved require have_own_ids(titles)
   claim if succeeds {
     every at, budget in result.budgets {
       identical(budget.books, signed_year(contract.years, at, titles))
@@ -63,7 +64,7 @@ fn signed_budget(years: [Terms], at: Int, titles: [Title], schedules: [List<Mone
     fails Problem {
   spec so_far = years[..at + 1]
 
-  proved require 0 <= at < years.size and schedules.size == titles.size
+  proved require 0 <= at < years.size and schedules.size == titles.size and have_own_ids(titles)
   proved require every row, title in titles {
     schedules[row].get(at) == price_after(so_far, title.price, title.price_year)
   }
@@ -74,6 +75,8 @@ fn signed_budget(years: [Terms], at: Int, titles: [Title], schedules: [List<Mone
   for row, title in titles {
     invariant identical(SpecMap.of(prices), price_list(so_far, titles[..row]))
     invariant identical(SpecMap.of(fees), signed_fees(so_far, titles[..row]))
+    invariant total == prices.values().sum()
+    invariant every later in row..titles.size { not prices.has(titles[later].id) }
 
     proof one_more_title(so_far, titles, row)
     price = schedules[row][at]
@@ -163,8 +166,34 @@ pub fn Plan.merge(edit self, title: TitleId, successor: TitleId) {
 
 // `price` is for this year, and each of the contract's later increases applies to it.
 pub fn Plan.reprice(edit self, title: TitleId, price: Money, contract: Contract) fails Problem {
+  spec before = old @budgets
+  spec from = before[0].year
+
+  claim @is_no_worse_than(old self)
+  claim if succeeds {
+    identical(
+      @books(),
+      (old self).books().map(books => {
+        books.after_repricing(title, new_price_in(books.year, price, from, contract))
+      }),
+    )
+  }
+
+  claim every at, budget in @budgets {
+    every id: TitleId { budget.fees.has(id) == before[at].fees.has(id) }
+  }
+
   prices = contract.prices(price, @this_year().year) else fail :prices_too_large
   for at in 0..@budgets.size {
+    invariant @budgets.size == before.size and every i in 0..before.size {
+      if i < at {
+        new_price = new_price_in(before[i].year, price, from, contract)
+        identical(@budgets[i].books, before[i].books.after_repricing(title, new_price))
+      } else {
+        identical(@budgets[i], before[i])
+      }
+    }
+
     @budgets[at].reprice(title, prices[@budgets[at].year - contract.term().first])
   }
 }

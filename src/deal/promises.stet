@@ -1,7 +1,7 @@
 // What `adjust` promises of a statement, in terms of the request and the statement alone.
 
 import time { YearMonth }
-import ./books { YearBooks }
+import ./books { YearBooks, new_price_in }
 import ./money { Amount, Money, twelfths }
 import ./replay { as_signed }
 import ./request { Change, Event, Request, TitleId, Wish }
@@ -189,8 +189,7 @@ pub spec fn is_as_good_as_signed(
   signed = signed_for(request, year) else return false
   allowance == signed.allowance
     and top_up <= max(signed.minimum - signed.spend, 0)
-    and (fees <= signed.spend + added_by(transfers, year, signed.prices)
-      or has_swaps(request.wishes))
+    and (fees <= signed.spend + added_by(transfers, year, request) or has_swaps(request.wishes))
 }
 
 pub spec fn signed_for(request: Request, year: Int) -> YearBooks? {
@@ -198,11 +197,28 @@ pub spec fn signed_for(request: Request, year: Int) -> YearBooks? {
 }
 
 // The prices of the titles that had joined by transfer when the year was billed.
-pub spec fn added_by(transfers: [Transfer], year: Int, prices: SpecMap<TitleId, Money>) -> Amount {
+pub spec fn added_by(transfers: [Transfer], year: Int, request: Request) -> Amount {
   transfers.sum(transfer => {
-    is_in_time = transfer.has_joined and month_number(transfer.event.from) <= january(year)
-    if is_in_time { prices.get(transfer.event.title) else 0 } else { 0 }
+    event = transfer.event
+    is_in_time = transfer.has_joined and month_number(event.from) <= january(year)
+    if is_in_time { highest_price(request, event.title, year, event.from.year) } else { 0 }
   })
+}
+
+// The highest of the title's prices for `year`: the signed one, and those that it was given up to
+// the year `until`.
+pub spec fn highest_price(request: Request, title: TitleId, year: Int, until: Int) -> Amount {
+  opaque
+  signed = signed_for(request, year)?.price_of(title) else 0
+  given = request.events.map(event => {
+    if event.change is :repriced_to(price) and event.title == title and event.from.year <= until {
+      new_price_in(year, price, event.from.year, request.contract)
+    } else {
+      0
+    }
+  })
+
+  max(signed, given.max() else 0)
 }
 
 pub spec fn keep_to_caps(transfers: [Transfer], request: Request) -> Bool {

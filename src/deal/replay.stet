@@ -2,8 +2,9 @@
 // was tried on, which the statement doesn't show. None of this runs.
 
 import time { YearMonth }
-import ./books { YearBooks, after_grant, after_joining, are_shortfalls, signed_year }
+import ./books { YearBooks, after_grant, after_joining, are_shortfalls, new_price_in, signed_year }
 import ./catalog { Availability }
+import ./contract { Contract }
 import ./money { Amount, Money, twelfths }
 import ./promises { first_month_of, gives_notice, is_leaving, january, month_number, names_leaving }
 import ./request { Event, Request, Title, TitleId, Wish, have_own_ids }
@@ -11,6 +12,7 @@ import ./statement { Credit, Decision, Invoice, Transfer }
 import ./verdict { Departure, Verdict }
 
 pub spec data Books {
+  contract: Contract,
   years: List<YearBooks>,  // this year, and those to come
   standing: Standing,
   events: List<Event>,  // those of the whole contract, since some are known in advance
@@ -146,6 +148,10 @@ spec fn Books.after_change(self, event: Event) -> Books {
   standing = standing_after(@standing, event)
   years = if event.change is :merged_into(successor) and standing.get(successor) == :on_offer {
     @years.map(year => year.after_merger(event.title, successor))
+  } else if event.change is :repriced_to(price) {
+    @years.map(year => {
+      year.after_repricing(event.title, new_price_in(year.year, price, event.from.year, @contract))
+    })
   } else if event.takes_out(event.title) {
     @years.map(year => year.after_exit(event.title))
   } else {
@@ -263,6 +269,7 @@ pub spec fn as_signed(request: Request) -> Books {
   opaque
   years = request.contract.years
   Books {
+    contract: request.contract,
     years: range_list(0, years.size).map(at => signed_year(years, at, request.titles)),
     standing: standing_at_start(request.titles),
     events: request.events,

@@ -15,10 +15,12 @@ spec fn Progress.has_played(self, request: Request, month: Int) -> Bool {
     and (@invoices.size == 0 or @deal.has_paid_for_package())
     and cost_no_more(@invoices, @transfers, request)
     and are_as_good_as_signed(@deal.plan, @transfers, request, month + 1)
+    and were_prices_given(@deal.plan, request)
     and are_caps_tracked(@deal.plan, @transfers, request)
     and charge_only_months_held(@transfers)
     and @deal.catalog.lists(request.titles)
     and identical(@deal.notices.events, request.events)
+    and identical(@deal.contract, request.contract)
     and knows_what_left(@deal.catalog, request.events, month)
     and is_settled(@rights, request, @invoices, @transfers, month)
     and is_accounted_for(@deal.plan, request, @invoices, @transfers, month)
@@ -44,12 +46,17 @@ spec fn Progress.has_renewed_fairly(self, request: Request) -> Bool {
 }
 
 // What the publisher's events do to the budgets, given the transfers among them.
-spec fn is_no_worse_but_for(transfers: [Transfer], plan: Plan, before: Plan) -> Bool {
+spec fn is_no_worse_but_for(
+  transfers: [Transfer],
+  plan: Plan,
+  before: Plan,
+  request: Request,
+) -> Bool {
   plan.budgets.size == before.budgets.size and every at, budget in plan.budgets {
     was = before.budgets[at]
     budget.keeps_terms_of(was)
       and ((any transfer in transfers { january(was.year) < month_number(transfer.event.from) })
-        or budget.spend <= was.spend + added_by(transfers, was.year, was.books.prices))
+        or budget.spend <= was.spend + added_by(transfers, was.year, request))
       and has_cap_left(budget.books, was.books, transfers)
   }
 }
@@ -57,6 +64,68 @@ spec fn is_no_worse_but_for(transfers: [Transfer], plan: Plan, before: Plan) -> 
 spec fn has_cap_left(books: YearBooks, before: YearBooks, transfers: [Transfer]) -> Bool {
   cap = before.cap_left else return books.cap_left is none
   books.cap_left is some(left) and left + joined_in(transfers, books.year) == cap
+}
+
+// No title's price is above the highest that it has been given so far.
+spec fn were_prices_given(plan: Plan, request: Request) -> Bool {
+  opaque
+  every budget in plan.budgets {
+    were_given(budget.books.prices, request, budget.year, plan.budgets[0].year)
+  }
+}
+
+spec fn were_given(
+  prices: SpecMap<TitleId, Money>,
+  request: Request,
+  year: Int,
+  until: Int,
+) -> Bool {
+  opaque
+  every title: TitleId {
+    (prices.get(title) else 0) <= highest_price(request, title, year, until)
+  }
+}
+
+proof fn signed_prices_were_given(plan: Plan, request: Request) {
+  require identical(plan.books(), as_signed(request).years)
+  claim were_prices_given(plan, request)
+}
+
+proof fn past_prices_stand(before: Plan, plan: Plan, request: Request) {
+  require were_prices_given(before, request)
+  require identical(plan, before) or identical(plan.books(), before.books()[1..])
+  claim were_prices_given(plan, request)
+
+  spec then = before.budgets[0].year
+  spec now = plan.budgets[0].year
+  prove then <= now
+  prove every budget in plan.budgets {
+    were_given(budget.books.prices, request, budget.year, now)
+  } by {
+    were_given_earlier(budget.books.prices, request, budget.year, then, now)
+  }
+}
+
+proof fn were_given_earlier(
+  prices: SpecMap<TitleId, Money>,
+  request: Request,
+  year: Int,
+  then: Int,
+  now: Int,
+) {
+  require were_given(prices, request, year, then), then <= now
+  claim were_given(prices, request, year, now)
+
+  prove every title: TitleId {
+    highest_price(request, title, year, then) <= highest_price(request, title, year, now)
+  }
+}
+
+proof fn new_price_is_noted(before: Deal, deal: Deal, event: Event, request: Request) {
+  require were_prices_given(before.plan, request), identical(before.contract, request.contract)
+  require request.events.has(event), event.from.year == before.plan.budgets[0].year
+  require identical(deal.books(), before.books().after_credit(event))
+  claim were_prices_given(deal.plan, request)
 }
 
 // The years that are billed in `month` or later cost no more than the signed ones and the
@@ -69,16 +138,14 @@ spec fn are_as_good_as_signed(
 ) -> Bool {
   every budget in plan.budgets {
     if january(budget.year) >= month {
-      signed_for(request, budget.year) is some(signed)
-        and identical(budget.books.prices, signed.prices)
-        and is_as_good_as_signed(
-          request,
-          transfers,
-          budget.year,
-          budget.allowance,
-          budget.under_minimum(),
-          budget.spend,
-        )
+      is_as_good_as_signed(
+        request,
+        transfers,
+        budget.year,
+        budget.allowance,
+        budget.under_minimum(),
+        budget.spend,
+      )
     }
   }
 }
@@ -92,7 +159,7 @@ proof fn costs_are_bounded(
   request: Request,
   now: YearMonth,
 ) {
-  require is_no_worse_but_for(transfers, plan, before)
+  require is_no_worse_but_for(transfers, plan, before, request)
   require every transfer in transfers { transfer.event.from == now }
   require cost_no_more(invoices, earlier, request)
   require are_as_good_as_signed(before, earlier, request, month_number(now))
@@ -116,7 +183,7 @@ proof fn caps_are_kept(
   request: Request,
   now: YearMonth,
 ) {
-  require is_no_worse_but_for(transfers, plan, before), before.budgets[0].year == now.year
+  require is_no_worse_but_for(transfers, plan, before, request), before.budgets[0].year == now.year
   require every transfer in transfers { transfer.event.from == now }
   require are_caps_tracked(before, earlier, request)
 
