@@ -1,6 +1,8 @@
 // The whole contract, replayed by the plain rules. It lets a claim speak of the package that a wish
 // was tried on, which the statement doesn't show. None of this runs.
 
+part proofs/replay
+
 import time { YearMonth }
 import ./books { YearBooks, after_grant, after_joining, are_shortfalls, new_price_in, signed_year }
 import ./catalog { Availability }
