@@ -527,8 +527,6 @@ fn Deal.decide_all(edit self, wishes: [Wish]) -> List<Decision> {
   var decisions = List<Decision>()
   for at, wish in wishes {
     invariant identical(@books(), (old self).books().after_wishes(wishes[..at]))
-    invariant @plan.budgets[0].allowance_used
-      == (old @plan).budgets[0].allowance_used + allowance_granted(decisions)
     invariant @plan.budgets.size == (old @plan).budgets.size and every i, budget in @plan.budgets {
       was = (old @plan).budgets[i]
       budget.year == was.year

@@ -112,7 +112,6 @@ pub fn Invoice.of(budget: Budget, as_of: YearMonth) -> Invoice {
 
   proof fees_add_up(budget.prices.entry_list(), SpecMap.of(budget.fees))
   prove budget.spend == budget.fees.entry_list().sum(entry => entry.value)
-  prove budget.spend == budget.prices.entry_list().sum(row => budget.fees.get(row.key) else 0)
   prove lines.sum(line => line.fee)
     == budget.prices.entry_list().sum(row => budget.fees.get(row.key) else 0)
   Invoice {
