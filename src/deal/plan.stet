@@ -81,7 +81,11 @@ fn signed_budget(years: [Terms], at: Int, titles: [Title], schedules: [List<Mone
     proof one_more_title(so_far, titles, row)
     price = schedules[row][at]
     total = Money.of(total + price) else fail :prices_too_large
+    spec listed = SpecMap.of(prices)
     prices[title.id] = price
+
+    // Without this step, the first invariant needs the prover's longer search.
+    prove identical(SpecMap.of(prices), listed.with_entry(title.id, price))
     if title.status is :subscribed {
       spec before = SpecMap.of(fees)
       fees[title.id] = price
