@@ -50,3 +50,52 @@ and m (1,200) elsewhere.
    `arrived` works, but neither the message nor README.md says so.
 6. **A top-up outlives the package.** In a deal for 2027 alone with a minimum of 7,000, a and b are
    both withdrawn from 2027-01. The invoice is 1,000.00, for no titles.
+
+## 2027-01-08, a second review of the same code
+**No bug found.** This one looked where the review above didn't.
+
+### What was tried
+- 2,000 random deals through the built command, each compared with altered copies of itself.
+  Reordering the titles, the months of events or the years of wishes changed no answer, and removing
+  the renamings changed no figure. Over 18 values of `as_of`, no readable year was lost and the future
+  fees never rose. Removing the later events and wishes changed no paid invoice and no holding for
+  the month. That was compared only where no later event of that year had been announced.
+- 1,041 copies of one deal, each with one part of the JSON missing, null, of the wrong type or
+  misspelled, or with an extra field. Only the valid ones were accepted.
+- Files and streams: links, a broken link, a folder, odd file names, two files, a slow pipe, closed
+  input and output, a full disk and a limit on the output's size. Each had the exit code in README.md.
+- The library from a Stet caller, with an `as_of` in the years 0, 1 and 9999, and with its request and
+  statement written as JSON and read back.
+- Ten-year deals in which every wish is refused, every title goes free, or all titles merge in one
+  chain, as a report and as JSON. 20,000 titles took at most 0.7 s, and 80,000 at most 3.4 s.
+
+### For the owner to decide
+The program follows its written rules in these too. They use the same deal as those above and go on
+from their numbers, with the most serious first.
+
+7. **A title that we know is leaving by a merger still uses the allowance.** c is subscribed too. a
+   merges into m, another publisher's title, from 2027-02, announced 2026-09. The 2027 wishes cancel a
+   and then c. a is granted, using 600.00, and c is refused, so the future fees are 12,699.75. If a's
+   event is `moved_to` instead, a uses nothing, c is granted, and they're 11,623.50. Either event ends
+   the subscription. a also uses the allowance if it merges into a title that's withdrawn a month
+   later, with both announced. An earlier ticket chose that only a title's own `withdrawn` or
+   `moved_to` counts. Should these count too?
+8. **A shortfall ignores what's already been announced for later years.** README.md names this gap.
+   2027's minimum is 5,000, and a is withdrawn from 2028-01, announced 2026-09. A 2027 wish to cancel a
+   is refused as short by 130.00 in 2028 and 146.50 in 2029, so we pay its 600.00. Yet the same report
+   shows those two years, without a, at 500.00 and 515.00 above their minimums. The answer is the same
+   if a is repriced to 0 instead. Should an announced event lower the minimum that a wish is held to?
+9. **A minimum can vanish when a title leaves and comes back.** There's no cap, and the only minimum is
+   5,400 in 2027. b moves away and transfers back in, both from 2027-01, so the package is as signed.
+   The minimum is now 0.00, and a wish to cancel a is granted. With a minimum of 5,400.01, all of it
+   comes back, and the wish is refused. Should only a minimum that was signed as 0 stay 0?
+10. **A free journal that changes publisher stops being free.** a is free from 2027-06 and moves from
+    2028-01. As of 2029-06 it's readable for 2027 alone, so patrons could be turned away from two free
+    volumes. Listing `free` again after the move gives 2027-2029, but README.md doesn't say so.
+11. **A merged journal's price counts only if it's listed before the merger.** This is where 1 and 2
+    meet. a merges into b, and b is repriced to 6,300, which is just what the two were to cost, both
+    from 2028-01. With the price first, the future fees are 12,915.00. With the merger first, they're
+    11,623.50, which shows a saving that the publisher never gave.
+12. **`owned` may run far into the future.** If 2010-2024 is mistyped as 2010-2204 for a, the report as
+    of 2027-03 shows it as readable and permanent through 2204, with no warning. Should a volume after
+    the contract's last year be a mistake?
