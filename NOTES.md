@@ -1,11 +1,5 @@
 # Notes
 
-## Open question
-- Should a new price that's higher than what we pay raise our fee? The ticket for new prices speaks
-  only of savings, and rule 6 forbids a rise, so for now it doesn't. That holds even for a title that
-  goes back up after a cut: repriced from 630 to 400, and later to 500, it's still billed from the
-  400. The higher price does count in a swap, a transfer or a merger.
-
 ## Rules that must always hold
 1. A title that has left, or is known to be leaving that year, never uses up our allowance.
 2. We never lose a volume that we paid for, whatever is canceled, renamed or merged, and we're never
@@ -25,6 +19,7 @@
    join costs us nothing unless a swap or a merger brings it in.
 10. A transfer never changes an earlier month's invoice, or any year's allowance.
 11. A new price never changes an earlier year's invoice, or any year's allowance or cap.
+12. A higher new price never raises the fee of a title in the package, even after a cut.
 
 ## Other rules
 - A percentage allowance or transfer cap is of the package as it was signed, at that year's prices,
@@ -65,7 +60,8 @@
 - Any title that hasn't merged can be repriced, in the package or not, and more than once. It keeps
   its status, and from then on the new price is its own price.
 - In each remaining year, a repriced title in the package costs its new price or what we were to pay
-  for it, whichever is less. A later cancellation, credit or merger goes by that fee.
+  for it, whichever is less. A later cancellation, credit or merger goes by that fee. A higher price
+  does count in a swap, a transfer or a merger that brings a subscription to the title.
 - What a new price saves lowers that year's minimum spend, uses no allowance and earns no credit.
 - A subscription gives only the volumes that it pays for, and no loan of older ones.
 - Rights are whole years. One paid month earns the year's volume, and one free month makes it free.
