@@ -2,10 +2,10 @@
 
 import ./contract { Contract, Terms }
 import ./deal { adjust }
-import ./request { Change, Event, Request, Title, TitleId, Wish }
-import ./samples { announced, event, month, permanent, totals }
-import ./statement { Credit, Statement }
-import ./verdict { Breach, Departure, Excess, Grant, Obstacle, Shortfall, Verdict }
+import ./request { Change, Event, Request, Title, Wish }
+import ./samples { announced, event, leaving, month, notice, permanent, totals, verdicts }
+import ./statement { Credit }
+import ./verdict { Breach, Excess, Grant, Obstacle, Shortfall }
 
 // The desk cancels a and then b for 2027, and the allowance covers only one of them.
 fn deal_with(take events: List<Event>) -> Request {
@@ -26,18 +26,6 @@ fn deal_with(take events: List<Event>) -> Request {
     events,
     wishes: [Wish { year: 2027, drop: ["a"] }, Wish { year: 2027, drop: ["b"] }],
   }
-}
-
-fn notice(from: Str, title: TitleId, take change: Change = :withdrawn) -> Event {
-  announced("2026-09", event(from, title, change))
-}
-
-fn verdicts(statement: Statement) -> List<Verdict> {
-  statement.decisions.map(decision => decision.verdict)
-}
-
-fn leaving(title: TitleId, from: Str) -> Verdict {
-  :leaving(Departure { title, from: month(from) })
 }
 
 test "a title that's known to be leaving saves the allowance for the next wish" {

@@ -1,41 +1,11 @@
 // Titles that the publisher gives a new price.
 
-import ./contract { Contract, Terms }
 import ./deal { adjust }
 import ./money { Amount, Money, max_money }
-import ./request { Event, Request, Title, TitleId, Wish }
-import ./samples { credits, event, minimums, month, permanent, totals }
+import ./request { Event, Request, TitleId, Wish }
+import ./samples { credits, deal_with, event, minimums, month, permanent, totals }
 import ./statement { Statement, Transfer }
 import ./verdict { Grant }
-
-// As signed, the package costs 6,000 in 2027, 6,300 in 2028 and 6,615 in 2029.
-fn deal_with(take events: List<Event>, take wishes: List<Wish> = []) -> Request {
-  terms = Terms {
-    year: 2027,
-    allowance: :percent(10),
-    minimum_spend: 5500,
-    transfer_cap: :percent(10),
-  }
-
-  Request {
-    as_of: month("2027-03"),
-    contract: Contract {
-      years: [
-        terms,
-        Terms { ..terms, year: 2028, increase_percent: 5, minimum_spend: 5800 },
-        Terms { ..terms, year: 2029, increase_percent: 5, minimum_spend: 6100 },
-      ],
-    },
-    titles: [
-      Title { id: "a", name: "A", price: 600 },
-      Title { id: "b", name: "B", price: 5400 },
-      Title { id: "c", name: "C", price: 500, status: :offered },
-      Title { id: "m", name: "M", price: 1200, status: :elsewhere },
-    ],
-    events,
-    wishes,
-  }
-}
 
 fn new_price(year: Int, title: TitleId, price: Money) -> Event {
   event("{year}-01", title, :repriced_to(price))

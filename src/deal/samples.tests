@@ -1,10 +1,11 @@
-// A small deal that the tests start from.
+// Two small deals that the tests start from.
 
 import time { YearMonth }
 import ./contract { Contract, Terms }
 import ./money { Amount }
-import ./request { Change, Event, Request, Title, TitleId }
+import ./request { Change, Event, Request, Title, TitleId, Wish }
 import ./statement { Holding, Statement }
+import ./verdict { Departure, Verdict }
 import ./years { Span }
 
 pub fn month(text: Str) -> YearMonth { YearMonth.parse(text) else panic("that's a month") }
@@ -31,11 +32,52 @@ pub fn sample() -> Request {
   }
 }
 
+// As signed, the package costs 6,000 in 2027, 6,300 in 2028 and 6,615 in 2029.
+pub fn deal_with(take events: List<Event>, take wishes: List<Wish> = []) -> Request {
+  terms = Terms {
+    year: 2027,
+    allowance: :percent(10),
+    minimum_spend: 5500,
+    transfer_cap: :percent(10),
+  }
+
+  Request {
+    as_of: month("2027-03"),
+    contract: Contract {
+      years: [
+        terms,
+        Terms { ..terms, year: 2028, increase_percent: 5, minimum_spend: 5800 },
+        Terms { ..terms, year: 2029, increase_percent: 5, minimum_spend: 6100 },
+      ],
+    },
+    titles: [
+      Title { id: "a", name: "A", price: 600 },
+      Title { id: "b", name: "B", price: 5400 },
+      Title { id: "c", name: "C", price: 500, status: :offered },
+      Title { id: "m", name: "M", price: 1200, status: :elsewhere },
+    ],
+    events,
+    wishes,
+  }
+}
+
 pub fn event(from: Str, title: TitleId, take change: Change) -> Event {
   Event { from: month(from), title, change }
 }
 
 pub fn announced(when: Str, take news: Event) -> Event { Event { ..news, announced: month(when) } }
+
+pub fn notice(from: Str, title: TitleId, take change: Change = :withdrawn) -> Event {
+  announced("2026-09", event(from, title, change))
+}
+
+pub fn verdicts(statement: Statement) -> List<Verdict> {
+  statement.decisions.map(decision => decision.verdict)
+}
+
+pub fn leaving(title: TitleId, from: Str) -> Verdict {
+  :leaving(Departure { title, from: month(from) })
+}
 
 pub fn with_events(take events: List<Event>) -> Request { Request { ..sample(), events } }
 
