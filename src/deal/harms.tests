@@ -3,7 +3,7 @@
 import random
 import ./deal { adjust }
 import ./random_deals { random_deal }
-import ./request { Event, Request }
+import ./request { Change, Event, Request, Title }
 import ./samples { month }
 import ./statement { Invoice, Statement }
 
@@ -113,6 +113,26 @@ test "no title is billed more than the last price that it was given for that yea
       if latest?.change is some(:repriced_to(price)) { expect line.fee <= price }
     }
   }
+}
+
+fn with_mergers_as(change: Change, request: Request) -> Request {
+  events = request.events.map(event => {
+    if event.change is :merged_into(_) { Event { ..event, change } } else { event }
+  })
+
+  Request { ..request, events }
+}
+
+test "a title that leaves by a merger costs us no more than one that simply moves" (seed: u64) {
+  var request = deal_from(seed)
+  request.titles.push(Title { id: "gone", name: "Gone", price: 100, status: :offered })
+  exit: Change = each(:withdrawn, :moved_to("Other Press"))
+  request.events.insert(0, Event { from: month("2025-01"), title: "gone", change: exit })
+
+  merged = adjust(with_mergers_as(:merged_into("gone"), request))
+  moved = adjust(with_mergers_as(:moved_to("Other Press"), request))
+  expect merged.decisions == moved.decisions
+  expect merged.invoices == moved.invoices and merged.total_credits == moved.total_credits
 }
 
 test "no wish or event causes a top-up" (seed: u64) {

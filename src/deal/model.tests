@@ -5,7 +5,7 @@ import random
 import ./contract { Allowance, Terms }
 import ./deal { adjust }
 import ./random_deals { random_deal }
-import ./request { Event, Request, Title, Wish }
+import ./request { Change, Event, Request, Title, Wish }
 import ./statement { Holding, Statement }
 import ./verdict { Verdict }
 import ./years { Span }
@@ -159,14 +159,33 @@ fn Model.transfer(edit self, event: Event, now: Int, edit figures: Figures) {
   }
 }
 
+// What the desk has been told, by January, will happen to the title in that month.
+fn Model.foretold(self, title: Str, year: Int, month: Int) -> List<Change> {
+  var changes = List<Change>()
+  for event in @request.events {
+    if event.title != title or (event.from.year, event.from.month) != (year, month) { continue }
+    told = event.announced else continue
+    if (told.year, told.month) <= (year, 1) { changes.push(event.change) }
+  }
+
+  changes
+}
+
+fn Model.stays_away(self, title: Str, year: Int, until: Int) -> Bool {
+  for month in 2..=until {
+    changes = @foretold(title, year, month)
+    if changes.has(:arrived) or changes.has(:transferred_in) { return false }
+  }
+
+  row = @rows[title]
+  not (row.is_sold or row.is_upcoming or row.is_free)
+}
+
 fn Model.leaving_month(self, title: Str, year: Int) -> Int? {
   for month in 2..=12 {
-    for event in @request.events {
-      if event.title != title or (event.from.year, event.from.month) != (year, month) { continue }
-      told = event.announced else continue
-      if event.change is :withdrawn | :moved_to(_) and (told.year, told.month) <= (year, 1) {
-        return month
-      }
+    for change in @foretold(title, year, month) {
+      if change is :withdrawn | :moved_to(_) { return month }
+      if change is :merged_into(successor) and @stays_away(successor, year, month) { return month }
     }
   }
 
