@@ -81,7 +81,7 @@ pub fn adjust(request: Request) -> Statement fails Problem {
 
   claim if succeeds { charge_only_grants(result.invoices, result.decisions) }
   claim if succeeds { drop_none_that_left(result.decisions, request.events) }
-  claim if succeeds { grant_none_leaving(result.decisions, request.events) }
+  claim if succeeds { grant_none_leaving(result.decisions, request) }
 
   // Nothing changes a year's allowance or raises its top-up. Only a swap can raise its fees by more
   // than the prices of the titles that have joined by transfer.
@@ -96,7 +96,7 @@ pub fn adjust(request: Request) -> Statement fails Problem {
 
   request.check()
   var progress = Progress.new(request)
-  events = request.events.group_by(event => event.from)
+  events = request.events.group_by(event => event.from.year)
   for at, terms in request.contract.years {
     invariant progress.has_played(request, january(request.contract.years[0].year + at) - 1)
 
@@ -104,7 +104,7 @@ pub fn adjust(request: Request) -> Statement fails Problem {
       invariant progress.has_played(request, january(terms.year) + month - 2)
 
       now = YearMonth { year: terms.year, month }
-      progress.play(request, now, events.get(now) else [])
+      progress.play(request, now, events.get(now.year) else [])
     }
   }
 
@@ -197,10 +197,10 @@ fn Progress.new(request: Request) -> Progress fails Problem {
 
 // A month starts with the publisher's events. In January the year's wishes come next, and then its
 // invoice.
-fn Progress.play(edit self, request: Request, now: YearMonth, events: [Event]) fails Problem {
+fn Progress.play(edit self, request: Request, now: YearMonth, this_year: [Event]) fails Problem {
   proved require @has_played(request, month_number(now) - 1)
   proved require month_number(now) <= last_month_of(request)
-  proved require identical(events, request.events.filter(event => event.from == now))
+  proved require identical(this_year, request.events.filter(event => event.from.year == now.year))
   claim if succeeds { @has_played(request, month_number(now)) }
 
   spec before = self
@@ -208,6 +208,7 @@ fn Progress.play(edit self, request: Request, now: YearMonth, events: [Event]) f
   if now.year > @deal.plan.this_year().year { @deal.plan.start_next_year() }
   spec opening = @deal.plan
   proof past_prices_stand(before.deal.plan, opening, request)
+  events = this_year.filter(event => event.from == now)
   (credits, transfers) = @deal.apply_all(events, proof_only(request))
   @credits += credits
   @transfers += transfers
@@ -230,7 +231,7 @@ fn Progress.play(edit self, request: Request, now: YearMonth, events: [Event]) f
     if january(budget.year) >= month { budget.allowance_used == 0 }
   }
 
-  if now.month == 1 { @renew(request, now.year) }
+  if now.month == 1 { @renew(request, now.year, this_year) }
   prove every budget in @deal.plan.budgets {
     if january(budget.year) > month { budget.allowance_used == 0 }
   }
@@ -254,12 +255,13 @@ fn Progress.play(edit self, request: Request, now: YearMonth, events: [Event]) f
 }
 
 // Tries the year's wishes, and bills the package that they leave.
-fn Progress.renew(edit self, request: Request, year: Int) {
+fn Progress.renew(edit self, request: Request, year: Int, events: [Event]) {
+  proved require identical(events, request.events.filter(event => event.from.year == year))
   proved require year == @deal.plan.budgets[0].year
   proved require every invoice in @invoices { invoice.year < year }
   proved require every budget in @deal.plan.budgets { budget.allowance_used == 0 }
   proved require identical(@deal.books(), before_wishes(request, january(year)))
-  proved require identical(@deal.notices.events, request.events)
+  proved require identical(@deal.events, request.events)
   proved require knows_what_left(@deal.catalog, request.events, january(year))
   proved require @has_renewed_fairly(request)
   proved require cost_no_more(@invoices, @transfers, request)
@@ -283,7 +285,8 @@ fn Progress.renew(edit self, request: Request, year: Int) {
     (old @deal).books().after_wishes(wishes_in(request, year)).billed(),
   )
 
-  decisions = @deal.decide_all(request.wishes.filter(wish => wish.year == year))
+  notices = Notices.new(year, events, @deal.catalog, @deal.events)
+  decisions = @deal.decide_all(request.wishes.filter(wish => wish.year == year), notices)
   invoice = Invoice.of(@deal.plan.this_year(), request.as_of)
   proof renewal_is_added(@invoices, @decisions, invoice, decisions, request)
   proof charge_is_added(@invoices, @decisions, invoice, decisions)
@@ -297,7 +300,7 @@ type Deal {
   contract: Contract,
   plan: Plan,
   catalog: Catalog,
-  notices: Notices,
+  events: ProofOnly<List<Event>>,
   refundable: Amount = 0,  // this year's title fees and charges so far, less its credits
 }
   claim @refundable >= 0
@@ -311,7 +314,7 @@ spec fn Deal.books(self) -> Books {
     contract: @contract,
     years: @plan.books(),
     standing: @catalog.standing,
-    events: @notices.events,
+    events: @events,
     refundable: @refundable,
   }
 }
@@ -324,7 +327,7 @@ fn Deal.new(request: Request) -> Deal fails Problem {
     contract: request.contract,
     plan: Plan.new(request.contract, request.titles),
     catalog: Catalog.new(request.titles),
-    notices: Notices.new(request.events),
+    events: proof_only(request.events),
   }
 }
 
@@ -333,10 +336,9 @@ fn Deal.apply_all(
   events: [Event],
   request: ProofOnly<Request>,
 ) -> (List<Credit>, List<Transfer>) fails Problem {
-  proved require identical(@notices.events, request.events)
-    and identical(@contract, request.contract)
+  proved require identical(@events, request.events) and identical(@contract, request.contract)
   proved require were_prices_given(@plan, request)
-  proved require every event in events { @notices.events.has(event) }
+  proved require every event in events { @events.has(event) }
   proved require every event in events { event.from.year == @plan.budgets[0].year }
   proved require @has_paid_for_package() or every event in events { event.from.month == 1 }
 
@@ -498,7 +500,8 @@ fn Deal.admit(edit self, event: Event, request: ProofOnly<Request>) -> Transfer 
   Transfer { event, price, has_joined: true, over_cap_by, charge }
 }
 
-fn Deal.decide_all(edit self, wishes: [Wish]) -> List<Decision> {
+fn Deal.decide_all(edit self, wishes: [Wish], notices: Notices) -> List<Decision> {
+  proved require every wish in wishes { identical(notices.outlook, @books().outlook(wish.year)) }
   claim (old self).books().has_answers(wishes, result)
   claim identical(@books(), (old self).books().after_wishes(wishes))
   claim @plan.budgets[0].allowance_used
@@ -521,7 +524,10 @@ fn Deal.decide_all(edit self, wishes: [Wish]) -> List<Decision> {
     }
   }
 
-  claim grant_none_leaving(result, (old @notices).events)
+  claim every decision in result {
+    if notices.outlook.names_leaving(decision.wish) { decision.verdict is not :granted(_) }
+  }
+
   claim identical(@catalog, old @catalog) and @plan.budgets[0].year == (old @plan).budgets[0].year
 
   var decisions = List<Decision>()
@@ -538,13 +544,14 @@ fn Deal.decide_all(edit self, wishes: [Wish]) -> List<Decision> {
         and (budget.spend <= was.spend or has_swaps(wishes))
     }
 
-    decisions.push(Decision { wish, verdict: @decide(wish) })
+    decisions.push(Decision { wish, verdict: @decide(wish, notices) })
   }
 
   decisions
 }
 
-fn Deal.decide(edit self, wish: Wish) -> Verdict {
+fn Deal.decide(edit self, wish: Wish, notices: Notices) -> Verdict {
+  proved require identical(notices.outlook, @books().outlook(wish.year))
   claim (old self).books().is_answer(wish, result)
   claim identical(@books(), (old self).books().after_wish(wish))
 
@@ -554,7 +561,7 @@ fn Deal.decide(edit self, wish: Wish) -> Verdict {
   }
 
   if @obstacle_to(wish) is some(refusal) { return refusal }
-  @plan.decide(wish, @notices.first_departure(wish))
+  @plan.decide(wish, notices.first_departure(wish))
 }
 
 // Finds a title that can't be dropped or added. A swap whose title has already left is refused, and

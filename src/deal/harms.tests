@@ -131,8 +131,10 @@ test "a title that leaves by a merger costs us no more than one that simply move
 
   merged = adjust(with_mergers_as(:merged_into("gone"), request))
   moved = adjust(with_mergers_as(:moved_to("Other Press"), request))
-  expect merged.decisions == moved.decisions
   expect merged.invoices == moved.invoices and merged.total_credits == moved.total_credits
+
+  // The answers differ only in the status that they give for a title that has already left.
+  expect "{merged.decisions}".replace("merged", "elsewhere") == "{moved.decisions}"
 }
 
 test "no wish or event causes a top-up" (seed: u64) {
@@ -141,18 +143,34 @@ test "no wish or event causes a top-up" (seed: u64) {
   for at, invoice in adjust(request).invoices { expect invoice.top_up <= as_signed[at].top_up }
 }
 
-// A departure that the desk knew of when it renewed for 2026 isn't later news.
-fn was_foretold(event: Event) -> Bool {
-  event.change is :withdrawn | :moved_to(_)
-    and event.announced is some(told)
-    and told <= month("2026-01")
+fn was_foretold(event: Event) -> Bool { event.announced is some(told) and told <= month("2026-01") }
+
+// A departure or a merger that the desk knew of when it renewed for 2026 isn't later news, and nor
+// is such an arrival of that merger's successor.
+fn known_events(request: Request) -> List<Event> {
+  foretold = request.events.filter(was_foretold)
+  var known = List<Event>()
+  for event in request.events {
+    is_exit = event.change is :withdrawn | :moved_to(_) | :merged_into(_)
+    is_awaited = event.change is :arrived | :transferred_in
+      and foretold.any(other => other.change == :merged_into(event.title))
+    if event.from <= request.as_of or (was_foretold(event) and is_exit) {
+      known.push(event)
+    } else if was_foretold(event) and is_awaited {
+      // Only an absent title can arrive, and its own departure may have been left out.
+      known.push(Event { from: event.from, title: event.title, change: :withdrawn })
+      known.push(event)
+    }
+  }
+
+  known
 }
 
 test "later news never changes a paid invoice, or what could be read" (seed: u64) {
   request = Request { ..deal_from(seed), as_of: month("2026-02") }
   then = adjust(Request {
     ..request,
-    events: request.events.filter(event => event.from <= request.as_of or was_foretold(event)),
+    events: known_events(request),
     wishes: request.wishes.filter(wish => wish.year <= 2026),
   })
 

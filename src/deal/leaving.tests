@@ -52,7 +52,7 @@ test "a cancellation before the announcement, or in an earlier year, is our own"
   expect statement.credits.is_empty()
 }
 
-test "a title that will be freed, renamed or merged isn't leaving" {
+test "a title that will be freed, renamed or merged into one on offer isn't leaving" {
   change: Change = each(:free, :free_back_to(2020), :renamed_to("Z"), :merged_into("c"))
   expect verdicts(adjust(deal_with([notice("2027-02", "a", change)])))[0]
     == :granted(Grant { allowance_used: 1000 })

@@ -1,7 +1,7 @@
 // Wishes that name a title which is known to be merging into one that the publisher doesn't sell.
 
 import ./deal { adjust }
-import ./request { Change, Event, Request, Wish }
+import ./request { Change, Event, Request, StartingStatus, Wish }
 import ./samples {
   announced, credits, deal_with, event, leaving, minimums, notice, totals, verdicts,
 }
@@ -58,4 +58,52 @@ test "it's leaving if its successor arrives with no notice, though the subscript
   statement = adjust(canceling([event("2027-02", "m", :arrived), merger("2027-02")]))
   expect_a_is_leaving(statement, "2027-02")
   expect statement.credits.is_empty() and totals(statement) == [6000, 6300, 6615]
+}
+
+test "only a successor that's withdrawn or elsewhere after January's events makes it leaving" {
+  (status, change, is_leaving) = each(
+    (StartingStatus.offered, Change.withdrawn, true),
+    (StartingStatus.offered, Change.moved_to("Harbor Press"), true),
+    (StartingStatus.offered, Change.free, false),
+    (StartingStatus.elsewhere, Change.arrived, false),
+    (StartingStatus.upcoming, Change.renamed_to("N"), false),
+  )
+
+  var request = canceling([merger("2027-12"), event("2027-01", "m", change)])
+  request.titles[3].status = status
+  statement = adjust(request)
+  if is_leaving {
+    expect_a_is_leaving(statement, "2027-12")
+  } else {
+    expect_a_is_canceled(statement)
+  }
+}
+
+test "a successor that has yet to leave, or a merger in a later year, doesn't make it leaving" {
+  expect_a_is_canceled(adjust(canceling([merger(each("2028-01", "2028-02"))])))
+
+  var request = canceling([merger("2027-07"), notice(each("2027-02", "2027-08"), "m")])
+  request.titles[3].status = :offered
+  expect_a_is_canceled(adjust(request))
+}
+
+test "a transfer that's over the cap counts as an arrival does, up to the merger's month" {
+  from = each("2027-02", "2027-07", "2027-08")
+  told = each("2027-01", "2027-02")
+  arrival = announced(told, event(from, "m", each(Change.arrived, Change.transferred_in)))
+  statement = adjust(canceling([arrival, announced("2027-01", merger("2027-07"))]))
+  if from == "2027-08" or told == "2027-02" {
+    expect_a_is_leaving(statement, "2027-07")
+  } else {
+    expect_a_is_canceled(statement)
+  }
+}
+
+test "a title that's merging away can't be swapped in, and its earliest month is named" {
+  var request = deal_with([notice("2027-09", "c", :merged_into("m"))])
+  request.wishes = [Wish { year: 2027, drop: ["a"], add: ["c"] }]
+  expect verdicts(adjust(request)) == [leaving("c", "2027-09")]
+
+  request.events.push(notice("2027-04", "c"))
+  expect verdicts(adjust(request)) == [leaving("c", "2027-04")]
 }

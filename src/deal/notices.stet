@@ -1,52 +1,76 @@
 // The titles that the desk knows, when it renews in January, will leave later in that year.
 
 import time { YearMonth }
-import ./promises { gives_notice, names_leaving }
-import ./replay { is_first_departure, leaves_from }
+import ./catalog { Catalog }
+import ./outlook { Outlook }
 import ./request { Event, TitleId, Wish }
 import ./verdict { Departure }
 
-pub type Notices {
-  earliest: Map<(TitleId, Int), YearMonth>,  // by title and year
-  pub readonly events: ProofOnly<List<Event>>,
-}
-  claim are_earliest(@earliest, @events)
-
-spec fn are_earliest(earliest: Map<(TitleId, Int), YearMonth>, events: [Event]) -> Bool {
-  every title: TitleId {
-    every year: Int {
-      if earliest.get((title, year)) is some(from) {
-        leaves_from(events, title, year, from)
-      } else {
-        every event in events { not gives_notice(event, title, year) }
-      }
+pub type Notices { departures: Map<TitleId, YearMonth>, pub readonly outlook: ProofOnly<Outlook> }
+  claim every title: TitleId {
+    if @departures.get(title) is some(from) {
+      @outlook.leaves_from(title, from)
+    } else {
+      not @outlook.is_leaving(title)
     }
+  }
+
+// `events` are that year's, and the catalog is as January's have left it.
+pub fn Notices.new(
+  year: Int,
+  events: [Event],
+  catalog: Catalog,
+  all: ProofOnly<List<Event>>,
+) -> Notices {
+  proved require identical(events, all.filter(event => event.from.year == year))
+  claim identical(result.outlook, Outlook { year, events: all, standing: catalog.standing })
+
+  renewal = YearMonth { year, month: 1 }
+  news = events.filter(event => event.known_since() <= renewal < event.from)
+  arrivals = first_months(news.filter(event => event.change is :arrived | :transferred_in))
+  exits = news.filter(event => match event.change {
+    :withdrawn | :moved_to(_) => true
+    :merged_into(successor) => catalog.availability(successor) is :withdrawn | :elsewhere
+      and not (arrivals.get(successor) is some(arrival) and arrival <= event.from)
+    else => false
+  })
+
+  Notices {
+    departures: first_months(exits),
+    outlook: proof_only(Outlook { year, events: all, standing: catalog.standing }),
   }
 }
 
-pub fn Notices.new(events: [Event]) -> Notices {
-  claim identical(result.events[..], events)
+// The month of each title's earliest event.
+fn first_months(events: [Event]) -> Map<TitleId, YearMonth> {
+  claim are_earliest(result, events)
 
-  var earliest = Map<(TitleId, Int), YearMonth>()
+  var earliest = Map<TitleId, YearMonth>()
   for at, event in events {
     invariant are_earliest(earliest, events[..at])
 
-    renewal = YearMonth { year: event.from.year, month: 1 }
-    if event.change is :withdrawn | :moved_to(_) and event.known_since() <= renewal < event.from {
-      edit from = earliest.get_or_insert((event.title, renewal.year), event.from)
-      from = min(from, event.from)
-    }
+    edit from = earliest.get_or_insert(event.title, event.from)
+    from = min(from, event.from)
   }
 
-  Notices { earliest, events: proof_only(events) }
+  earliest
+}
+
+spec fn are_earliest(earliest: Map<TitleId, YearMonth>, events: [Event]) -> Bool {
+  (every event in events {
+    earliest.get(event.title) is some(from) and from <= event.from
+  })
+    and every title, from in earliest {
+      any event in events { event.title == title and event.from == from }
+    }
 }
 
 pub fn Notices.first_departure(self, wish: Wish) -> Departure? {
-  claim (result is not none) == names_leaving(wish, @events)
-  claim if result is some(departure) { is_first_departure(departure, wish, @events) }
+  claim (result is not none) == @outlook.names_leaving(wish)
+  claim if result is some(departure) { @outlook.is_first_departure(departure, wish) }
 
   for title in wish.drop + wish.add {
-    if @earliest.get((title, wish.year)) is some(from) { return Departure { title, from } }
+    if @departures.get(title) is some(from) { return Departure { title, from } }
   }
 
   none

@@ -3,7 +3,8 @@
 import time { YearMonth }
 import ./books { YearBooks, new_price_in }
 import ./money { Amount, Money, twelfths }
-import ./replay { as_signed }
+import ./outlook { Outlook }
+import ./replay { as_signed, before_wishes }
 import ./request { Change, Event, Request, TitleId, Wish }
 import ./rights { was_bought }
 import ./statement { Credit, Decision, Holding, Invoice, Transfer }
@@ -146,27 +147,17 @@ pub spec fn drop_none_that_left(decisions: [Decision], events: [Event]) -> Bool 
   }
 }
 
-pub spec fn grant_none_leaving(decisions: [Decision], events: [Event]) -> Bool {
+pub spec fn grant_none_leaving(decisions: [Decision], request: Request) -> Bool {
   every decision in decisions {
-    if names_leaving(decision.wish, events) { decision.verdict is not :granted(_) }
+    year = decision.wish.year
+    outlook = Outlook {
+      year,
+      events: request.events,
+      standing: before_wishes(request, january(year)).standing,
+    }
+
+    if outlook.names_leaving(decision.wish) { decision.verdict is not :granted(_) }
   }
-}
-
-pub spec fn names_leaving(wish: Wish, events: [Event]) -> Bool {
-  opaque
-  any title in wish.drop + wish.add { is_leaving(events, title, wish.year) }
-}
-
-pub spec fn is_leaving(events: [Event], title: TitleId, year: Int) -> Bool {
-  any event in events { gives_notice(event, title, year) }
-}
-
-// By January the desk has been told that the title will be withdrawn or moved later in that year.
-pub spec fn gives_notice(event: Event, title: TitleId, year: Int) -> Bool {
-  event.title == title
-    and event.change is :withdrawn | :moved_to(_)
-    and january(year) < month_number(event.from) < january(year + 1)
-    and month_number(event.announced else event.from) <= january(year)
 }
 
 pub spec fn cost_no_more(invoices: [Invoice], transfers: [Transfer], request: Request) -> Bool {

@@ -8,10 +8,11 @@ import ./books { YearBooks, after_grant, after_joining, are_shortfalls, new_pric
 import ./catalog { Availability }
 import ./contract { Contract }
 import ./money { Amount, Money, twelfths }
-import ./promises { first_month_of, gives_notice, is_leaving, january, month_number, names_leaving }
+import ./outlook { Outlook }
+import ./promises { first_month_of, january, month_number }
 import ./request { Event, Request, Title, TitleId, Wish, have_own_ids }
 import ./statement { Credit, Decision, Invoice, Transfer }
-import ./verdict { Departure, Verdict }
+import ./verdict { Verdict }
 
 pub spec data Books {
   contract: Contract,
@@ -72,10 +73,10 @@ pub spec fn Books.is_answer(self, wish: Wish, verdict: Verdict) -> Bool {
       and are_shortfalls(breach.shortfalls, @years, wish)
     :leaving(departure) => @can_exchange(wish)
       and not @is_breached_by(wish)
-      and is_first_departure(departure, wish, @events)
+      and @outlook(wish.year).is_first_departure(departure, wish)
     :over_allowance(excess) => @can_exchange(wish)
       and not @is_breached_by(wish)
-      and not names_leaving(wish, @events)
+      and not @outlook(wish.year).names_leaving(wish)
       and excess.needed == @allowance_needed(wish)
       and excess.left == @allowance_left()
       and excess.needed > excess.left
@@ -83,26 +84,14 @@ pub spec fn Books.is_answer(self, wish: Wish, verdict: Verdict) -> Bool {
   }
 }
 
-pub spec fn is_first_departure(departure: Departure, wish: Wish, events: [Event]) -> Bool {
-  opaque
-  titles = wish.drop + wish.add
-  leaves_from(events, departure.title, wish.year, departure.from) and any at, title in titles {
-    title == departure.title and every i in 0..at { not is_leaving(events, titles[i], wish.year) }
-  }
-}
-
-// Of the events that make the title leaving in that year, the earliest holds from this month.
-pub spec fn leaves_from(events: [Event], title: TitleId, year: Int, from: YearMonth) -> Bool {
-  (any event in events { gives_notice(event, title, year) and event.from == from })
-    and every event in events {
-      if gives_notice(event, title, year) { month_number(from) <= month_number(event.from) }
-    }
+pub spec fn Books.outlook(self, year: Int) -> Outlook {
+  Outlook { year, events: @events, standing: @standing }
 }
 
 spec fn Books.allows(self, wish: Wish) -> Bool {
   @can_exchange(wish)
     and not @is_breached_by(wish)
-    and not names_leaving(wish, @events)
+    and not @outlook(wish.year).names_leaving(wish)
     and @allowance_needed(wish) <= @allowance_left()
 }
 

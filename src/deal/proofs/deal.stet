@@ -19,7 +19,7 @@ spec fn Progress.has_played(self, request: Request, month: Int) -> Bool {
     and are_caps_tracked(@deal.plan, @transfers, request)
     and charge_only_months_held(@transfers)
     and @deal.catalog.lists(request.titles)
-    and identical(@deal.notices.events, request.events)
+    and identical(@deal.events, request.events)
     and identical(@deal.contract, request.contract)
     and knows_what_left(@deal.catalog, request.events, month)
     and is_settled(@rights, request, @invoices, @transfers, month)
@@ -41,7 +41,7 @@ spec fn Progress.has_renewed_fairly(self, request: Request) -> Bool {
   are_renewals(@invoices, @decisions, request)
     and charge_only_grants(@invoices, @decisions)
     and drop_none_that_left(@decisions, request.events)
-    and grant_none_leaving(@decisions, request.events)
+    and grant_none_leaving(@decisions, request)
     and bill_none_that_left(@invoices, request.events)
 }
 
@@ -192,7 +192,7 @@ proof fn caps_are_kept(
 
 // With no transfer in the deal, what's refundable covers all the fees, so no credit is ever cut.
 spec fn Deal.has_paid_for_package(self) -> Bool {
-  has_transfers(@notices.events) or @refundable >= @plan.budgets[0].spend
+  has_transfers(@events) or @refundable >= @plan.budgets[0].spend
 }
 
 spec fn is_settled(

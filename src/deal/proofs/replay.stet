@@ -73,6 +73,7 @@ proof fn wishes_agree(books: Books, known: List<Event>, until: Int, wishes: [Wis
 
   if wishes.last() is some(last) {
     wishes_agree(books, known, until, wishes[..wishes.size - 1])
-    prove names_leaving(last, known) == names_leaving(last, books.events)
+    spec outlook = books.after_wishes(wishes[..wishes.size - 1]).outlook(last.year)
+    prove Outlook { ..outlook, events: known }.names_leaving(last) == outlook.names_leaving(last)
   }
 }
