@@ -238,6 +238,15 @@ test "a new price that can't be given is a mistake" with scenarios {
   })
 }
 
+test "two new prices for one title and year are a mistake" with scenarios {
+  first = `{"from": "2026-01", "title": "algae", "change": {"repriced_to": 40}}`
+  input =
+    with_new_price("2026-01", each("400", "40")).replace(`"events": [`, `"events": [` + "{first}, ")
+  with_tool(() => {
+    expect run_command("", input: input) == complaint(1, "'algae' has two new prices for 2026")
+  })
+}
+
 test "a misspelled term isn't ignored" with scenarios {
   with_tool(() => {
     result = run_command("", input: small_deal.replace("increase_percent", "increase"))

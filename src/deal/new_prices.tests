@@ -80,6 +80,12 @@ test "a title can be repriced twice, and at 0 it still earns its volumes" {
   expect permanent(statement.holdings_at_end)[0] == "a 2027-2029"
 }
 
+test "a title can have a new price in each year, but not two in one" {
+  typo = new_price(2028, "a", 40)
+  expect fees(adjusted(deal_with([typo, new_price(2029, "a", 400)])), "a") == [600, 40, 42]
+  expect adjust(deal_with([typo, new_price(2028, "a", 400)])) fails _
+}
+
 test "a new price has to start in a January" {
   late = event("2028-{each(2..=12).zero_pad(2)}", "a", :repriced_to(400))
   expect adjust(deal_with([late])) fails :repriced_mid_year(Event { title: "a", .. })
