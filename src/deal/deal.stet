@@ -20,7 +20,7 @@ import ./replay {
   Books, after_month, are_renewals, as_signed, before_wishes, credits_until, has_transfers,
   is_invoice_for, is_renewal, transfers_until, wishes_in,
 }
-import ./request { Event, Problem, Request, TitleId, Wish, have_own_ids }
+import ./request { Event, Problem, Request, TitleId, Wish, have_one_price_a_year, have_own_ids }
 import ./rights { Rights }
 import ./statement { Credit, Decision, Holding, Invoice, Statement, Transfer }
 import ./verdict { Obstacle, Verdict }
@@ -93,6 +93,9 @@ pub fn adjust(request: Request) -> Statement fails Problem {
   }
 
   claim if succeeds { result.adds_up() }
+
+  // We're never billed from one of two new prices that the deal gives for the same title and year.
+  claim if succeeds { have_one_price_a_year(request.events) }
 
   request.check()
   var progress = Progress.new(request)

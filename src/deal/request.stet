@@ -123,9 +123,20 @@ pub spec fn have_own_ids(titles: [Title]) -> Bool {
   }
 }
 
+pub spec fn have_one_price_a_year(events: [Event]) -> Bool {
+  every j in 0..events.size {
+    every i in 0..j {
+      if events[i].change is :repriced_to(_) and events[j].change is :repriced_to(_) {
+        events[i].title != events[j].title or events[i].from.year != events[j].from.year
+      }
+    }
+  }
+}
+
 // Finds the mistakes that don't depend on what has happened to a title.
 pub fn Request.check(self) fails Problem {
   claim if succeeds { have_own_ids(@titles) }
+  claim if succeeds { have_one_price_a_year(@events) }
   claim if succeeds {
     every event in @events { @contract.term().has(event.from.year) }
   }
