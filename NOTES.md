@@ -57,7 +57,7 @@
   gives room back, and none is carried over. Transfers use no allowance, and wishes use no cap.
 - It earns that year's volume if it's in the package at the end of a month, so not if it leaves or
   merges in the month that it joined.
-- Any title that hasn't merged can be repriced, in the package or not, and more than once. It keeps
+- Any title that hasn't merged can be repriced, in the package or not, once in each year. It keeps
   its status, and from then on the new price is its own price.
 - In each remaining year, a repriced title in the package costs its new price or what we were to pay
   for it, whichever is less. A later cancellation, credit or merger goes by that fee. A higher price
@@ -75,8 +75,9 @@
   drops nothing or names a title twice, a date outside the contract (other than `as_of`, `announced`
   and volume years), an event that names a merged title, a title that merges into itself, one that
   arrives or transfers in when it's already on offer or free, a transfer that would take a minimum
-  spend past 1,000,000,000,000, a new price from any month but January, and a `free_back_to` year or
-  an `announced` month that's after its event.
+  spend past 1,000,000,000,000, a new price from any month but January, two new prices for one
+  title and year (even equal ones), and a `free_back_to` year or an `announced` month that's after
+  its event.
 - In the report, a row with a cell of over 100 characters is printed whole, but isn't lined up.
 - There's one currency, with two decimal places. A year's whole price list can come to at most
   1,000,000,000,000, and years run from 1 to 9999. The list has to fit as it was signed and after

@@ -100,7 +100,7 @@ test "a new price raises no fee of the package that we have, and takes nothing f
   }
 }
 
-test "no title is billed more than the last price that it was given for that year" (seed: u64) {
+test "no title is billed more than the new price that it was given for that year" (seed: u64) {
   request = deal_from(seed)
   for invoice in adjust(request).invoices {
     for line in invoice.lines {

@@ -40,6 +40,11 @@ test "an event is rejected just if it can't have happened, and otherwise the jou
       return
     }
 
+    if request.events.count(past => past.change is :repriced_to(_)) == 2 {
+      expect adjust(request) fails :repriced_twice("coral", 2026)
+      return
+    }
+
     if before.availability is :merged {
       expect adjust(request) fails :already_merged("coral", _)
       return

@@ -83,7 +83,7 @@ test "a title can be repriced twice, and at 0 it still earns its volumes" {
 test "a title can have a new price in each year, but not two in one" {
   typo = new_price(2028, "a", 40)
   expect fees(adjusted(deal_with([typo, new_price(2029, "a", 400)])), "a") == [600, 40, 42]
-  expect adjust(deal_with([typo, new_price(2028, "a", 400)])) fails _
+  expect adjust(deal_with([typo, new_price(2028, "a", 400)])) fails :repriced_twice("a", 2028)
 }
 
 test "a new price has to start in a January" {
@@ -106,7 +106,7 @@ test "a higher price doesn't raise a fee, even after a cut" {
   expect adjusted(deal_with([new_price(2028, "a", 900)])) == adjusted(deal_with([]))
 
   cut = new_price(2028, "a", 400)
-  rise = new_price(each(2028, 2029), "a", 500)
+  rise = new_price(2029, "a", 500)
   expect adjusted(deal_with([cut, rise])) == adjusted(deal_with([cut]))
 }
 

@@ -9,8 +9,8 @@ import ./years { Span }
 
 const ids: List<TitleId> = ["a", "b", "c", "d", "e", "f"]
 
-// The request has no mistakes: no event names a merged title, and only absent titles arrive or
-// transfer in.
+// The request has no mistakes: no event names a merged title, only absent titles arrive or transfer
+// in, and no title has two new prices for a year.
 pub fn random_deal(edit rng: Rng) -> Request {
   years = List.filled_by(1 + rng.below(4), at => random_terms(edit rng, 2025 + at))
   titles = ids.map(id => random_title(edit rng, id, years.size))
@@ -104,7 +104,11 @@ fn random_events(edit rng: Rng, titles: [Title], year_count: Int) -> List<Event>
     rng.shuffle(edit living)
 
     // Half of January's events are new prices, which may be higher than the old ones.
-    if from.month == 1 and rng.below(2) == 0 {
+    is_repriced = events.any(past => {
+      past.from == from and past.title == living[0] and past.change is :repriced_to(_)
+    })
+
+    if from.month == 1 and rng.below(2) == 0 and not is_repriced {
       events.push(Event {
         from,
         title: living[0],

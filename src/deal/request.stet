@@ -85,6 +85,7 @@ pub type Problem =
   | announced_too_late(Event)
   | back_to_later_year(Event)
   | repriced_mid_year(Event)
+  | repriced_twice(title: TitleId, year: Int)
   | already_with_publisher(Event)
   | merged_into_itself(TitleId)
   | already_merged(title: TitleId, month: YearMonth)
@@ -100,6 +101,7 @@ pub Problem is Shown {
         "'{event.title}' becomes free in {event.from}, so it can't be free back to a later year"
       :repriced_mid_year(event) =>
         "'{event.title}' can't be repriced from {event.from}, since prices only change in January"
+      :repriced_twice(title, year) => "'{title}' has two new prices for {year}"
       :merged_into_itself(title) => "'{title}' can't merge into itself"
       :already_merged(title, month) =>
         "an event in {month} names '{title}', which has already merged into another title"
@@ -152,7 +154,13 @@ pub fn Request.check(self) fails Problem {
     if title.price_year is some(year) { @check_year(title.id, year) }
   }
 
-  for event in @events {
+  var repriced = Set<(TitleId, Int)>()
+  for at, event in @events {
+    invariant have_one_price_a_year(@events[..at])
+    invariant every past in @events[..at] {
+      if past.change is :repriced_to(_) { repriced.has((past.title, past.from.year)) }
+    }
+
     check_known(ids, event.title)
     @check_year(event.title, event.from.year)
     if event.known_since() > event.from { fail :announced_too_late(event) }
@@ -160,7 +168,13 @@ pub fn Request.check(self) fails Problem {
       fail :back_to_later_year(event)
     }
 
-    if event.change is :repriced_to(_) and event.from.month != 1 { fail :repriced_mid_year(event) }
+    if event.change is :repriced_to(_) {
+      if event.from.month != 1 { fail :repriced_mid_year(event) }
+      year = event.from.year
+      if repriced.has((event.title, year)) { fail :repriced_twice(event.title, year) }
+      repriced.add((event.title, year))
+    }
+
     if event.change is :merged_into(successor) {
       check_known(ids, successor)
       if successor == event.title { fail :merged_into_itself(successor) }
