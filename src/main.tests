@@ -247,6 +247,14 @@ test "two new prices for one title and year are a mistake" with scenarios {
   })
 }
 
+test "an owned year after the contract is a mistake" with scenarios {
+  input = small_deal.replace("100", `100, "owned": [{"first": 2010, "last": 2204}]`)
+  with_tool(() => {
+    expect run_command("", input: input)
+      == complaint(1, "'algae' can't be owned through 2204, which is after the contract ends")
+  })
+}
+
 test "a misspelled term isn't ignored" with scenarios {
   with_tool(() => {
     result = run_command("", input: small_deal.replace("increase_percent", "increase"))

@@ -1,7 +1,8 @@
 import ./deal { adjust }
 import ./request { Request }
-import ./samples { month, permanent, sample }
+import ./samples { deal_with, month, permanent, sample }
 import ./statement { Holding }
+import ./years { Span }
 
 test "paid years are added to those that were owned, and a gap stays a gap" {
   expect permanent(adjust(sample()).holdings_at_end)
@@ -22,4 +23,14 @@ test "nothing more is earned after the contract ends" {
   expect statement.holdings
     == statement.holdings_at_end.map(holding => Holding { ..holding, is_in_package: false })
   expect permanent(statement.holdings)[2] == "coral 2025-2027"
+}
+
+test "a title can be owned through the contract's last year, and no later" {
+  var request = deal_with([])
+  request.as_of = month(each("2026-12", "2027-03", "2031-01"))
+  request.titles[0].owned = [Span { first: 2010, last: 2029 }]
+  expect permanent(adjust(request).holdings)[0] == "a 2010-2029"
+
+  request.titles[0].owned = [Span { first: 2010, last: 2030 }]
+  expect adjust(request) fails _
 }
