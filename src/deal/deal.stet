@@ -14,7 +14,7 @@ import ./promises {
   charge_only_months_held, charged_in, cost_no_more, credited_in, drop_none_that_left,
   first_month_of, grant_none_leaving, has_left, has_swaps, highest_price, is_as_good_as_signed,
   is_billed, is_fair, is_successor, january, joined_in, joins, keep_to_caps, last_month_of,
-  month_number, month_reported, outlast_contract, refund_only_fees, signed_for,
+  month_number, month_reported, outlast_contract, own_none_after, refund_only_fees, signed_for,
 }
 import ./replay {
   Books, after_month, are_renewals, as_signed, before_wishes, credits_until, has_transfers,
@@ -46,6 +46,12 @@ pub fn adjust(request: Request) -> Statement fails Problem {
       result.transfers,
       last_month_of(request),
     )
+  }
+
+  // Whatever the deal lists as owned, we're never told that we own a year after the contract.
+  claim if succeeds {
+    own_none_after(request.contract.term().last, result.holdings)
+      and own_none_after(request.contract.term().last, result.holdings_at_end)
   }
 
   // Once the contract has ended, nothing is in the package, and a free journal is still free.

@@ -82,6 +82,12 @@ pub spec fn is_fair(
   }
 }
 
+pub spec fn own_none_after(year: Int, holdings: [Holding]) -> Bool {
+  every holding in holdings {
+    every span in holding.permanent { span.last <= year }
+  }
+}
+
 pub spec fn is_billed(invoices: [Invoice], title: TitleId, year: Int) -> Bool {
   any invoice in invoices { invoice.year == year and invoice.bills(title) }
 }
