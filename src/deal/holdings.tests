@@ -32,5 +32,12 @@ test "a title can be owned through the contract's last year, and no later" {
   expect permanent(adjust(request).holdings)[0] == "a 2010-2029"
 
   request.titles[0].owned = [Span { first: 2010, last: 2030 }]
-  expect adjust(request) fails _
+  expect adjust(request) fails :owned_after_contract("a", 2030)
+}
+
+test "each range of each title is checked, in the package or not" {
+  var request = deal_with([])
+  request.titles[3].owned = [Span { first: 2001, last: 2002 }, Span { first: 2010, last: 2014 }]
+  request.titles[3].owned.insert(each(0..=2), Span { first: 2040, last: 2041 })
+  expect adjust(request) fails :owned_after_contract("m", 2041)
 }

@@ -66,7 +66,7 @@ fn random_title(edit rng: Rng, id: TitleId, year_count: Int) -> Title {
     status: if rng.below(2) == 0 { :subscribed } else { StartingStatus.all[rng.below(4)] },
     owned: List.filled_by(rng.below(3), _ => {
       first = 2015 + rng.below(10)
-      Span { first, last: first + rng.below(3) }
+      Span { first, last: min(first + rng.below(3), 2024 + year_count) }
     }),
   }
 }

@@ -79,6 +79,7 @@ pub type Problem =
   | repeated_id(TitleId)
   | unknown_title(TitleId)
   | outside_contract(title: TitleId, year: Int)
+  | owned_after_contract(title: TitleId, year: Int)
   | prices_too_large
   | minimum_too_large(title: TitleId, year: Int)
   | charges_too_large
@@ -109,6 +110,8 @@ pub Problem is Shown {
         "'{event.title}' can't arrive in {event.from}, since it's already with the publisher"
       :outside_contract(title, year) =>
         "the year {year}, given for '{title}', isn't in the contract"
+      :owned_after_contract(title, year) =>
+        "'{title}' can't be owned through {year}, which is after the contract ends"
       :prices_too_large =>
         "a year's prices add up to more than {money.max_money.text().with_commas()}"
       :minimum_too_large(title, year) =>
@@ -135,10 +138,17 @@ pub spec fn have_one_price_a_year(events: [Event]) -> Bool {
   }
 }
 
+pub spec fn Request.owns_no_later_year(self) -> Bool {
+  every title in @titles {
+    every span in title.owned { span.last <= @contract.term().last }
+  }
+}
+
 // Finds the mistakes that don't depend on what has happened to a title.
 pub fn Request.check(self) fails Problem {
   claim if succeeds { have_own_ids(@titles) }
   claim if succeeds { have_one_price_a_year(@events) }
+  claim if succeeds { @owns_no_later_year() }
   claim if succeeds {
     every event in @events { @contract.term().has(event.from.year) }
   }
@@ -152,6 +162,9 @@ pub fn Request.check(self) fails Problem {
     if ids.has(title.id) { fail :repeated_id(title.id) }
     ids.add(title.id)
     if title.price_year is some(year) { @check_year(title.id, year) }
+    for span in title.owned {
+      if span.last > @contract.term().last { fail :owned_after_contract(title.id, span.last) }
+    }
   }
 
   var repriced = Set<(TitleId, Int)>()
