@@ -86,6 +86,24 @@ test "a transfer makes no room to cancel other titles" {
   expect totals(statement) == [6600, 6930]
 }
 
+test "a minimum comes back with a title that moves away and transfers in" {
+  var request = samples.deal_with(
+    [event("2027-01", "b", :moved_to("Harbor Press")), transfer("2027-01", "b")],
+    [Wish { year: 2027, drop: ["b"], add: ["c"] }],
+  )
+
+  for edit terms in request.contract.years {
+    terms = Terms { ..terms, minimum_spend: 0, transfer_cap: none }
+  }
+
+  request.contract.years[0] = Terms { year: 2027, minimum_spend: 5400, allowance: :amount(5000) }
+  statement = adjust(request)
+  expect statement.decisions[0].verdict
+    == :below_minimum(Breach { shortfalls: [Shortfall { year: 2027, amount: 4300 }] })
+  expect minimums(statement) == [5400, 0, 0]
+  expect totals(statement) == [6000, 6300, 6615]
+}
+
 test "a minimum that has fallen to 0 stays there" {
   var request = deal_with([event("2027-02", "a", :withdrawn), transfer("2027-03", "m")])
   request.contract.years[1].minimum_spend = 630
