@@ -54,6 +54,30 @@ test "a transfer changes no earlier month's invoice, and no allowance" (seed: u6
   }
 }
 
+test "a transfer makes no room under a minimum that was signed" (seed: u64) {
+  var request = deal_from(seed)
+  if each(false, true) {
+    // This minimum falls to 0 when almost any title leaves.
+    for edit terms in request.contract.years { terms.minimum_spend = 0.01 }
+  }
+
+  events = request.events.sorted_by(event => (event.from.year, event.from.month))
+  for turn, event in events {
+    if event.change is not :transferred_in { continue }
+    wishes = request.wishes.filter(wish => month("{wish.year}-01") < event.from)
+    before = adjust(Request { ..request, wishes, events: events[..turn] }).invoices
+    after = adjust(Request { ..request, wishes, events: events[..=turn] }).invoices
+    for at, terms in request.contract.years {
+      if terms.minimum_spend == 0 {
+        expect after[at].minimum_spend == 0
+      } else {
+        expect after[at].title_fees - after[at].minimum_spend
+          == before[at].title_fees - before[at].minimum_spend
+      }
+    }
+  }
+}
+
 test "transfers that don't join cost no more than arrivals" (seed: u64) {
   var request = deal_from(seed)
   for edit terms in request.contract.years { terms.transfer_cap = :amount(0) }

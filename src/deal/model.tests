@@ -141,7 +141,8 @@ fn Model.transfer(edit self, event: Event, now: Int, edit figures: Figures) {
   @rows[event.title].fees = prices
   first_unbilled = if event.from.month == 1 { now } else { now + 1 }
   for at in first_unbilled..@relief.size {
-    if @minimum(at) != 0 { @relief[at] -= prices[at] }
+    signed = @request.contract.years[at].minimum_spend.units
+    if signed != 0 { @relief[at] = signed - (@minimum(at) + prices[at]) }
   }
 
   charge = if first_unbilled == now {
