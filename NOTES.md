@@ -20,6 +20,8 @@
 10. A transfer never changes an earlier month's invoice, or any year's allowance.
 11. A new price never changes an earlier year's invoice, or any year's allowance or cap.
 12. A higher new price never raises the fee of a title in the package, even after a cut.
+13. In a year that was signed with a minimum spend, a transfer never makes room under it to cancel
+    other titles.
 
 ## Other rules
 - A percentage allowance or transfer cap is of the package as it was signed, at that year's prices,
@@ -51,8 +53,9 @@
   into an upcoming title puts that title on offer.
 - A title that joins by transfer costs its own price in each remaining year, even if we once canceled
   it or had it for less. From then on it's like any other title.
-- It raises the minimum spend of each year that's not yet billed by its price for that year. A
-  minimum that stands at 0 stays 0, even if it only fell to 0 as titles left.
+- It raises the minimum spend of each year that's not yet billed by its price for that year. Only
+  a minimum that was signed as 0, or left out, stays 0. One that fell to 0 rises by the whole price,
+  even if that takes it above the one that was signed.
 - It uses its whole price of that year's cap, whatever the month, and none of a later year's. Nothing
   gives room back, and none is carried over. Transfers use no allowance, and wishes use no cap.
 - It earns that year's volume if it's in the package at the end of a month, so not if it leaves or

@@ -13,6 +13,7 @@ pub spec data YearBooks {
   fees: SpecMap<TitleId, Money>,  // the titles that are in the package
   spend: Amount,
   minimum: Amount,
+  has_minimum: Bool,  // as the year was signed
   allowance: Amount,
   allowance_used: Amount,
   cap_left: Amount?,
@@ -31,6 +32,7 @@ pub spec fn signed_year(years: [Terms], at: Int, titles: [Title]) -> YearBooks {
     fees,
     spend,
     minimum: terms.minimum_spend,
+    has_minimum: terms.minimum_spend != 0,
     allowance: worth(terms.allowance, spend),
     allowance_used: 0,
     cap_left: if terms.transfer_cap is some(cap) { worth(cap, spend) } else { none },
@@ -119,7 +121,7 @@ pub spec fn YearBooks.after_using_cap(self, title: TitleId) -> YearBooks {
 // billed.
 pub spec fn YearBooks.after_entry(self, title: TitleId, from: YearMonth) -> YearBooks {
   price = @price_of(title)
-  is_raised = @minimum != 0 and (from.year != @year or from.month == 1)
+  is_raised = @has_minimum and (from.year != @year or from.month == 1)
   YearBooks {
     ..self,
     fees: @fees.with_entry(title, price),

@@ -14,6 +14,7 @@ pub type Budget {
   pub readonly fees: Map<TitleId, Money>,    // the titles that are in the package
   pub readonly spend: Amount,
   pub readonly minimum: Money,
+  pub readonly has_minimum: Bool,  // It was signed with one, even if that has fallen to 0.
   pub readonly allowance: Money,
   pub readonly allowance_used: Amount = 0,
   pub readonly cap_left: Money?,             // It's none if transfers have no cap.
@@ -25,7 +26,7 @@ pub type Budget {
   claim every title, _ in @fees { @prices.has(title) }
   claim @books.year == @year and @books.spend == @spend and @books.minimum == @minimum
   claim @books.allowance == @allowance and @books.allowance_used == @allowance_used
-  claim @books.cap_left == @cap_left
+  claim @books.cap_left == @cap_left and @books.has_minimum == @has_minimum
   claim every title: TitleId {
     @books.prices.get(title) == @prices.get(title) and @books.fees.get(title) == @fees.get(title)
   }
@@ -56,6 +57,7 @@ pub fn Budget.new(
   proved require list_total == prices.values().sum()
 
   spend = Money(fees.values().sum())
+  has_minimum = terms.minimum_spend > 0
   allowance = terms.allowance.value(spend)
   cap_left = terms.transfer_cap.map(cap => cap.value(spend))
   Budget {
@@ -66,6 +68,7 @@ pub fn Budget.new(
         fees: SpecMap.of(fees),
         spend,
         minimum: terms.minimum_spend,
+        has_minimum,
         allowance,
         allowance_used: 0,
         cap_left,
@@ -77,6 +80,7 @@ pub fn Budget.new(
     fees,
     spend,
     minimum: terms.minimum_spend,
+    has_minimum,
     allowance,
     cap_left,
   }
@@ -168,7 +172,7 @@ pub fn Budget.admit(edit self, title: TitleId, from: YearMonth) fails Problem {
 
   price = @prices[title]
   is_billed = from.year == @year and from.month > 1
-  if @minimum > 0 and not is_billed {
+  if @has_minimum and not is_billed {
     @minimum = Money.of(@minimum + price) else fail :minimum_too_large(title, @year)
   }
 

@@ -104,10 +104,10 @@ test "a minimum comes back with a title that moves away and transfers in" {
   expect totals(statement) == [6000, 6300, 6615]
 }
 
-test "a minimum that has fallen to 0 stays there" {
+test "a minimum that has fallen to 0 rises like any other" {
   var request = deal_with([event("2027-02", "a", :withdrawn), transfer("2027-03", "m")])
-  request.contract.years[1].minimum_spend = 630
-  expect minimums(adjust(request)) == [5500, 0]
+  request.contract.years[1].minimum_spend = each(Amount(630), Amount(0.01))
+  expect minimums(adjust(request)) == [5500, 1260]
   request.contract.years[1].minimum_spend = 630.01
   expect minimums(adjust(request)) == [5500, 1260.01]
 }
