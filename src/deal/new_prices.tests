@@ -102,6 +102,26 @@ test "a new price takes its turn among January's events, and leaves the cap as i
   expect adjusted(deal_with(events.reversed())).transfers[0].over_cap_by == 630
 }
 
+test "a January's merger goes by that year's new prices, though they're listed after it" {
+  var request = deal_with([event("2028-01", "a", :merged_into("b")), new_price(2028, "b", 6300)])
+  expect totals(adjusted(request)) == [6000, 6300, 6615]
+  expect minimums(adjusted(request)) == [5500, 5800, 6100]
+  expect adjusted(request).future_fees == 12_915
+
+  request.events.push(new_price(2028, "a", 400))
+  expect totals(adjusted(request)) == [6000, 6070, 6373.50]
+  expect minimums(adjusted(request)) == [5500, 5570, 5858.50]
+}
+
+test "a January's transfer is tried at its new price, though that's listed after it" {
+  transfer = event("2028-01", "m", :transferred_in)
+  statement = adjusted(deal_with([transfer, new_price(2028, "m", 630)]))
+  expect statement.transfers
+    == [Transfer { event: transfer, price: 630, has_joined: true, over_cap_by: 0, charge: 0 }]
+  expect totals(statement) == [6000, 6930, 7276.50]
+  expect minimums(statement) == [5500, 6430, 6761.50]
+}
+
 test "a higher price doesn't raise a fee, even after a cut" {
   expect adjusted(deal_with([new_price(2028, "a", 900)])) == adjusted(deal_with([]))
 
