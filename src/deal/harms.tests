@@ -124,6 +124,17 @@ test "a new price raises no fee of the package that we have, and takes nothing f
   }
 }
 
+test "where a new price is listed changes no answer" (seed: u64) {
+  var rng = random.new(seed)
+  request = random_deal(edit rng)
+  var events = request.events.filter(event => event.change is not :repriced_to(_))
+  for event in request.events {
+    if event.change is :repriced_to(_) { events.insert(rng.below(events.size + 1), event) }
+  }
+
+  expect adjust(Request { ..request, events }) == adjust(request)
+}
+
 test "no title is billed more than the new price that it was given for that year" (seed: u64) {
   request = deal_from(seed)
   for invoice in adjust(request).invoices {

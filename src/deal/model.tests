@@ -83,11 +83,7 @@ fn Model.worth(self, limit: Allowance, at: Int) -> Int {
 fn Model.apply(edit self, event: Event) {
   before = copy self
   match event.change {
-    :renamed_to(_) => return
-    :repriced_to(price) => {
-      @reprice(event.title, price.units, event.from.year - 2025)
-      return
-    }
+    :renamed_to(_) | :repriced_to(_) => return  // New prices were set as the year began.
     :arrived | :transferred_in => {
       @rows[event.title] = Row { ..@rows[event.title], is_sold: true, is_upcoming: false }
       return
@@ -274,6 +270,12 @@ fn modeled(request: Request) -> Figures {
   for at in 0..request.contract.years.size {
     year = 2025 + at
     model.joined = []
+    for event in request.events {
+      if event.from.year == year and event.change is :repriced_to(price) {
+        model.reprice(event.title, price.units, at)
+      }
+    }
+
     for month in 1..=12 {
       for event in request.events {
         if (event.from.year, event.from.month) != (year, month) { continue }
