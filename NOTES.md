@@ -22,6 +22,8 @@
 12. A higher new price never raises the fee of a title in the package, even after a cut.
 13. In a year that was signed with a minimum spend, a transfer never makes room under it to cancel
     other titles.
+14. In a deal that's accepted either way, where a new price is listed among the events changes no
+    answer.
 
 ## Other rules
 - A percentage allowance or transfer cap is of the package as it was signed, at that year's prices,
@@ -73,7 +75,6 @@
   year isn't free, but the older volumes that `free_back_to` opened are.
 - Free volumes stay readable after their journal is withdrawn or moved.
 - For a month before the contract, the journals are shown as they were signed.
-- The events of one month happen in the order listed.
 - These are mistakes that reject the whole deal: an unknown field or id, a repeated id, a wish that
   drops nothing or names a title twice, a date outside the contract (other than `as_of`, `announced`
   and volume years), an event that names a merged title, a title that merges into itself, one that

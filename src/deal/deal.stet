@@ -17,8 +17,8 @@ import ./promises {
   month_number, month_reported, outlast_contract, own_none_after, refund_only_fees, signed_for,
 }
 import ./replay {
-  Books, after_month, are_renewals, as_signed, before_wishes, credits_until, has_transfers,
-  is_invoice_for, is_renewal, transfers_until, wishes_in,
+  Books, after_month, are_renewals, as_signed, before_wishes, credits_until, events_in,
+  has_transfers, is_invoice_for, is_renewal, transfers_until, wishes_in,
 }
 import ./request { Event, Problem, Request, TitleId, Wish, have_one_price_a_year, have_own_ids }
 import ./rights { Rights }
@@ -217,13 +217,12 @@ fn Progress.play(edit self, request: Request, now: YearMonth, this_year: [Event]
   if now.year > @deal.plan.this_year().year { @deal.plan.start_next_year() }
   spec opening = @deal.plan
   proof past_prices_stand(before.deal.plan, opening, request)
-  events = this_year.filter(event => event.from == now)
+  events = in_turn(this_year, now, proof_only(request))
   (credits, transfers) = @deal.apply_all(events, proof_only(request))
   @credits += credits
   @transfers += transfers
   proof losses_are_noted(before.deal.catalog, @deal.catalog, request.events, events, now)
   proof month_is_replayed(request, month)
-  prove identical(events, request.events.filter(event => month_number(event.from) == month))
 
   // The month's events have left the books, the credits and the transfers as the replay has them.
   prove identical(@deal.books(), before_wishes(request, month))
@@ -261,6 +260,15 @@ fn Progress.play(edit self, request: Request, now: YearMonth, this_year: [Event]
   @deal.catalog.open_free_volumes(Year(now.year))
   prove (now == request.as_of) == (month == month_number(request.as_of))
   if now == request.as_of { @holdings = @deal.holdings(@rights) }
+}
+
+// The month's events, with the new prices first, so that a merger or a transfer goes by them.
+fn in_turn(this_year: [Event], now: YearMonth, request: ProofOnly<Request>) -> List<Event> {
+  proved require identical(this_year, request.events.filter(event => event.from.year == now.year))
+  claim identical(result[..], events_in(request.events, month_number(now)))
+
+  this_year.filter(event => event.from == now and event.change is :repriced_to(_))
+    + this_year.filter(event => event.from == now and event.change is not :repriced_to(_))
 }
 
 // Tries the year's wishes, and bills the package that they leave.

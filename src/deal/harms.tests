@@ -12,6 +12,10 @@ fn deal_from(seed: u64) -> Request {
   random_deal(edit rng)
 }
 
+fn as_they_happen(events: [Event]) -> List<Event> {
+  events.sorted_by(event => (event.from, event.change is not :repriced_to(_)))
+}
+
 test "a year's credits are never more than its titles' fees and its charges" (seed: u64) {
   statement = adjust(deal_from(seed))
   for invoice in statement.invoices {
@@ -61,7 +65,7 @@ test "a transfer makes no room under a minimum that was signed" (seed: u64) {
     for edit terms in request.contract.years { terms.minimum_spend = 0.01 }
   }
 
-  events = request.events.sorted_by(event => (event.from.year, event.from.month))
+  events = as_they_happen(request.events)
   for turn, event in events {
     if event.change is not :transferred_in { continue }
     wishes = request.wishes.filter(wish => month("{wish.year}-01") < event.from)
@@ -107,7 +111,7 @@ test "a new price raises no fee of the package that we have, and takes nothing f
   seed: u64,
 ) {
   request = deal_from(seed)
-  events = request.events.sorted_by(event => (event.from.year, event.from.month))
+  events = as_they_happen(request.events)
   for turn, event in events {
     if event.change is not :repriced_to(_) { continue }
     wishes = request.wishes.filter(wish => wish.year < event.from.year)

@@ -45,7 +45,9 @@ test "an event is rejected just if it can't have happened, and otherwise the jou
       return
     }
 
-    if before.availability is :merged {
+    // A new price comes before a merger of its own January.
+    is_in_time = change is :repriced_to(_) and request.events[0].change is not :merged_into(_)
+    if before.availability is :merged and not is_in_time {
       expect adjust(request) fails :already_merged("coral", _)
       return
     }

@@ -91,7 +91,7 @@ test "a new price has to start in a January" {
   expect adjust(deal_with([late])) fails :repriced_mid_year(Event { title: "a", .. })
 }
 
-test "a new price takes its turn among January's events, and leaves the cap as it was signed" {
+test "a new price comes first among January's events, and leaves the cap as it was signed" {
   events: List<Event> = [
     new_price(2028, "b", 100),
     new_price(2028, "m", 630),
@@ -99,7 +99,7 @@ test "a new price takes its turn among January's events, and leaves the cap as i
   ]
 
   expect fees(adjusted(deal_with(events)), "m") == [630, 661.50]
-  expect adjusted(deal_with(events.reversed())).transfers[0].over_cap_by == 630
+  expect adjusted(deal_with(events.reversed())) == adjusted(deal_with(events))
 }
 
 test "a January's merger goes by that year's new prices, though they're listed after it" {
@@ -120,6 +120,17 @@ test "a January's transfer is tried at its new price, though that's listed after
     == [Transfer { event: transfer, price: 630, has_joined: true, over_cap_by: 0, charge: 0 }]
   expect totals(statement) == [6000, 6930, 7276.50]
   expect minimums(statement) == [5500, 6430, 6761.50]
+}
+
+test "January's other events keep their order, so an arrival has to come before a merger into it" {
+  events: List<Event> = [
+    event("2028-01", "m", :arrived),
+    new_price(2028, "m", 500),
+    event("2028-01", "a", :merged_into("m")),
+  ]
+
+  expect fees(adjusted(deal_with(events)), "m") == [500, 525]
+  expect fees(adjusted(deal_with(events.reversed())), "m").is_empty()
 }
 
 test "a higher price doesn't raise a fee, even after a cut" {

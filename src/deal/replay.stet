@@ -285,7 +285,22 @@ pub spec fn before_wishes(request: Request, month: Int) -> Books {
 
   if month < first_month_of(request) { return as_signed(request) }
   books = after_month(request, month - 1).carried_into(request, month)
-  books.after_events(request.events.filter(event => month_number(event.from) == month))
+  books.after_events(events_in(request.events, month))
+}
+
+// A month's new prices come before its other events. Each kind keeps the order that it's listed in.
+pub spec fn events_in(events: [Event], month: Int) -> [Event] {
+  opaque
+
+  claim every event in result { events.has(event) and month_number(event.from) == month }
+  claim every event in events {
+    if month_number(event.from) == month { result.has(event) }
+  }
+
+  events.filter(event => month_number(event.from) == month and event.change is :repriced_to(_))
+    + events.filter(
+      event => month_number(event.from) == month and event.change is not :repriced_to(_)
+    )
 }
 
 pub spec fn Books.carried_into(self, request: Request, month: Int) -> Books {
@@ -302,7 +317,7 @@ pub spec fn credits_until(request: Request, month: Int) -> [Credit] {
   if month < first_month_of(request) { return [] }
   earlier = credits_until(request, month - 1)
   if month % 12 == 0 { return earlier }
-  events = request.events.filter(event => month_number(event.from) == month)
+  events = events_in(request.events, month)
   earlier + after_month(request, month - 1).credits_for(events)
 }
 
@@ -314,7 +329,7 @@ pub spec fn transfers_until(request: Request, month: Int) -> [Transfer] {
 
   if month < first_month_of(request) { return [] }
   books = after_month(request, month - 1).carried_into(request, month)
-  events = request.events.filter(event => month_number(event.from) == month)
+  events = events_in(request.events, month)
   transfers_until(request, month - 1) + books.transfers_for(events)
 }
 

@@ -10,7 +10,7 @@ pub data Request {
   as_of: YearMonth,  // The invoices up to this month count as paid, and later ones as future fees.
   contract: Contract,
   titles: List<Title>,
-  events: List<Event> = [],  // in any order, but those of one month happen as they're listed
+  events: List<Event> = [],  // A month's new prices come first, and the rest as they're listed.
   wishes: List<Wish> = [],   // Those of one year are tried as they're listed.
 }
 

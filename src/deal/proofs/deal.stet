@@ -243,7 +243,7 @@ proof fn entries_are_noted(
       and invoice.year == now.year
   }
 
-  require identical(events, request.events.filter(event => event.from == now))
+  require identical(events, events_in(request.events, month_number(now)))
   require every transfer in transfers { transfer.event.from == now }
   require every title, _ in plan.budgets[0].fees {
     before.budgets[0].fees.has(title)
@@ -326,7 +326,7 @@ proof fn losses_are_noted(
   now: YearMonth,
 ) {
   require knows_what_left(before, all, month_number(now) - 1)
-  require identical(events, all.filter(event => event.from == now))
+  require identical(events, events_in(all, month_number(now)))
   require every title: TitleId {
     if (before.has_lost(title) or any event in events { event.takes_out(title) })
         and not any event in events { event.brings_back(title) } {
@@ -348,7 +348,7 @@ proof fn month_is_replayed(request: Request, month: Int) {
   require month >= first_month_of(request)
 
   spec books = after_month(request, month - 1).carried_into(request, month)
-  spec events = request.events.filter(event => month_number(event.from) == month)
+  spec events = events_in(request.events, month)
   claim identical(before_wishes(request, month), books.after_events(events))
   claim identical(
     transfers_until(request, month),

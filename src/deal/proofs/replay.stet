@@ -20,9 +20,9 @@ pub proof fn later_prices_are_ignored(request: Request, known: Request, until: I
   if month >= first_month_of(request) {
     later_prices_are_ignored(request, known, until, month - 1)
     spec books = after_month(request, month - 1).carried_into(request, month)
-    spec events = request.events.filter(event => month_number(event.from) == month)
+    spec events = events_in(request.events, month)
     months_agree(request.events, until, month)
-    prove identical(known.events.filter(event => month_number(event.from) == month), events)
+    prove identical(events_in(known.events, month), events)
     events_agree(books, known.events, until, events)
     wishes_agree(books.after_events(events), known.events, until, wishes_in(request, month / 12))
   }
@@ -34,10 +34,7 @@ spec fn without_later_prices(events: [Event], until: Int) -> [Event] {
 
 proof fn months_agree(events: [Event], until: Int, month: Int) {
   require month <= until
-  claim identical(
-    without_later_prices(events, until).filter(event => month_number(event.from) == month),
-    events.filter(event => month_number(event.from) == month),
-  )
+  claim identical(events_in(without_later_prices(events, until), month), events_in(events, month))
 
   decreases events.size
 
