@@ -125,6 +125,16 @@ pub fn adjust(request: Request) -> Statement fails Problem {
     .sum(transfer => transfer.charge)
   holdings_at_end = deal.holdings(rights)
   prove are_rights(holdings_at_end, request, invoices, transfers, last_month_of(request))
+  has_ended = request.as_of.year > request.contract.term().last
+  reported = if has_ended { after_contract(holdings_at_end, request) } else { holdings }
+  proof rights_end_with_contract(
+    holdings_at_end,
+    request,
+    invoices,
+    transfers,
+    last_month_of(request),
+  )
+  proof rights_end_with_contract(reported, request, invoices, transfers, month_reported(request))
   Statement {
     as_of: request.as_of,
     future_fees: invoices.filter(invoice => not invoice.is_paid).sum(invoice => invoice.total)
@@ -136,11 +146,7 @@ pub fn adjust(request: Request) -> Statement fails Problem {
     credits,
     transfers,
     decisions,
-    holdings: if request.as_of.year > request.contract.term().last {
-      after_contract(holdings_at_end, request)
-    } else {
-      holdings
-    },
+    holdings: reported,
     holdings_at_end,
   }
 }
@@ -267,6 +273,7 @@ fn in_turn(this_year: [Event], now: YearMonth, request: ProofOnly<Request>) -> L
   proved require identical(this_year, request.events.filter(event => event.from.year == now.year))
   claim identical(result[..], events_in(request.events, month_number(now)))
 
+  proof month_is_in_year(request.events, now)
   this_year.filter(event => event.from == now and event.change is :repriced_to(_))
     + this_year.filter(event => event.from == now and event.change is not :repriced_to(_))
 }
@@ -294,15 +301,19 @@ fn Progress.renew(edit self, request: Request, year: Int, events: [Event]) {
   claim @invoices.last() is some(invoice)
     and identical(@invoices[..], old @invoices + [invoice])
     and invoice.year == year
+    and invoice.is_paid == (year <= request.as_of.year)
+    and invoice.is_within_terms()
+    and invoice.title_fees == invoice.lines.sum(line => line.fee)
     and invoice.title_fees == @deal.refundable
     and is_invoice_for(invoice, @deal.plan.budgets[0].books)
+  claim identical(@deal.catalog, (old @deal).catalog) and @deal.plan.budgets[0].year == year
   claim every at in 1..@deal.plan.budgets.size { @deal.plan.budgets[at].allowance_used == 0 }
   claim identical(
     @deal.books(),
     (old @deal).books().after_wishes(wishes_in(request, year)).billed(),
   )
 
-  notices = Notices.new(year, events, @deal.catalog, @deal.events)
+  notices = Notices.new(year, events, @deal.catalog, proof_only(@deal.books().outlook(year)))
   decisions = @deal.decide_all(request.wishes.filter(wish => wish.year == year), notices)
   invoice = Invoice.of(@deal.plan.this_year(), request.as_of)
   proof renewal_is_added(@invoices, @decisions, invoice, decisions, request)

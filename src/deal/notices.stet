@@ -20,25 +20,42 @@ pub fn Notices.new(
   year: Int,
   events: [Event],
   catalog: Catalog,
-  all: ProofOnly<List<Event>>,
+  outlook: ProofOnly<Outlook>,
 ) -> Notices {
-  proved require identical(events, all.filter(event => event.from.year == year))
-  claim identical(result.outlook, Outlook { year, events: all, standing: catalog.standing })
+  proved require outlook.year == year and identical(outlook.standing, catalog.standing)
+  proved require identical(events, outlook.events.filter(event => event.from.year == year))
+  claim identical(result.outlook, outlook)
 
   renewal = YearMonth { year, month: 1 }
   news = events.filter(event => event.known_since() <= renewal < event.from)
+  prove every event in news { outlook.events.has(event) and outlook.foretells(event) }
+  prove every event in outlook.events {
+    if outlook.foretells(event) { news.has(event) }
+  }
+
+  Notices { departures: first_months(exits(news, catalog, outlook)), outlook }
+}
+
+// The events, of those that are known in January, that make their titles leaving.
+fn exits(news: [Event], catalog: Catalog, outlook: ProofOnly<Outlook>) -> List<Event> {
+  proved require identical(outlook.standing, catalog.standing)
+  proved require every event in news { outlook.events.has(event) and outlook.foretells(event) }
+  proved require every event in outlook.events {
+    if outlook.foretells(event) { news.has(event) }
+  }
+
+  claim every event in result { outlook.events.has(event) and outlook.gives_notice(event) }
+  claim every event in outlook.events {
+    if outlook.gives_notice(event) { result.has(event) }
+  }
+
   arrivals = first_months(news.filter(event => event.change is :arrived | :transferred_in))
-  exits = news.filter(event => match event.change {
+  news.filter(event => match event.change {
     :withdrawn | :moved_to(_) => true
     :merged_into(successor) => catalog.availability(successor) is :withdrawn | :elsewhere
       and not (arrivals.get(successor) is some(arrival) and arrival <= event.from)
     else => false
   })
-
-  Notices {
-    departures: first_months(exits),
-    outlook: proof_only(Outlook { year, events: all, standing: catalog.standing }),
-  }
 }
 
 // The month of each title's earliest event.

@@ -312,6 +312,27 @@ proof fn earning_is_fair(
   claim is_settled(rights, request, invoices, transfers, month)
 }
 
+proof fn rights_end_with_contract(
+  holdings: [Holding],
+  request: Request,
+  invoices: [Invoice],
+  transfers: [Transfer],
+  month: Int,
+) {
+  require request.owns_no_later_year(), month <= last_month_of(request)
+  require are_rights(holdings, request, invoices, transfers, month)
+  claim own_none_after(request.contract.term().last, holdings)
+
+  spec last = request.contract.term().last
+  prove last_month_of(request) == january(last) + 11
+  prove every holding in holdings {
+    every span in holding.permanent { span.last <= last }
+  } by {
+    prove covers(holding.permanent, span.last)
+    prove is_fair(true, request, invoices, transfers, holding.title, span.last, month)
+  }
+}
+
 spec fn knows_what_left(catalog: Catalog, events: [Event], month: Int) -> Bool {
   every title: TitleId {
     if has_left(events, title, month) { catalog.has_lost(title) }
@@ -362,6 +383,26 @@ proof fn month_is_replayed(request: Request, month: Int) {
       before_wishes(request, month)
     },
   )
+}
+
+proof fn month_is_in_year(events: [Event], now: YearMonth) {
+  spec this_year = events.filter(event => event.from.year == now.year)
+  spec month = month_number(now)
+
+  claim identical(
+    this_year.filter(event => event.from == now and event.change is :repriced_to(_)),
+    events.filter(event => month_number(event.from) == month and event.change is :repriced_to(_)),
+  )
+  claim identical(
+    this_year.filter(event => event.from == now and event.change is not :repriced_to(_)),
+    events.filter(
+      event => month_number(event.from) == month and event.change is not :repriced_to(_)
+    ),
+  )
+
+  decreases events.size
+
+  if events.size > 0 { month_is_in_year(events[..events.size - 1], now) }
 }
 
 proof fn renewal_is_added(
