@@ -30,6 +30,7 @@ pub type Budget {
   claim every title: TitleId {
     @books.prices.get(title) == @prices.get(title) and @books.fees.get(title) == @fees.get(title)
   }
+  claim every method { @has_minimum == old @has_minimum }
 
 // What holds of anything that the publisher does to a title.
 pub spec fn Budget.keeps_terms_of(self, before: Budget) -> Bool {

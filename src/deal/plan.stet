@@ -214,6 +214,14 @@ pub fn Plan.admit(edit self, title: TitleId, from: YearMonth) fails Problem {
     every other, _ in budget.fees { other == title or (old @budgets)[at].fees.has(other) }
   }
 
+  // It makes no room under a signed minimum, in any year whose wishes are still to be tried.
+  claim every at, budget in @budgets {
+    was = (old @budgets)[at]
+    if was.has_minimum and (from.year < was.year or from.month == 1) {
+      budget.spend - budget.minimum == was.spend - was.minimum
+    }
+  }
+
   @budgets[0].use_cap(title)
   spec capped = @budgets
   for at in 0..@budgets.size {
