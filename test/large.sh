@@ -44,6 +44,14 @@ awk 'BEGIN {
 [ "$(grep -c 'package ended' out)" = 5000 ]
 grep -qxF 'Total credits: 625,000.00' out
 
+# Those titles now leave by merging into t0, which was withdrawn in 2026.
+sed 's/\("2027-09", "title": "t[0-9]*", "change": \)"withdrawn"/\1{"merged_into": "t0"}/g' ended.json > merging.json
+
+"$PROGRAM" merging.json > out
+[ "$(grep -c 'is leaving from 2028-07' out)" = 5000 ]
+[ "$(grep -c '^2028-07 .* merged into t0 ' out)" = 5000 ]
+grep -qxF 'Total credits: 625,000.00' out
+
 awk 'BEGIN {
   printf "{\"as_of\": \"0001-01\", \"contract\": {\"years\": [{\"year\": 1}"
   for (year = 2; year <= 9999; year++) printf ",{\"year\": %d}", year
