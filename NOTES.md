@@ -38,6 +38,9 @@
   spend, a leaving title, the allowance.
 - A refusal for a leaving title names the first one, taking `drop` in order and then `add`, and the
   earliest `from` that makes it leaving. A title is leaving even if it's to arrive again that year.
+- An announced arrival or transfer can decide whether a title that merges into it is leaving, and so
+  which of that January's wishes are granted. The two count alike, so rule 10 holds: whether the title
+  joins or only arrives changes no earlier invoice.
 - A wish to drop a title that has left or merged is refused whole, so its other titles are still
   billed. It doesn't pass to the successor.
 - A title that's swapped in costs its own price for that year. A canceled one can be swapped back in.

@@ -1,5 +1,9 @@
 # Reviews
 
+The owner has since decided all twelve cases below. These were changed: two prices for one year in 1,
+the order of a new price in 2 and 11, a merger into a title that's already away in 7, and 9 and 12.
+The other answers stand. README.md and NOTES.md have today's rules.
+
 ## 2027-01-08, after new prices were added
 **No bug found.**
 
