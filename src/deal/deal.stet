@@ -228,9 +228,9 @@ fn Progress.play(edit self, request: Request, now: YearMonth, this_year: [Event]
   @credits += credits
   @transfers += transfers
   proof losses_are_noted(before.deal.catalog, @deal.catalog, request.events, events, now)
-  proof month_is_replayed(request, month)
 
   // The month's events have left the books, the credits and the transfers as the replay has them.
+  proof month_is_replayed(request, month)
   prove identical(@deal.books(), before_wishes(request, month))
   prove identical(@credits[..], credits_until(request, month))
   prove identical(@transfers[..], transfers_until(request, month))

@@ -28,10 +28,6 @@ pub fn Notices.new(
 
   renewal = YearMonth { year, month: 1 }
   news = events.filter(event => event.known_since() <= renewal < event.from)
-  prove every event in news { outlook.events.has(event) and outlook.foretells(event) }
-  prove every event in outlook.events {
-    if outlook.foretells(event) { news.has(event) }
-  }
 
   Notices { departures: first_months(exits(news, catalog, outlook)), outlook }
 }

@@ -78,6 +78,7 @@ fn signed_budget(years: [Terms], at: Int, titles: [Title], schedules: [List<Mone
     invariant total == prices.values().sum()
     invariant every later in row..titles.size { not prices.has(titles[later].id) }
 
+    // The signed lists grow by this title, as the maps are about to.
     proof one_more_title(so_far, titles, row)
     price = schedules[row][at]
     total = Money.of(total + price) else fail :prices_too_large

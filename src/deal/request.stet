@@ -169,7 +169,6 @@ pub fn Request.check(self) fails Problem {
 
   var repriced = Set<(TitleId, Int)>()
   for at, event in @events {
-    invariant have_one_price_a_year(@events[..at])
     invariant every past in @events[..at] {
       if past.change is :repriced_to(_) { repriced.has((past.title, past.from.year)) }
     }

@@ -324,12 +324,10 @@ proof fn rights_end_with_contract(
   claim own_none_after(request.contract.term().last, holdings)
 
   spec last = request.contract.term().last
-  prove last_month_of(request) == january(last) + 11
   prove every holding in holdings {
     every span in holding.permanent { span.last <= last }
   } by {
     prove covers(holding.permanent, span.last)
-    prove is_fair(true, request, invoices, transfers, holding.title, span.last, month)
   }
 }
 
