@@ -83,8 +83,8 @@
   and volume years), an event that names a merged title, a title that merges into itself, one that
   arrives or transfers in when it's already on offer or free, a transfer that would take a minimum
   spend past 1,000,000,000,000, a new price from any month but January, two new prices for one
-  title and year (even equal ones), and a `free_back_to` year or an `announced` month that's after
-  its event.
+  title and year (even equal ones), an `owned` year after the contract's last, and a `free_back_to`
+  year or an `announced` month that's after its event.
 - In the report, a row with a cell of over 100 characters is printed whole, but isn't lined up.
 - There's one currency, with two decimal places. A year's whole price list can come to at most
   1,000,000,000,000, and years run from 1 to 9999. The list has to fit as it was signed and after
