@@ -520,6 +520,14 @@ fn Deal.admit(edit self, event: Event, request: ProofOnly<Request>) -> Transfer 
     return Transfer { event, price, has_joined: false, over_cap_by, charge: 0 }
   }
 
+  // Without this step, `is_no_worse_but_for` needs the prover's longer search.
+  prove every budget in @plan.budgets {
+    budget.books.price_of(event.title)
+      <= highest_price(request, event.title, budget.year, event.from.year)
+  } by {
+    prove were_given(budget.books.prices, request, budget.year, event.from.year)
+  }
+
   @plan.admit(event.title, event.from)
 
   // A title that joins in January is on that year's invoice instead.
