@@ -1,6 +1,6 @@
 import ./deal { adjust }
 import ./request { Change }
-import ./samples { announced, event, permanent, totals, with_events }
+import ./samples { announced, deal_with, event, minimums, permanent, totals, with_events }
 import ./statement { Credit }
 
 test "a title that leaves during a year is credited for the months left, and not billed again" {
@@ -35,6 +35,16 @@ test "a withdrawal lowers the minimum spend, so it causes no top-up" {
   statement = adjust(request)
   expect statement.invoices.map(invoice => invoice.minimum_spend) == [0, 980, 0]
   expect totals(statement) == [2100, 990, 1089]
+}
+
+test "a top-up stays even if the publisher takes every title out" {
+  var request = deal_with([event("2027-01", "a", :withdrawn), event("2027-01", "b", :withdrawn)])
+  request.contract.years[0].minimum_spend = 7000
+  statement = adjust(request)
+  expect statement.invoices.all(invoice => invoice.lines.is_empty())
+  expect minimums(statement) == [1000, 0, 0] and totals(statement) == [1000, 0, 0]
+  expect statement.credits.is_empty()
+  expect permanent(statement.holdings + statement.holdings_at_end).is_empty()
 }
 
 test "a withdrawal doesn't shrink an allowance that's a percentage" {

@@ -1,7 +1,7 @@
 import time { YearMonth }
 import ./deal { adjust }
-import ./request { Change, Request }
-import ./samples { event, month, totals, with_events, written }
+import ./request { Change, Event, Request }
+import ./samples { credits, deal_with, event, month, totals, with_events, written }
 import ./statement { Holding }
 
 fn years_of(holding: Holding) -> List<Text> {
@@ -28,6 +28,39 @@ test "the free years stop when the title leaves" {
     event("2027-01", "dunes", :moved_to("Other Press")),
   ]))
   expect years_of(statement.holdings_at_end[3]) == ["", "2025-2026", "2025-2026"]
+}
+
+test "a free title goes back on sale if it's withdrawn and then arrives" {
+  var request = deal_with([
+    event("2028-01", "a", :free),
+    event("2029-01", "a", :withdrawn),
+    event("2029-01", "a", :arrived),
+  ])
+  request.as_of = month("2029-06")
+  statement = adjust(request)
+  a = statement.holdings[0]
+  expect a.availability == :on_offer and not a.is_in_package
+  expect years_of(a) == ["2027", "2028", "2027-2028"]
+  expect totals(statement) == [6000, 5670, 5953.50] and statement.credits.is_empty()
+
+  _ = request.events.remove(1)
+  expect adjust(request) fails :already_with_publisher(Event { title: "a", .. })
+}
+
+test "a free title that moves stays free only if it's made free again" {
+  var request = deal_with([
+    event("2027-06", "a", :free),
+    event("2028-01", "a", :moved_to("Harbor Press")),
+    event("2028-01", "a", :free),
+  ])
+  request.as_of = month("2029-06")
+  statement = adjust(request)
+  expect statement.holdings[0].availability == :free
+  expect years_of(statement.holdings[0]) == ["2027", "2027-2029", "2027-2029"]
+  expect credits(statement) == [350]
+
+  _ = request.events.pop()
+  expect written(adjust(request).holdings[0].readable) == "2027"
 }
 
 test "after the contract, the free years grow only for a title that was free at its end" {

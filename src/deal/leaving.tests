@@ -3,7 +3,7 @@
 import ./contract { Contract, Terms }
 import ./deal { adjust }
 import ./request { Change, Event, Request, Title, Wish }
-import ./samples { announced, event, leaving, month, notice, permanent, totals, verdicts }
+import ./samples { announced, event, leaving, minimums, month, notice, permanent, totals, verdicts }
 import ./statement { Credit }
 import ./verdict { Breach, Excess, Grant, Obstacle, Shortfall }
 
@@ -86,6 +86,19 @@ test "a shortfall is stated even if a title is leaving" {
     Shortfall { year: 2028, amount: 50 },
   ]
   expect verdicts(adjust(request)) == [:below_minimum(Breach { shortfalls })]
+}
+
+test "a shortfall takes no account of a withdrawal that's announced for a later year" {
+  var request = samples.deal_with([notice("2028-01", "a")], [Wish { year: 2027, drop: ["a"] }])
+  request.contract.years[0].minimum_spend = 5000
+  statement = adjust(request)
+  shortfalls: List<Shortfall> = [
+    Shortfall { year: 2028, amount: 130 },
+    Shortfall { year: 2029, amount: 146.50 },
+  ]
+  expect verdicts(statement) == [:below_minimum(Breach { shortfalls })]
+  expect totals(statement) == [6000, 5670, 5953.50]
+  expect minimums(statement) == [5000, 5170, 5438.50]
 }
 
 test "any title's status comes before one that's leaving" {

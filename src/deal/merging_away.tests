@@ -60,6 +60,19 @@ test "it's leaving if its successor arrives with no notice, though the subscript
   expect statement.credits.is_empty() and totals(statement) == [6000, 6300, 6615]
 }
 
+test "an arrival that's listed after the merger ends the subscription, but it isn't leaving" {
+  var request = deal_with([merger("2027-07"), notice("2027-07", "m", :arrived)])
+  ended = adjust(request)
+  expect ended.credits.map(credit => (credit.event.title, credit.amount)) == [("a", 300)]
+  expect totals(ended) == [6000, 5670, 5953.50]
+  expect not ended.holdings_at_end[3].is_in_package
+
+  request.wishes = [Wish { year: 2027, drop: ["a"], add: ["c"] }]
+  swapped = adjust(request)
+  expect verdicts(swapped) == [:granted(Grant { allowance_used: 100 })]
+  expect swapped.credits.is_empty() and totals(swapped) == [5900, 6195, 6504.75]
+}
+
 test "only a successor that's withdrawn or elsewhere after January's events makes it leaving" {
   (status, change, is_leaving) = each(
     (StartingStatus.offered, Change.withdrawn, true),
