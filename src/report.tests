@@ -3,7 +3,7 @@ import random
 import ./deal/deal
 import ./deal/random_deals { random_deal }
 import ./deal/request { Request, Title, TitleId, Wish }
-import ./deal/samples { event, month, sample, with_events }
+import ./deal/samples { event, month, nature_deal }
 import ./deal/verdict { Excess, Obstacle }
 
 test "each refusal says what stood in the way" {
@@ -18,7 +18,7 @@ test "each refusal says what stood in the way" {
 }
 
 test "a section with nothing in it says so" {
-  expect write(deal.adjust(sample()))
+  expect write(deal.adjust(nature_deal()))
     .contains("CREDITS\nNone.\nTotal credits: 0.00\n\nWISHES\nNone.\n")
 }
 
@@ -47,7 +47,7 @@ fn column(request: Request, section: Str, heading: Str) -> List<Text> {
 }
 
 test "a top-up is shown, and counts in the total and the future fees" {
-  var request = sample()
+  var request = nature_deal()
   request.contract.years[2].minimum_spend = 2600
   expect column(request, "FEES", "Titles") == ["2,100.00", "2,310.00", "2,541.00"]
   expect column(request, "FEES", "Top-up") == ["0.00", "0.00", "59.00"]
@@ -64,7 +64,7 @@ test "each way of leaving is named in the credit, the refusal and the journal's 
     (Change.merged_into("algae"), "merged into algae", "merged", "merged into algae"),
   )
 
-  var request = with_events([event("2025-07", "birds", change)])
+  var request = nature_deal([event("2025-07", "birds", change)])
   request.wishes = [Wish { year: 2026, drop: ["birds"] }]
   expect column(request, "CREDITS", "Reason") == ["birds {reason}"]
   expect column(request, "WISHES", "Answer") == ["refused, using no allowance: birds is {refusal}"]
@@ -79,7 +79,7 @@ test "each way of leaving is named in the credit, the refusal and the journal's 
 }
 
 test "a journal's status and names are those of the month reported on" {
-  var request = with_events([
+  var request = nature_deal([
     event("2025-02", "algae", :renamed_to("Kelp")),
     event("2025-03", "algae", :moved_to("Ebb")),
     event("2025-04", "algae", :withdrawn),
@@ -100,7 +100,7 @@ test "a journal's status and names are those of the month reported on" {
 }
 
 test "a wish names every title that it drops and adds" {
-  var request = with_events([event("2025-01", "ferns", :arrived)])
+  var request = nature_deal([event("2025-01", "ferns", :arrived)])
   request.wishes = [
     Wish { year: 2025, drop: ["algae", "birds", "coral"] },
     Wish { year: 2026, drop: ["coral", "birds"], add: ["ferns", "dunes"] },
@@ -111,7 +111,7 @@ test "a wish names every title that it drops and adds" {
 }
 
 test "a wish of many titles doesn't widen the other wishes' lines" {
-  var request = sample()
+  var request = nature_deal()
   ids = List.filled_by(200, at => TitleId("1234-{at.zero_pad(4)}"))
   request.titles += ids.map(id => Title { id, name: "Newsletter", price: 1 })
   request.wishes = [Wish { year: 2025, drop: ids }, Wish { year: 2025, drop: ["coral"] }]
@@ -121,7 +121,7 @@ test "a wish of many titles doesn't widen the other wishes' lines" {
 }
 
 test "nothing that the desk can make long fills the report with spaces" {
-  var request = with_events([event("2025-03", "coral", :withdrawn)])
+  var request = nature_deal([event("2025-03", "coral", :withdrawn)])
   request.wishes = [Wish { year: 2027, drop: ["birds"] }]
   long = "x".repeat(1000)
   match each("name", "id", "publisher", "former names", "volumes") {

@@ -1,10 +1,10 @@
 import ./deal { adjust }
 import ./money
-import ./samples { month, sample }
+import ./samples { month, nature_deal }
 import ./statement { InvoiceLine }
 
 test "each year bills the subscribed titles at that year's prices" {
-  invoices = adjust(sample()).invoices
+  invoices = adjust(nature_deal()).invoices
   expect invoices.map(invoice => invoice.total) == [2100, 2310, 2541]
   expect invoices[2].lines == [
     InvoiceLine { title: "algae", fee: 1452 },
@@ -14,7 +14,7 @@ test "each year bills the subscribed titles at that year's prices" {
 }
 
 test "future fees are the invoices after the statement's month" {
-  var request = sample()
+  var request = nature_deal()
   for (as_of, fees) in [("2024-12", 6951), ("2025-01", 4851), ("2026-12", 2541), ("2027-01", 0)] {
     request.as_of = month(as_of)
     expect adjust(request).future_fees == money.Amount(fees)
@@ -22,7 +22,7 @@ test "future fees are the invoices after the statement's month" {
 }
 
 test "a list that's under the minimum spend is topped up" {
-  var request = sample()
+  var request = nature_deal()
   request.contract.years[1].minimum_spend = 2310
   request.contract.years[2].minimum_spend = 2600
   statement = adjust(request)
@@ -31,7 +31,7 @@ test "a list that's under the minimum spend is topped up" {
 }
 
 test "a request with a mistake in its titles is rejected" {
-  var repeated = sample(), misdated = sample(), huge = sample()
+  var repeated = nature_deal(), misdated = nature_deal(), huge = nature_deal()
   repeated.titles[1].id = "algae"
   expect adjust(repeated) fails :repeated_id("algae")
   misdated.titles[0].price_year = 2028
@@ -43,7 +43,7 @@ test "a request with a mistake in its titles is rejected" {
 }
 
 test "a title outside the package counts toward the limit on prices, since it could be swapped in" {
-  var request = sample()
+  var request = nature_deal()
   edit title = request.titles[each(3..6)]
   title.price = money.max_money
   title.price_year = 2027

@@ -1,7 +1,7 @@
 import time { YearMonth }
 import ./deal { adjust }
 import ./request { Change, Event, Request }
-import ./samples { credits, deal_with, event, month, totals, with_events, written }
+import ./samples { credits, event, lettered_deal, month, nature_deal, totals, written }
 import ./statement { Holding }
 
 fn years_of(holding: Holding) -> List<Text> {
@@ -9,7 +9,7 @@ fn years_of(holding: Holding) -> List<Text> {
 }
 
 test "a title that becomes free is credited, and its older volumes stay closed" {
-  statement = adjust(with_events([event("2026-07", "algae", :free)]))
+  statement = adjust(nature_deal([event("2026-07", "algae", :free)]))
   expect statement.total_credits == 660
   expect totals(statement) == [2100, 2310, 1089]
   expect years_of(statement.holdings_at_end[0])
@@ -17,13 +17,13 @@ test "a title that becomes free is credited, and its older volumes stay closed" 
 }
 
 test "older volumes that are opened are readable from then on, but aren't owned" {
-  statement = adjust(with_events([event("2027-01", "algae", :free_back_to(2012))]))
+  statement = adjust(nature_deal([event("2027-01", "algae", :free_back_to(2012))]))
   expect years_of(statement.holdings[0]) == ["2010-2014 2025-2026", "", "2010-2014 2025-2026"]
   expect years_of(statement.holdings_at_end[0]) == ["2010-2014 2025-2026", "2012-2027", "2010-2027"]
 }
 
 test "the free years stop when the title leaves" {
-  statement = adjust(with_events([
+  statement = adjust(nature_deal([
     event("2025-12", "dunes", :free),
     event("2027-01", "dunes", :moved_to("Other Press")),
   ]))
@@ -31,7 +31,7 @@ test "the free years stop when the title leaves" {
 }
 
 test "a free title goes back on sale if it's withdrawn and then arrives" {
-  var request = deal_with([
+  var request = lettered_deal([
     event("2028-01", "a", :free),
     event("2029-01", "a", :withdrawn),
     event("2029-01", "a", :arrived),
@@ -48,7 +48,7 @@ test "a free title goes back on sale if it's withdrawn and then arrives" {
 }
 
 test "a free title that moves stays free only if it's made free again" {
-  var request = deal_with([
+  var request = lettered_deal([
     event("2027-06", "a", :free),
     event("2028-01", "a", :moved_to("Harbor Press")),
     event("2028-01", "a", :free),
@@ -64,7 +64,7 @@ test "a free title that moves stays free only if it's made free again" {
 }
 
 test "after the contract, the free years grow only for a title that was free at its end" {
-  var request = with_events([
+  var request = nature_deal([
     event("2027-12", "coral", :free),
     event("2026-01", "dunes", :free),
     event("2027-12", "dunes", each(Change.withdrawn, Change.merged_into("coral"))),
@@ -76,7 +76,7 @@ test "after the contract, the free years grow only for a title that was free at 
 }
 
 test "a title that's opened as it leaves has only its older volumes free" {
-  statement = adjust(with_events([
+  statement = adjust(nature_deal([
     event("2026-01", "coral", :free_back_to(2020)),
     event("2026-01", "coral", :moved_to("Other Press")),
   ]))
@@ -109,7 +109,7 @@ test "a volume is free just if its title was free that year, or it was opened in
     ("2026-12", "2027-02"),
   )
 
-  request = with_events([event(opened, "coral", opening), event(changed, "coral", next)])
+  request = nature_deal([event(opened, "coral", opening), event(changed, "coral", next)])
   free = adjust(request).holdings_at_end[2].free
   for year in 2019..=2027 {
     expect free.any(span => span.has(year))
@@ -118,7 +118,7 @@ test "a volume is free just if its title was free that year, or it was opened in
 }
 
 test "the older volumes can't begin after the event" {
-  expect adjust(with_events([
+  expect adjust(nature_deal([
     event("2025-07", "algae", :free_back_to(2026)),
   ])) fails :back_to_later_year(_)
 }

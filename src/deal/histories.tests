@@ -3,7 +3,7 @@
 import ./catalog { Availability }
 import ./deal { adjust }
 import ./request { Change, Name, StartingStatus }
-import ./samples { event, sample }
+import ./samples { event, nature_deal }
 
 const changes: List<Change> = [
   :withdrawn,
@@ -29,7 +29,7 @@ table shown_after(change: Change, before: Availability) -> Availability {
 }
 
 test "an event is rejected just if it can't have happened, and otherwise the journal shows it" {
-  var request = sample()
+  var request = nature_deal()
   request.titles[2].status = each(StartingStatus.all)
   for from in ["2025-03", "2026-01", "2026-01"] {
     before = adjust(request).holdings[2]

@@ -3,12 +3,14 @@
 import ./contract { Contract, Terms }
 import ./deal { adjust }
 import ./request { Change, Event, Request, Title, Wish }
-import ./samples { announced, event, leaving, minimums, month, notice, permanent, totals, verdicts }
+import ./samples {
+  announced, event, leaving, lettered_deal, minimums, month, notice, permanent, totals, verdicts,
+}
 import ./statement { Credit }
 import ./verdict { Breach, Excess, Grant, Obstacle, Shortfall }
 
 // The desk cancels a and then b for 2027, and the allowance covers only one of them.
-fn deal_with(take events: List<Event>) -> Request {
+fn tight_allowance_deal(take events: List<Event>) -> Request {
   Request {
     as_of: month("2026-10"),
     contract: Contract {
@@ -30,7 +32,7 @@ fn deal_with(take events: List<Event>) -> Request {
 
 test "a title that's known to be leaving saves the allowance for the next wish" {
   withdrawal = announced(each("2026-09", "2027-01"), event("2027-02", "a", :withdrawn))
-  statement = adjust(deal_with([withdrawal]))
+  statement = adjust(tight_allowance_deal([withdrawal]))
   expect verdicts(statement) == [leaving("a", "2027-02"), :granted(Grant { allowance_used: 900 })]
   expect totals(statement) == [6000, 5000]
   expect statement.credits == [Credit { event: withdrawal, amount: 916.67 }]
@@ -45,7 +47,7 @@ test "a cancellation before the announcement, or in an earlier year, is our own"
     notice("2028-02", "a"),
   )
 
-  statement = adjust(deal_with([withdrawal]))
+  statement = adjust(tight_allowance_deal([withdrawal]))
   expect verdicts(statement)
     == [:granted(Grant { allowance_used: 1000 }), :over_allowance(Excess { needed: 900, left: 0 })]
   expect totals(statement) == [5900, 5900]
@@ -54,12 +56,12 @@ test "a cancellation before the announcement, or in an earlier year, is our own"
 
 test "a title that will be freed, renamed or merged into one on offer isn't leaving" {
   change: Change = each(:free, :free_back_to(2020), :renamed_to("Z"), :merged_into("c"))
-  expect verdicts(adjust(deal_with([notice("2027-02", "a", change)])))[0]
+  expect verdicts(adjust(tight_allowance_deal([notice("2027-02", "a", change)])))[0]
     == :granted(Grant { allowance_used: 1000 })
 }
 
 test "a leaving title can't be swapped in" {
-  var request = deal_with([notice("2027-12", "d", :moved_to("Harbor Press"))])
+  var request = tight_allowance_deal([notice("2027-12", "d", :moved_to("Harbor Press"))])
   request.wishes = [Wish { year: 2027, drop: ["b"], add: ["d"] }]
   statement = adjust(request)
   expect verdicts(statement) == [leaving("d", "2027-12")]
@@ -67,7 +69,7 @@ test "a leaving title can't be swapped in" {
 }
 
 test "one leaving title refuses the whole wish, before the allowance is looked at" {
-  var request = deal_with([notice("2027-02", "a")])
+  var request = tight_allowance_deal([notice("2027-02", "a")])
   request.wishes = [Wish { year: 2027, drop: ["b", "a"] }]
   statement = adjust(request)
   expect verdicts(statement) == [leaving("a", "2027-02")]
@@ -77,7 +79,7 @@ test "one leaving title refuses the whole wish, before the allowance is looked a
 }
 
 test "a shortfall is stated even if a title is leaving" {
-  var request = deal_with([notice("2027-02", "a")])
+  var request = tight_allowance_deal([notice("2027-02", "a")])
   request.contract.years[0].minimum_spend = 6850
   request.contract.years[1].minimum_spend = 6850
   request.wishes = [Wish { year: 2027, drop: ["a"], add: ["d"] }]
@@ -89,7 +91,7 @@ test "a shortfall is stated even if a title is leaving" {
 }
 
 test "a shortfall takes no account of a withdrawal that's announced for a later year" {
-  var request = samples.deal_with([notice("2028-01", "a")], [Wish { year: 2027, drop: ["a"] }])
+  var request = lettered_deal([notice("2028-01", "a")], [Wish { year: 2027, drop: ["a"] }])
   request.contract.years[0].minimum_spend = 5000
   statement = adjust(request)
   shortfalls: List<Shortfall> = [
@@ -102,7 +104,7 @@ test "a shortfall takes no account of a withdrawal that's announced for a later 
 }
 
 test "any title's status comes before one that's leaving" {
-  var request = deal_with([notice("2027-02", "a"), notice("2027-01", "d")])
+  var request = tight_allowance_deal([notice("2027-02", "a"), notice("2027-01", "d")])
   request.wishes = [
     Wish { year: 2027, drop: ["a", "d"] },
     Wish { year: 2027, drop: ["a"], add: ["b"] },
@@ -117,7 +119,7 @@ test "any title's status comes before one that's leaving" {
 }
 
 test "a refusal names the wish's first leaving title, and that title's earliest month" {
-  var request = deal_with([
+  var request = tight_allowance_deal([
     notice("2027-02", "d"),
     notice("2027-03", "a"),
     notice("2027-11", "b"),
@@ -130,7 +132,7 @@ test "a refusal names the wish's first leaving title, and that title's earliest 
 }
 
 test "a title that leaves and comes back is leaving in that year alone" {
-  var request = deal_with([notice("2027-03", "d"), notice("2027-05", "d", :arrived)])
+  var request = tight_allowance_deal([notice("2027-03", "d"), notice("2027-05", "d", :arrived)])
   request.wishes = [
     Wish { year: 2027, drop: ["b"], add: ["d"] },
     Wish { year: 2028, drop: ["b"], add: ["d"] },

@@ -1,10 +1,10 @@
 import ./deal { adjust }
 import ./request { Change, Wish }
-import ./samples { event, permanent, sample, totals, with_events }
+import ./samples { event, nature_deal, permanent, totals }
 import ./verdict { Grant, Obstacle }
 
 test "a renamed title keeps its fees and its years" {
-  statement = adjust(with_events([
+  statement = adjust(nature_deal([
     event("2025-05", "birds", :renamed_to("Avian Studies")),
     event("2027-01", "birds", :renamed_to("Wings")),
   ]))
@@ -13,11 +13,11 @@ test "a renamed title keeps its fees and its years" {
   birds = statement.holdings_at_end[1]
   expect birds.name == "Wings" and birds.former_names == ["Birds", "Avian Studies"]
   expect permanent([birds]) == ["birds 2020-2027"]
-  expect statement.invoices == adjust(sample()).invoices
+  expect statement.invoices == adjust(nature_deal()).invoices
 }
 
 test "titles that merge into a new one each keep their own years" {
-  statement = adjust(with_events([
+  statement = adjust(nature_deal([
     event("2026-07", "birds", :merged_into("earth")),
     event("2026-07", "coral", :merged_into("earth")),
   ]))
@@ -33,14 +33,14 @@ test "titles that merge into a new one each keep their own years" {
 }
 
 test "a merger into a dearer title doesn't raise the fee" {
-  statement = adjust(with_events([event("2025-04", "coral", :merged_into("dunes"))]))
+  statement = adjust(nature_deal([event("2025-04", "coral", :merged_into("dunes"))]))
   expect totals(statement) == [2100, 2310, 2541]
   expect statement.credits.is_empty()
   expect statement.invoices[1].lines.map(line => line.title) == ["algae", "birds", "dunes"]
 }
 
 test "a title that's absorbed by a subscribed one is credited, and lowers the minimum" {
-  var request = with_events([event("2025-07", "algae", :merged_into("birds"))])
+  var request = nature_deal([event("2025-07", "algae", :merged_into("birds"))])
   request.contract.years[1].minimum_spend = 2310
   statement = adjust(request)
   expect statement.total_credits == 600
@@ -49,13 +49,13 @@ test "a title that's absorbed by a subscribed one is credited, and lowers the mi
 }
 
 test "a merger gives no right to a title that the library never had" {
-  statement = adjust(with_events([event("2026-01", "dunes", :merged_into("coral"))]))
-  expect permanent(statement.holdings_at_end) == permanent(adjust(sample()).holdings_at_end)
+  statement = adjust(nature_deal([event("2026-01", "dunes", :merged_into("coral"))]))
+  expect permanent(statement.holdings_at_end) == permanent(adjust(nature_deal()).holdings_at_end)
   expect totals(statement) == [2100, 2310, 2541]
 }
 
 test "a merger into another publisher's title ends the subscription" {
-  statement = adjust(with_events([event("2025-07", "coral", :merged_into("ferns"))]))
+  statement = adjust(nature_deal([event("2025-07", "coral", :merged_into("ferns"))]))
   expect statement.total_credits == 150
   expect totals(statement) == [2100, 1980, 2178]
   expect permanent(statement.holdings_at_end)[2..] == ["coral 2025"]
@@ -63,7 +63,7 @@ test "a merger into another publisher's title ends the subscription" {
 
 test "a merger into a title that has left doesn't put it back on the invoice" {
   exit: Change = each(:withdrawn, :moved_to("Harbor Press"), :free, :free_back_to(2020))
-  statement = adjust(with_events([
+  statement = adjust(nature_deal([
     event("2025-07", "birds", exit),
     event(each("2025-07", "2026-01"), "coral", :merged_into("birds")),
   ]))
@@ -74,7 +74,7 @@ test "a merger into a title that has left doesn't put it back on the invoice" {
 }
 
 test "a merger into a title that we canceled brings it back, at the fee that we were paying" {
-  var request = with_events([event("2026-07", "coral", :merged_into("birds"))])
+  var request = nature_deal([event("2026-07", "coral", :merged_into("birds"))])
   request.wishes = [Wish { year: 2025, drop: ["birds"] }]
   statement = adjust(request)
   expect totals(statement) == [1500, 1650, 1815]
@@ -84,9 +84,9 @@ test "a merger into a title that we canceled brings it back, at the fee that we 
 
 test "a successor is credited and canceled at the fee that it inherited" {
   merger = event("2025-04", "coral", :merged_into("earth"))
-  expect adjust(with_events([merger, event("2025-07", "earth", :withdrawn)])).total_credits == 150
+  expect adjust(nature_deal([merger, event("2025-07", "earth", :withdrawn)])).total_credits == 150
 
-  var request = with_events([merger])
+  var request = nature_deal([merger])
   request.wishes = [Wish { year: 2026, drop: ["coral"] }, Wish { year: 2026, drop: ["earth"] }]
   expect adjust(request).decisions.map(decision => decision.verdict) == [
     :not_in_package(Obstacle { title: "coral", availability: :merged }),
@@ -95,15 +95,15 @@ test "a successor is credited and canceled at the fee that it inherited" {
 }
 
 test "a merger that can't have happened is rejected" {
-  expect adjust(with_events([
+  expect adjust(nature_deal([
     event("2025-01", "birds", :merged_into("birds")),
   ])) fails :merged_into_itself("birds")
-  expect adjust(with_events([
+  expect adjust(nature_deal([
     event("2025-01", "birds", :merged_into("earths")),
   ])) fails :unknown_title("earths")
 
   later = each(event("2026-01", "birds", :free), event("2026-01", "coral", :merged_into("birds")))
-  expect adjust(with_events([
+  expect adjust(nature_deal([
     event("2025-01", "birds", :merged_into("coral")),
     later,
   ])) fails :already_merged("birds", _)

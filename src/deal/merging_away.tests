@@ -3,7 +3,7 @@
 import ./deal { adjust }
 import ./request { Change, Event, Request, StartingStatus, Wish }
 import ./samples {
-  announced, credits, deal_with, event, leaving, minimums, notice, totals, verdicts,
+  announced, credits, event, leaving, lettered_deal, minimums, notice, totals, verdicts,
 }
 import ./statement { Statement }
 import ./verdict { Breach, Grant, Shortfall }
@@ -11,7 +11,7 @@ import ./verdict { Breach, Grant, Shortfall }
 // c is subscribed too, and the desk cancels a and then c for 2027.
 fn canceling(take events: List<Event>) -> Request {
   var request =
-    deal_with(events, [Wish { year: 2027, drop: ["a"] }, Wish { year: 2027, drop: ["c"] }])
+    lettered_deal(events, [Wish { year: 2027, drop: ["a"] }, Wish { year: 2027, drop: ["c"] }])
   request.titles[2].status = :subscribed
   request
 }
@@ -61,7 +61,7 @@ test "it's leaving if its successor arrives with no notice, though the subscript
 }
 
 test "an arrival that's listed after the merger ends the subscription, but it isn't leaving" {
-  var request = deal_with([merger("2027-07"), notice("2027-07", "m", :arrived)])
+  var request = lettered_deal([merger("2027-07"), notice("2027-07", "m", :arrived)])
   ended = adjust(request)
   expect ended.credits.map(credit => (credit.event.title, credit.amount)) == [("a", 300)]
   expect totals(ended) == [6000, 5670, 5953.50]
@@ -113,7 +113,7 @@ test "a transfer that's over the cap counts as an arrival does, up to the merger
 }
 
 test "a title that's merging away can't be swapped in, and its earliest month is named" {
-  var request = deal_with([notice("2027-09", "c", :merged_into("m"))])
+  var request = lettered_deal([notice("2027-09", "c", :merged_into("m"))])
   request.wishes = [Wish { year: 2027, drop: ["a"], add: ["c"] }]
   expect verdicts(adjust(request)) == [leaving("c", "2027-09")]
 

@@ -1,4 +1,4 @@
-// Two small deals that the tests start from.
+// Two small deals that the tests start from, and helpers that write events and read statements.
 
 import time { YearMonth }
 import ./contract { Contract, Terms }
@@ -10,8 +10,8 @@ import ./years { Span }
 
 pub fn month(text: Str) -> YearMonth { YearMonth.parse(text) else panic("that's a month") }
 
-// The package costs 2,100 in 2025, 2,310 in 2026 and 2,541 in 2027.
-pub fn sample() -> Request {
+// Journals from algae to ferns. The package costs 2,100 in 2025, 2,310 in 2026 and 2,541 in 2027.
+pub fn nature_deal(take events: List<Event> = [], take wishes: List<Wish> = []) -> Request {
   Request {
     as_of: month("2026-12"),
     contract: Contract {
@@ -29,11 +29,13 @@ pub fn sample() -> Request {
       Title { id: "earth", name: "Earth", price: 800, status: :upcoming },
       Title { id: "ferns", name: "Ferns", price: 100, status: :elsewhere },
     ],
+    events,
+    wishes,
   }
 }
 
-// As signed, the package costs 6,000 in 2027, 6,300 in 2028 and 6,615 in 2029.
-pub fn deal_with(take events: List<Event>, take wishes: List<Wish> = []) -> Request {
+// Journals a, b, c and m. The package costs 6,000 in 2027, 6,300 in 2028 and 6,615 in 2029.
+pub fn lettered_deal(take events: List<Event> = [], take wishes: List<Wish> = []) -> Request {
   terms = Terms {
     year: 2027,
     allowance: :percent(10),
@@ -78,8 +80,6 @@ pub fn verdicts(statement: Statement) -> List<Verdict> {
 pub fn leaving(title: TitleId, from: Str) -> Verdict {
   :leaving(Departure { title, from: month(from) })
 }
-
-pub fn with_events(take events: List<Event>) -> Request { Request { ..sample(), events } }
 
 pub fn totals(statement: Statement) -> List<Amount> {
   statement.invoices.map(invoice => invoice.total)

@@ -4,12 +4,13 @@ import ./contract { Contract, Terms }
 import ./deal { adjust }
 import ./money { Amount, max_money }
 import ./request { Event, Request, Title, TitleId, Wish }
-import ./samples { credits, event, minimums, month, permanent, totals }
+import ./samples { credits, event, lettered_deal, minimums, month, permanent, totals }
 import ./statement { Statement, Transfer }
 import ./verdict { Breach, Grant, Shortfall }
 
-// The package costs 6,000 in 2027 and 6,300 in 2028, so the caps are 1,500 and 1,575.
-fn deal_with(take events: List<Event>) -> Request {
+// m, n and p can transfer in. The package costs 6,000 in 2027 and 6,300 in 2028, so the caps are
+// 1,500 and 1,575.
+fn transfer_deal(take events: List<Event>) -> Request {
   terms = Terms {
     year: 2027,
     allowance: :percent(10),
@@ -44,7 +45,7 @@ fn excesses(statement: Statement) -> List<Amount> {
 }
 
 test "a title that transfers in January is on that year's invoice, with no charge" {
-  statement = adjust(deal_with([transfer("2027-01", "m")]))
+  statement = adjust(transfer_deal([transfer("2027-01", "m")]))
   expect statement.transfers[0].has_joined and charges(statement) == [0]
   expect totals(statement) == [7200, 7560]
   expect minimums(statement) == [6700, 7060]
@@ -54,7 +55,7 @@ test "a title that transfers in January is on that year's invoice, with no charg
 }
 
 test "one that transfers later is charged for the months that are left, once its month has come" {
-  var request = deal_with([transfer("2027-08", "m")])
+  var request = transfer_deal([transfer("2027-08", "m")])
   request.as_of = month(each("2027-03", "2027-07"))
   before = adjust(request)
   expect charges(before) == [500]
@@ -71,7 +72,7 @@ test "one that transfers later is charged for the months that are left, once its
 }
 
 test "a transfer makes no room to cancel other titles" {
-  var request = deal_with([transfer("2027-01", "m")])
+  var request = transfer_deal([transfer("2027-01", "m")])
   request.wishes = [Wish { year: 2027, drop: ["a"] }]
   shortfalls: List<Shortfall> = [
     Shortfall { year: 2027, amount: 100 },
@@ -87,7 +88,7 @@ test "a transfer makes no room to cancel other titles" {
 }
 
 test "a minimum comes back with a title that moves away and transfers in" {
-  var request = samples.deal_with(
+  var request = lettered_deal(
     [event("2027-01", "b", :moved_to("Harbor Press")), transfer("2027-01", "b")],
     [Wish { year: 2027, drop: ["b"], add: ["c"] }],
   )
@@ -105,7 +106,7 @@ test "a minimum comes back with a title that moves away and transfers in" {
 }
 
 test "a minimum that has fallen to 0 rises like any other" {
-  var request = deal_with([event("2027-02", "a", :withdrawn), transfer("2027-03", "m")])
+  var request = transfer_deal([event("2027-02", "a", :withdrawn), transfer("2027-03", "m")])
   request.contract.years[1].minimum_spend = each(Amount(630), Amount(0.01))
   expect minimums(adjust(request)) == [5500, 1260]
   request.contract.years[1].minimum_spend = 630.01
@@ -113,7 +114,7 @@ test "a minimum that has fallen to 0 rises like any other" {
 }
 
 test "canceling a title that transferred in uses the allowance" {
-  var request = deal_with([transfer("2027-01", "p")])
+  var request = transfer_deal([transfer("2027-01", "p")])
   request.wishes = [Wish { year: 2028, drop: ["p"] }]
   statement = adjust(request)
   expect statement.decisions[0].verdict == :granted(Grant { allowance_used: 315 })
@@ -124,7 +125,7 @@ test "canceling a title that transferred in uses the allowance" {
 
 test "a merger into a title that transferred in is credited as usual" {
   statement =
-    adjust(deal_with([transfer("2027-04", "m"), event("2027-07", "a", :merged_into("m"))]))
+    adjust(transfer_deal([transfer("2027-04", "m"), event("2027-07", "a", :merged_into("m"))]))
   expect charges(statement) == [900] and credits(statement) == [300]
   expect totals(statement) == [6000, 6930]
   expect minimums(statement) == [5500, 6430]
@@ -132,21 +133,23 @@ test "a merger into a title that transferred in is credited as usual" {
 }
 
 test "a title that moved away can transfer back" {
-  statement =
-    adjust(deal_with([event("2027-03", "a", :moved_to("Harbor Press")), transfer("2027-09", "a")]))
+  statement = adjust(transfer_deal([
+    event("2027-03", "a", :moved_to("Harbor Press")),
+    transfer("2027-09", "a"),
+  ]))
   expect credits(statement) == [500] and charges(statement) == [200]
   expect totals(statement) == [6000, 6300]
   expect minimums(statement) == [5500, 5800]
 }
 
 test "a title that leaves in the month that it joined is refunded, and earns no volume" {
-  statement = adjust(deal_with([transfer("2027-04", "m"), event("2027-04", "m", :withdrawn)]))
+  statement = adjust(transfer_deal([transfer("2027-04", "m"), event("2027-04", "m", :withdrawn)]))
   expect charges(statement) == [900] and credits(statement) == [900]
   expect statement.holdings_at_end[2].permanent.is_empty()
 }
 
 test "a transfer can't take a minimum past the largest amount, unless that year is billed" {
-  var request = deal_with([transfer("2027-02", "m")])
+  var request = transfer_deal([transfer("2027-02", "m")])
   request.contract.years[0].minimum_spend = max_money
   request.contract.years[1].minimum_spend = max_money - 1260
   expect minimums(adjust(request)) == [max_money, max_money]
@@ -163,7 +166,7 @@ fn three_transfers() -> List<Event> {
 
 test "a title that's over the cap only arrives, and leaves room for one that fits exactly" {
   events = three_transfers()
-  statement = adjust(deal_with(each(events, events.reversed())))
+  statement = adjust(transfer_deal(each(events, events.reversed())))
   expect statement.transfers == [
     Transfer { event: events[0], price: 1200, has_joined: true, over_cap_by: 0, charge: 900 },
     Transfer { event: events[1], price: 500, has_joined: false, over_cap_by: 200, charge: 0 },
@@ -177,7 +180,7 @@ test "a title that's over the cap only arrives, and leaves room for one that fit
 }
 
 test "a title that joins and leaves gives no room back" {
-  statement = adjust(deal_with(three_transfers() + [event("2027-05", "m", :withdrawn)]))
+  statement = adjust(transfer_deal(three_transfers() + [event("2027-05", "m", :withdrawn)]))
   expect credits(statement) == [800]
   expect excesses(statement) == [0, 200, 0]
   expect totals(statement) == [6000, 6615]
@@ -185,7 +188,7 @@ test "a title that joins and leaves gives no room back" {
 }
 
 test "with no cap every transfer joins" {
-  var request = deal_with(three_transfers())
+  var request = transfer_deal(three_transfers())
   for edit terms in request.contract.years { terms.transfer_cap = none }
   statement = adjust(request)
   expect charges(statement) == [900, 291.67, 75]
@@ -194,7 +197,7 @@ test "with no cap every transfer joins" {
 
 test "each year has its own cap, which an earlier year neither uses nor adds to" {
   var request =
-    deal_with([transfer("2027-12", "p"), transfer("2028-02", "m"), transfer("2028-02", "n")])
+    transfer_deal([transfer("2027-12", "p"), transfer("2028-02", "m"), transfer("2028-02", "n")])
   expect excesses(adjust(request)) == [0, 0, 210]
   request.contract.years[1].transfer_cap = :amount(0)
   expect excesses(adjust(request)) == [0, 1260, 525]
@@ -202,7 +205,7 @@ test "each year has its own cap, which an earlier year neither uses nor adds to"
 
 test "a title that didn't join can be swapped in, which uses no cap" {
   var request =
-    deal_with([transfer("2027-01", "m"), transfer("2027-01", "n"), transfer("2027-10", "p")])
+    transfer_deal([transfer("2027-01", "m"), transfer("2027-01", "n"), transfer("2027-10", "p")])
   request.wishes = [Wish { year: 2027, drop: ["a"], add: ["n"] }]
   statement = adjust(request)
   expect statement.decisions[0].verdict == :granted(Grant { allowance_used: 100 })
