@@ -4,6 +4,7 @@ import server/scenarios { CommandResult, run_command, start_command }
 import ./deal/random_deals { random_deal }
 import ./deal/samples { written }
 import ./deal/statement { Statement }
+import ./report_reader { cells_in }
 
 const small_deal = """
   \{
@@ -19,6 +20,10 @@ fn with_tool(scene: fn()) {
 
 fn complaint(exit_code: u8, message: Str) -> CommandResult {
   CommandResult { exit_code, stderr: "journal-deal: {message}\n" }
+}
+
+fn compact_json(input: [u8]) -> Text {
+  run_command("--json", input: input).stdout.words().list().join("")
 }
 
 test "a deal is read from a file or from standard input" with scenarios {
@@ -56,8 +61,7 @@ fn rights_shown(id: Str, as_of: Str) -> List<Text> {
   result = run_command("", input: example_as_of(as_of))
   lines = result.stdout.lines()
   row = lines.first_where(line => line.starts_with("{id} ")) else panic("it has that journal")
-  cells = row.split_text("  ").filter(cell => not cell.is_blank()).map(cell => Text(cell.trim()))
-  cells[2..5]
+  cells_in(row)[2..5]
 }
 
 test "years after the example's contract, its package has ended" with scenarios {
@@ -131,10 +135,7 @@ test "a leaving title is named in the report and in the JSON" with scenarios {
   with_tool(() => {
     expect run_command("", input: withdrawal_deal).stdout
       .contains("\n2027  cancel a  refused, using no allowance: a is leaving from 2027-02\n")
-    output = run_command("--json", input: withdrawal_deal).stdout
-    expect output.words()
-      .list()
-      .join("")
+    expect compact_json(withdrawal_deal)
       .contains(`"verdict":{"type":"leaving","title":"a","from":"2027-02"}`)
   })
 }
@@ -166,10 +167,6 @@ test "transfers are reported between the credits and the wishes" with scenarios 
     report = run_command("", input: transfers_example).stdout
     expect report.contains(section) and report.contains("\nFuture fees: 7,950.00\n")
   })
-}
-
-fn compact_json(input: [u8]) -> Text {
-  run_command("--json", input: input).stdout.words().list().join("")
 }
 
 test "the JSON always has the charges and the transfers" with scenarios {

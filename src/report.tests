@@ -5,6 +5,7 @@ import ./deal/random_deals { random_deal }
 import ./deal/request { Request, Title, TitleId, Wish }
 import ./deal/samples { event, month, nature_deal }
 import ./deal/verdict { Excess, Obstacle }
+import ./report_reader { rows_under }
 
 test "each refusal says what stood in the way" {
   expect answer(:over_allowance(Excess { needed: 1200, left: 40.5 }))
@@ -20,26 +21,6 @@ test "each refusal says what stood in the way" {
 test "a section with nothing in it says so" {
   expect write(deal.adjust(nature_deal()))
     .contains("CREDITS\nNone.\nTotal credits: 0.00\n\nWISHES\nNone.\n")
-}
-
-// Reads a section's table as a person would, by the headings. Each row maps them to its cells.
-fn rows_under(section: Str, report: Str) -> List<Map<Text, Text>> {
-  lines = report.lines()
-  start = lines.find_where(line => line.starts_with(section)) else panic("it has that section")
-  headings = cells_in(lines[start + 1])
-  var rows = List<Map<Text, Text>>()
-  for line in lines[start + 2..] {
-    cells = cells_in(line)
-    if cells.size < 2 { break }
-    expect cells.size == headings.size
-    rows.push(Map.of_pairs(List.filled_by(cells.size, at => (headings[at], cells[at]))))
-  }
-
-  rows
-}
-
-fn cells_in(line: Str) -> List<Text> {
-  line.split_text("  ").filter(cell => not cell.is_blank()).map(cell => Text(cell.trim()))
 }
 
 fn column(request: Request, section: Str, heading: Str) -> List<Text> {

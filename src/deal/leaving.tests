@@ -4,10 +4,11 @@ import ./contract { Contract, Terms }
 import ./deal { adjust }
 import ./request { Change, Event, Request, Title, Wish }
 import ./samples {
-  announced, event, leaving, lettered_deal, minimums, month, notice, permanent, totals, verdicts,
+  announced, event, granted, leaving, lettered_deal, minimums, month, notice, permanent, totals,
+  verdicts,
 }
 import ./statement { Credit }
-import ./verdict { Breach, Excess, Grant, Obstacle, Shortfall }
+import ./verdict { Breach, Excess, Obstacle, Shortfall }
 
 // The desk cancels a and then b for 2027, and the allowance covers only one of them.
 fn tight_allowance_deal(take events: List<Event>) -> Request {
@@ -33,7 +34,7 @@ fn tight_allowance_deal(take events: List<Event>) -> Request {
 test "a title that's known to be leaving saves the allowance for the next wish" {
   withdrawal = announced(each("2026-09", "2027-01"), event("2027-02", "a", :withdrawn))
   statement = adjust(tight_allowance_deal([withdrawal]))
-  expect verdicts(statement) == [leaving("a", "2027-02"), :granted(Grant { allowance_used: 900 })]
+  expect verdicts(statement) == [leaving("a", "2027-02"), granted(900)]
   expect totals(statement) == [6000, 5000]
   expect statement.credits == [Credit { event: withdrawal, amount: 916.67 }]
   expect permanent(statement.holdings_at_end)[0] == "a 2027"
@@ -48,8 +49,7 @@ test "a cancellation before the announcement, or in an earlier year, is our own"
   )
 
   statement = adjust(tight_allowance_deal([withdrawal]))
-  expect verdicts(statement)
-    == [:granted(Grant { allowance_used: 1000 }), :over_allowance(Excess { needed: 900, left: 0 })]
+  expect verdicts(statement) == [granted(1000), :over_allowance(Excess { needed: 900, left: 0 })]
   expect totals(statement) == [5900, 5900]
   expect statement.credits.is_empty()
 }
@@ -57,7 +57,7 @@ test "a cancellation before the announcement, or in an earlier year, is our own"
 test "a title that will be freed, renamed or merged into one on offer isn't leaving" {
   change: Change = each(:free, :free_back_to(2020), :renamed_to("Z"), :merged_into("c"))
   expect verdicts(adjust(tight_allowance_deal([notice("2027-02", "a", change)])))[0]
-    == :granted(Grant { allowance_used: 1000 })
+    == granted(1000)
 }
 
 test "a leaving title can't be swapped in" {
@@ -137,6 +137,5 @@ test "a title that leaves and comes back is leaving in that year alone" {
     Wish { year: 2027, drop: ["b"], add: ["d"] },
     Wish { year: 2028, drop: ["b"], add: ["d"] },
   ]
-  expect verdicts(adjust(request))
-    == [leaving("d", "2027-03"), :granted(Grant { allowance_used: 0 })]
+  expect verdicts(adjust(request)) == [leaving("d", "2027-03"), granted(0)]
 }

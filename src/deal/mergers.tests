@@ -1,7 +1,7 @@
 import ./deal { adjust }
 import ./request { Change, Wish }
-import ./samples { event, nature_deal, permanent, totals }
-import ./verdict { Grant, Obstacle }
+import ./samples { event, granted, nature_deal, permanent, totals, verdicts }
+import ./verdict { Obstacle }
 
 test "a renamed title keeps its fees and its years" {
   statement = adjust(nature_deal([
@@ -88,10 +88,8 @@ test "a successor is credited and canceled at the fee that it inherited" {
 
   var request = nature_deal([merger])
   request.wishes = [Wish { year: 2026, drop: ["coral"] }, Wish { year: 2026, drop: ["earth"] }]
-  expect adjust(request).decisions.map(decision => decision.verdict) == [
-    :not_in_package(Obstacle { title: "coral", availability: :merged }),
-    :granted(Grant { allowance_used: 330 }),
-  ]
+  expect verdicts(adjust(request))
+    == [:not_in_package(Obstacle { title: "coral", availability: :merged }), granted(330)]
 }
 
 test "a merger that can't have happened is rejected" {

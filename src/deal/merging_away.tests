@@ -3,10 +3,10 @@
 import ./deal { adjust }
 import ./request { Change, Event, Request, StartingStatus, Wish }
 import ./samples {
-  announced, credits, event, leaving, lettered_deal, minimums, notice, totals, verdicts,
+  announced, credits, event, granted, leaving, lettered_deal, minimums, notice, totals, verdicts,
 }
 import ./statement { Statement }
-import ./verdict { Breach, Grant, Shortfall }
+import ./verdict { Breach, Shortfall }
 
 // c is subscribed too, and the desk cancels a and then c for 2027.
 fn canceling(take events: List<Event>) -> Request {
@@ -19,7 +19,7 @@ fn canceling(take events: List<Event>) -> Request {
 fn merger(from: Str) -> Event { notice(from, "a", :merged_into("m")) }
 
 fn expect_a_is_leaving(statement: Statement, from: Str) {
-  expect verdicts(statement) == [leaving("a", from), :granted(Grant { allowance_used: 500 })]
+  expect verdicts(statement) == [leaving("a", from), granted(500)]
 }
 
 fn expect_a_is_canceled(statement: Statement) {
@@ -28,8 +28,7 @@ fn expect_a_is_canceled(statement: Statement) {
     Shortfall { year: 2028, amount: 130 },
     Shortfall { year: 2029, amount: 146.50 },
   ]
-  expect verdicts(statement)
-    == [:granted(Grant { allowance_used: 600 }), :below_minimum(Breach { shortfalls })]
+  expect verdicts(statement) == [granted(600), :below_minimum(Breach { shortfalls })]
 }
 
 test "a title that's merging into another publisher's saves the allowance for the next wish" {
@@ -69,7 +68,7 @@ test "an arrival that's listed after the merger ends the subscription, but it is
 
   request.wishes = [Wish { year: 2027, drop: ["a"], add: ["c"] }]
   swapped = adjust(request)
-  expect verdicts(swapped) == [:granted(Grant { allowance_used: 100 })]
+  expect verdicts(swapped) == [granted(100)]
   expect swapped.credits.is_empty() and totals(swapped) == [5900, 6195, 6504.75]
 }
 

@@ -3,9 +3,8 @@
 import ./deal { adjust }
 import ./money { Amount, Money, max_money }
 import ./request { Event, Request, TitleId, Wish }
-import ./samples { credits, event, lettered_deal, minimums, month, permanent, totals }
+import ./samples { credits, event, granted, lettered_deal, minimums, month, permanent, totals }
 import ./statement { Statement, Transfer }
-import ./verdict { Grant }
 
 fn new_price(year: Int, title: TitleId, price: Money) -> Event {
   event("{year}-01", title, :repriced_to(price))
@@ -37,7 +36,7 @@ test "a saving comes off the remaining fees and minimums, with no credit and no 
 test "a cancellation goes by the new fee" {
   statement =
     adjusted(lettered_deal([new_price(2028, "a", 400)], [Wish { year: 2028, drop: ["a"] }]))
-  expect statement.decisions[0].verdict == :granted(Grant { allowance_used: 400 })
+  expect statement.decisions[0].verdict == granted(400)
   expect totals(statement) == [6000, 5670, 5953.50]
 }
 
@@ -51,7 +50,7 @@ test "a credit goes by the new fee" {
 test "a title is swapped in at its new price" {
   swap = Wish { year: 2028, drop: ["a"], add: ["c"] }
   statement = adjusted(lettered_deal([new_price(2028, "c", 450)], [swap]))
-  expect statement.decisions[0].verdict == :granted(Grant { allowance_used: 180 })
+  expect statement.decisions[0].verdict == granted(180)
   expect totals(statement) == [6000, 6120, 6426]
   expect minimums(statement) == [5500, 5800, 6100]
 }

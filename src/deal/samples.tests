@@ -5,7 +5,7 @@ import ./contract { Contract, Terms }
 import ./money { Amount }
 import ./request { Change, Event, Request, Title, TitleId, Wish }
 import ./statement { Holding, Statement }
-import ./verdict { Departure, Verdict }
+import ./verdict { Departure, Grant, Verdict }
 import ./years { Span }
 
 pub fn month(text: Str) -> YearMonth { YearMonth.parse(text) else panic("that's a month") }
@@ -76,6 +76,8 @@ pub fn notice(from: Str, title: TitleId, take change: Change = :withdrawn) -> Ev
 pub fn verdicts(statement: Statement) -> List<Verdict> {
   statement.decisions.map(decision => decision.verdict)
 }
+
+pub fn granted(allowance_used: Amount) -> Verdict { :granted(Grant { allowance_used }) }
 
 pub fn leaving(title: TitleId, from: Str) -> Verdict {
   :leaving(Departure { title, from: month(from) })

@@ -4,9 +4,9 @@ import ./contract { Contract, Terms }
 import ./deal { adjust }
 import ./money { Amount, max_money }
 import ./request { Event, Request, Title, TitleId, Wish }
-import ./samples { credits, event, lettered_deal, minimums, month, permanent, totals }
+import ./samples { credits, event, granted, lettered_deal, minimums, month, permanent, totals }
 import ./statement { Statement, Transfer }
-import ./verdict { Breach, Grant, Shortfall }
+import ./verdict { Breach, Shortfall }
 
 // m, n and p can transfer in. The package costs 6,000 in 2027 and 6,300 in 2028, so the caps are
 // 1,500 and 1,575.
@@ -82,7 +82,7 @@ test "a transfer makes no room to cancel other titles" {
 
   for edit terms in request.contract.years { terms.minimum_spend = 0 }
   statement = adjust(request)
-  expect statement.decisions[0].verdict == :granted(Grant { allowance_used: 600 })
+  expect statement.decisions[0].verdict == granted(600)
   expect minimums(statement) == [0, 0]
   expect totals(statement) == [6600, 6930]
 }
@@ -117,7 +117,7 @@ test "canceling a title that transferred in uses the allowance" {
   var request = transfer_deal([transfer("2027-01", "p")])
   request.wishes = [Wish { year: 2028, drop: ["p"] }]
   statement = adjust(request)
-  expect statement.decisions[0].verdict == :granted(Grant { allowance_used: 315 })
+  expect statement.decisions[0].verdict == granted(315)
   expect totals(statement) == [6300, 6300]
   expect minimums(statement) == [5800, 6115]
   expect permanent(statement.holdings_at_end)[2..] == ["p 2027"]
@@ -208,7 +208,7 @@ test "a title that didn't join can be swapped in, which uses no cap" {
     transfer_deal([transfer("2027-01", "m"), transfer("2027-01", "n"), transfer("2027-10", "p")])
   request.wishes = [Wish { year: 2027, drop: ["a"], add: ["n"] }]
   statement = adjust(request)
-  expect statement.decisions[0].verdict == :granted(Grant { allowance_used: 100 })
+  expect statement.decisions[0].verdict == granted(100)
   expect excesses(statement) == [0, 200, 0]
 }
 
