@@ -1,7 +1,7 @@
 // The contract's rules about money, written as plain values for claims to use. None of this runs.
 
 import time { YearMonth }
-import ./contract { Allowance, Contract, Terms }
+import ./contract { Limit, Contract, Terms }
 import ./money { Amount, Money, share, share_at_most }
 import ./request { Title, TitleId, Wish }
 import ./verdict { Shortfall }
@@ -39,7 +39,7 @@ pub spec fn signed_year(years: [Terms], at: Int, titles: [Title]) -> YearBooks {
   }
 }
 
-spec fn worth(limit: Allowance, signed_package: Amount) -> Amount {
+spec fn worth(limit: Limit, signed_package: Amount) -> Amount {
   match limit {
     :amount(amount) => amount
     :percent(portion) => share_at_most(signed_package, portion)
@@ -180,6 +180,6 @@ spec fn is_shortfall(stated: Shortfall, books: YearBooks, wish: Wish) -> Bool {
 // This year's allowance pays for what the wish saves this year.
 pub spec fn after_grant(years: [YearBooks], wish: Wish) -> [YearBooks] {
   first = years.first() else return []
-  charged = first.after_using(max(first.spend - first.spend_after(wish), 0))
-  years.with_item_at(0, charged).map(books => books.after_exchange(wish))
+  debited = first.after_using(max(first.spend - first.spend_after(wish), 0))
+  years.with_item_at(0, debited).map(books => books.after_exchange(wish))
 }

@@ -87,7 +87,7 @@ pub fn Budget.new(
   }
 }
 
-// What's charged on top of the titles' fees, to reach the minimum spend.
+// What's billed on top of the titles' fees, to reach the minimum spend.
 pub fn Budget.top_up(self) -> Amount { max(@minimum - @spend, 0) }
 
 // What the year costs, if the package stays as it is.

@@ -14,13 +14,14 @@ pub data Contract { years: List<Terms> }
 pub data Terms {
   year: Year,
   increase_percent: Percent = 0,  // over the prices of the year before
-  allowance: Allowance = :amount(0),
+  allowance: Limit = :amount(0),
   minimum_spend: Money = 0,
-  transfer_cap: Allowance? = none,  // If it's none, any number of titles may transfer in.
+  transfer_cap: Limit? = none,  // If it's none, any number of titles may transfer in.
 }
 
-// How far the library may lower a year's fees by its own choice, or transfers may raise them.
-pub type Allowance = amount(Money) | percent(Portion)
+// An allowance, which is how far the library may lower a year's fees by its own choice, or a
+// transfer cap, which is how far transfers may raise them.
+pub type Limit = amount(Money) | percent(Portion)
 
 pub Contract is Json
 
@@ -30,7 +31,7 @@ pub fn Contract.term(self) -> Span {
 
 // A percentage is of the package as it was signed, at that year's prices. If it were of the titles
 // that are left, a withdrawal would eat into the allowance.
-pub fn Allowance.value(self, signed_package: Money) -> Money {
+pub fn Limit.value(self, signed_package: Money) -> Money {
   match self {
     :amount(amount) => amount
     :percent(portion) => money.portion_of(signed_package, portion)

@@ -20,9 +20,9 @@ test "a price that outgrows the largest amount has no answer" {
   expect rising().prices(money.max_money, none) is none
 }
 
-test "an allowance is an amount, or a percentage of the signed package" {
-  expect Allowance.amount(300).value(10_000) == 300
-  expect Allowance.percent(2.5).value(10_000) == 250
+test "an allowance or a cap is an amount, or a percentage of the signed package" {
+  expect Limit.amount(300).value(10_000) == 300
+  expect Limit.percent(2.5).value(10_000) == 250
 }
 
 test "a contract's years have to follow one another" {

@@ -10,11 +10,12 @@ import ./money { Amount, Money }
 import ./notices { Notices }
 import ./plan { Plan }
 import ./promises {
-  added_by, allowance_granted, are_rights, are_yearly, bill_none_that_left, charge_only_grants,
-  charge_only_months_held, charged_in, cost_no_more, credited_in, drop_none_that_left,
-  first_month_of, grant_none_leaving, has_left, has_swaps, highest_price, is_as_good_as_signed,
-  is_billed, is_fair, is_successor, january, joined_in, joins, keep_to_caps, last_month_of,
-  month_number, month_reported, outlast_contract, own_none_after, refund_only_fees, signed_for,
+  added_by, allowance_granted, are_rights, are_yearly, bill_none_that_left,
+  use_allowance_only_for_grants, charge_only_months_held, charged_in, cost_no_more, credited_in,
+  drop_none_that_left, first_month_of, grant_none_leaving, has_left, has_swaps, highest_price,
+  is_as_good_as_signed, is_billed, is_fair, is_successor, january, joined_in, joins, keep_to_caps,
+  last_month_of, month_number, month_reported, outlast_contract, own_none_after, refund_only_fees,
+  signed_for,
 }
 import ./replay {
   Books, after_month, are_renewals, as_signed, before_wishes, credits_until, events_in,
@@ -85,7 +86,10 @@ pub fn adjust(request: Request) -> Statement fails Problem {
     }
   }
 
-  claim if succeeds { charge_only_grants(result.invoices, result.decisions) }
+  claim if succeeds {
+    use_allowance_only_for_grants(result.invoices, result.decisions)
+  }
+
   claim if succeeds { drop_none_that_left(result.decisions, request.events) }
   claim if succeeds { grant_none_leaving(result.decisions, request) }
 
@@ -317,7 +321,7 @@ fn Progress.renew(edit self, request: Request, year: Int, events: [Event]) {
   decisions = @deal.decide_all(request.wishes.filter(wish => wish.year == year), notices)
   invoice = Invoice.of(@deal.plan.this_year(), request.as_of)
   proof renewal_is_added(@invoices, @decisions, invoice, decisions, request)
-  proof charge_is_added(@invoices, @decisions, invoice, decisions)
+  proof allowance_use_is_added(@invoices, @decisions, invoice, decisions)
   @decisions += decisions
   @deal.refundable = invoice.title_fees
   @invoices.push(invoice)
@@ -368,7 +372,8 @@ fn Deal.apply_all(
   proved require were_prices_given(@plan, request)
   proved require every event in events { @events.has(event) }
   proved require every event in events { event.from.year == @plan.budgets[0].year }
-  proved require @has_paid_for_package() or every event in events { event.from.month == 1 }
+  proved require @has_transfers_or_can_refund_all()
+    or every event in events { event.from.month == 1 }
 
   claim if succeeds { identical(@books(), (old self).books().after_events(events)) }
   claim if succeeds {
@@ -381,7 +386,10 @@ fn Deal.apply_all(
 
   claim if succeeds { is_no_worse_but_for(result.1, @plan, old @plan, request) }
   claim if succeeds { were_prices_given(@plan, request) }
-  claim if succeeds and (old self).has_paid_for_package() { @has_paid_for_package() }
+  claim if succeeds and (old self).has_transfers_or_can_refund_all() {
+    @has_transfers_or_can_refund_all()
+  }
+
   claim if succeeds {
     @refundable
         == old @refundable
@@ -439,10 +447,13 @@ fn Deal.apply_all(
 }
 
 fn Deal.apply(edit self, event: Event) -> Credit? fails Problem {
-  proved require @has_paid_for_package() or event.from.month == 1
+  proved require @has_transfers_or_can_refund_all() or event.from.month == 1
   proved require event.from.year == @plan.budgets[0].year
 
-  claim if succeeds { identical(@books(), (old self).books().after_credit(event)) }
+  claim if succeeds {
+    identical(@books(), (old self).books().after_change_and_credit(event))
+  }
+
   claim if succeeds { identical(result, (old self).books().credit_for(event)) }
   claim @plan.is_no_worse_than(old @plan)
   claim if succeeds and event.change is :withdrawn | :moved_to(_) | :free | :free_back_to(_) {

@@ -2,7 +2,7 @@
 // no running totals, and tries a wish by carrying it out on a copy.
 
 import random
-import ./contract { Allowance, Terms }
+import ./contract { Limit, Terms }
 import ./deal { adjust }
 import ./random_deals { random_deal }
 import ./request { Change, Event, Request, Title, Wish }
@@ -72,7 +72,7 @@ fn Model.minimum(self, at: Int) -> Int {
 
 fn Model.allowance(self, at: Int) -> Int { @worth(@request.contract.years[at].allowance, at) }
 
-fn Model.worth(self, limit: Allowance, at: Int) -> Int {
+fn Model.worth(self, limit: Limit, at: Int) -> Int {
   signed = @request.titles.sum(title => row_for(@request, title).fee(at))
   match limit {
     :amount(amount) => amount.units

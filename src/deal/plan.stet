@@ -307,13 +307,13 @@ pub fn Plan.decide(edit self, wish: Wish, leaving: Departure?) -> Verdict {
   if needed > left { return :over_allowance(Excess { needed, left }) }
 
   @budgets[0].use_allowance(needed)
-  spec charged = @budgets
+  spec debited = @budgets
   for at in 0..@budgets.size {
-    invariant @budgets.size == charged.size and every i in 0..charged.size {
+    invariant @budgets.size == debited.size and every i in 0..debited.size {
       if i < at {
-        identical(@budgets[i].books, charged[i].books.after_exchange(wish))
+        identical(@budgets[i].books, debited[i].books.after_exchange(wish))
       } else {
-        identical(@budgets[i], charged[i])
+        identical(@budgets[i], debited[i])
       }
     }
 

@@ -130,7 +130,7 @@ pub spec fn bill_none_that_left(invoices: [Invoice], events: [Event]) -> Bool {
 }
 
 // What an invoice shows as used is what its year's granted wishes say that they used.
-pub spec fn charge_only_grants(invoices: [Invoice], decisions: [Decision]) -> Bool {
+pub spec fn use_allowance_only_for_grants(invoices: [Invoice], decisions: [Decision]) -> Bool {
   every invoice in invoices {
     invoice.allowance_used
       == allowance_granted(decisions.filter(decision => decision.wish.year == invoice.year))

@@ -2,7 +2,7 @@
 
 import random { Rng }
 import time { YearMonth }
-import ./contract { Allowance, Contract, Terms }
+import ./contract { Limit, Contract, Terms }
 import ./money { Amount, Money, Rate }
 import ./request { Change, Event, Request, StartingStatus, Title, TitleId, Wish }
 import ./years { Span }
@@ -43,13 +43,13 @@ fn random_terms(edit rng: Rng, year: Int) -> Terms {
   Terms {
     year,
     increase_percent: Rate.units(rng.below(2) * rng.below(150_000)),
-    allowance: random_allowance(edit rng),
+    allowance: random_limit(edit rng),
     minimum_spend: random_money(edit rng, 1000),
-    transfer_cap: if rng.below(3) == 0 { none } else { random_allowance(edit rng) },
+    transfer_cap: if rng.below(3) == 0 { none } else { random_limit(edit rng) },
   }
 }
 
-fn random_allowance(edit rng: Rng) -> Allowance {
+fn random_limit(edit rng: Rng) -> Limit {
   if rng.below(2) == 0 {
     :amount(random_money(edit rng, 600))
   } else {

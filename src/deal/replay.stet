@@ -152,7 +152,8 @@ spec fn Books.after_change(self, event: Event) -> Books {
   Books { ..self, years, standing }
 }
 
-pub spec fn Books.after_credit(self, event: Event) -> Books {
+// The event is applied, and its credit comes off what's refundable.
+pub spec fn Books.after_change_and_credit(self, event: Event) -> Books {
   credited = @credit_for(event)?.amount else 0
   Books { ..@after_change(event), refundable: @refundable - credited }
 }
@@ -168,7 +169,7 @@ pub spec fn Books.after_transfer(self, event: Event) -> Books {
 }
 
 pub spec fn Books.after_event(self, event: Event) -> Books {
-  books = @after_credit(event)
+  books = @after_change_and_credit(event)
   if event.change is :transferred_in { books.after_transfer(event) } else { books }
 }
 
@@ -217,7 +218,8 @@ pub spec fn Books.transfers_for(self, events: [Event]) -> [Transfer] {
   last = events.last() else return []
   earlier = events[..events.size - 1]
   if last.change is not :transferred_in { return @transfers_for(earlier) }
-  @transfers_for(earlier) + [@after_events(earlier).after_credit(last).transfer_for(last)]
+  @transfers_for(earlier)
+    + [@after_events(earlier).after_change_and_credit(last).transfer_for(last)]
 }
 
 pub spec fn standing_after(standing: Standing, event: Event) -> Standing {

@@ -17,7 +17,7 @@ pub spec fn was_bought(titles: [Title], id: TitleId, year: Int) -> Bool {
   any title in titles { title.id == id and covers(title.owned, year) }
 }
 
-// Starts with the volumes that were bought before the contract.
+// Starts with the `owned` volumes. They were bought outside the contract, and may be of its years.
 pub fn Rights.new(titles: [Title]) -> Rights {
   claim every id: TitleId {
     every year: Int { result.owns(id, year) == was_bought(titles, id, year) }

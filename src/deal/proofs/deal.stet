@@ -12,7 +12,7 @@ spec fn Progress.has_played(self, request: Request, month: Int) -> Bool {
     and identical(@credits[..], credits_until(request, month))
     and identical(@transfers[..], transfers_until(request, month))
     and are_covered(@credits, @invoices, @transfers, @deal.plan.budgets[0].year, @deal.refundable)
-    and (@invoices.size == 0 or @deal.has_paid_for_package())
+    and (@invoices.size == 0 or @deal.has_transfers_or_can_refund_all())
     and cost_no_more(@invoices, @transfers, request)
     and are_as_good_as_signed(@deal.plan, @transfers, request, month + 1)
     and were_prices_given(@deal.plan, request)
@@ -39,7 +39,7 @@ spec fn Progress.is_on_schedule(self, request: Request, month: Int) -> Bool {
 
 spec fn Progress.has_renewed_fairly(self, request: Request) -> Bool {
   are_renewals(@invoices, @decisions, request)
-    and charge_only_grants(@invoices, @decisions)
+    and use_allowance_only_for_grants(@invoices, @decisions)
     and drop_none_that_left(@decisions, request.events)
     and grant_none_leaving(@decisions, request)
     and bill_none_that_left(@invoices, request.events)
@@ -124,7 +124,7 @@ proof fn were_given_earlier(
 proof fn new_price_is_noted(before: Deal, deal: Deal, event: Event, request: Request) {
   require were_prices_given(before.plan, request), identical(before.contract, request.contract)
   require request.events.has(event), event.from.year == before.plan.budgets[0].year
-  require identical(deal.books(), before.books().after_credit(event))
+  require identical(deal.books(), before.books().after_change_and_credit(event))
   claim were_prices_given(deal.plan, request)
 }
 
@@ -190,8 +190,9 @@ proof fn caps_are_kept(
   claim are_caps_tracked(plan, earlier + transfers, request)
 }
 
-// With no transfer in the deal, what's refundable covers all the fees, so no credit is ever cut.
-spec fn Deal.has_paid_for_package(self) -> Bool {
+// In a deal with no transfer, what's refundable covers all the fees, so no credit is ever cut. This
+// says nothing of a deal that has one.
+spec fn Deal.has_transfers_or_can_refund_all(self) -> Bool {
   has_transfers(@events) or @refundable >= @plan.budgets[0].spend
 }
 
@@ -437,18 +438,18 @@ proof fn all_are_answered(request: Request, invoices: [Invoice], decisions: [Dec
   }
 }
 
-proof fn charge_is_added(
+proof fn allowance_use_is_added(
   invoices: [Invoice],
   earlier: [Decision],
   invoice: Invoice,
   decisions: [Decision],
 ) {
-  require charge_only_grants(invoices, earlier),
+  require use_allowance_only_for_grants(invoices, earlier),
     invoice.allowance_used == allowance_granted(decisions)
   require every other in invoices { other.year < invoice.year }
   require every decision in earlier { decision.wish.year < invoice.year }
   require every decision in decisions { decision.wish.year == invoice.year }
-  claim charge_only_grants(invoices + [invoice], earlier + decisions)
+  claim use_allowance_only_for_grants(invoices + [invoice], earlier + decisions)
 }
 
 // This year's invoice and charges cover both its credits so far and what could still be credited.
