@@ -7,15 +7,15 @@ import ./books { YearBooks }
 import ./catalog { Catalog }
 import ./contract { Contract }
 import ./money { Amount, Money }
+import ./months { first_month_of, january, last_month_of, month_number, month_reported }
 import ./notices { Notices }
 import ./plan { Plan }
 import ./promises {
-  added_by, allowance_granted, are_rights, are_yearly, bill_none_that_left,
-  use_allowance_only_for_grants, charge_only_months_held, charged_in, cost_no_more, credited_in,
-  drop_none_that_left, first_month_of, grant_none_leaving, has_left, has_swaps, highest_price,
-  is_as_good_as_signed, is_billed, is_fair, is_successor, january, joined_in, joins, keep_to_caps,
-  last_month_of, month_number, month_reported, outlast_contract, own_none_after, refund_only_fees,
-  signed_for,
+  added_by, allowance_granted, are_rights, are_yearly, bill_none_that_left, charge_only_months_held,
+  charged_in, cost_no_more, credited_in, drop_none_that_left, grant_none_leaving, has_left,
+  has_swaps, highest_price, is_as_good_as_signed, is_billed, is_fair, is_successor, joined_in,
+  joins, keep_to_caps, outlast_contract, own_none_after, refund_only_fees, signed_for,
+  use_allowance_only_for_grants,
 }
 import ./replay {
   Books, after_month, are_renewals, as_signed, before_wishes, credits_until, events_in,

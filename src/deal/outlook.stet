@@ -1,7 +1,7 @@
 // The rules for which titles are leaving, written for claims to use. None of this runs.
 
 import time { YearMonth }
-import ./promises { january, month_number }
+import ./months { january, month_number }
 import ./replay { Standing }
 import ./request { Event, TitleId, Wish }
 import ./verdict { Departure }

@@ -1,29 +1,15 @@
-// What `adjust` promises of a statement, in terms of the request and the statement alone.
+// What `adjust` promises of a statement. Most of it compares the statement with the request. The
+// figures as they were signed, and the titles' standing in each January, come from the replay.
 
-import time { YearMonth }
 import ./books { YearBooks, new_price_in }
 import ./money { Amount, Money, twelfths }
+import ./months { january, last_month_of, month_number }
 import ./outlook { Outlook }
 import ./replay { as_signed, before_wishes }
 import ./request { Change, Event, Request, TitleId, Wish }
 import ./rights { was_bought }
 import ./statement { Credit, Decision, Holding, Invoice, Transfer }
 import ./years { covers }
-
-// Claims count months from the year 0, so that each has a month before it.
-pub spec fn month_number(month: YearMonth) -> Int { january(month.year) + month.month - 1 }
-pub spec fn january(year: Int) -> Int { 12 * year }
-
-pub spec fn first_month_of(request: Request) -> Int { january(request.contract.years[0].year) }
-
-pub spec fn last_month_of(request: Request) -> Int {
-  first_month_of(request) + 12 * request.contract.years.size - 1
-}
-
-// No volume is earned once the contract has ended.
-pub spec fn month_reported(request: Request) -> Int {
-  min(month_number(request.as_of), last_month_of(request))
-}
 
 pub spec fn are_yearly(request: Request, invoices: [Invoice]) -> Bool {
   every at, invoice in invoices {

@@ -8,8 +8,8 @@ import ./books { YearBooks, after_grant, after_joining, are_shortfalls, new_pric
 import ./catalog { Availability }
 import ./contract { Contract }
 import ./money { Amount, Money, twelfths }
+import ./months { first_month_of, january, month_number }
 import ./outlook { Outlook }
-import ./promises { first_month_of, january, month_number }
 import ./request { Event, Request, Title, TitleId, Wish, have_own_ids }
 import ./statement { Credit, Decision, Invoice, Transfer }
 import ./verdict { Verdict }
