@@ -4,26 +4,32 @@ part of deal
 
 spec fn Progress.has_played(self, request: Request, month: Int) -> Bool {
   @is_on_schedule(request, month)
-    and identical(@deal.books(), after_month(request, month))
+    and identical(@package.books(), after_month(request, month))
     and @has_renewed_fairly(request)
-    and (every budget in @deal.plan.budgets {
+    and (every budget in @package.plan.budgets {
       if january(budget.year) > month { budget.allowance_used == 0 }
     })
     and identical(@credits[..], credits_until(request, month))
     and identical(@transfers[..], transfers_until(request, month))
-    and are_covered(@credits, @invoices, @transfers, @deal.plan.budgets[0].year, @deal.refundable)
-    and (@invoices.size == 0 or @deal.has_transfers_or_can_refund_all())
+    and are_covered(
+      @credits,
+      @invoices,
+      @transfers,
+      @package.plan.budgets[0].year,
+      @package.refundable,
+    )
+    and (@invoices.size == 0 or @package.has_transfers_or_can_refund_all())
     and cost_no_more(@invoices, @transfers, request)
-    and are_as_good_as_signed(@deal.plan, @transfers, request, month + 1)
-    and were_prices_given(@deal.plan, request)
-    and are_caps_tracked(@deal.plan, @transfers, request)
+    and are_as_good_as_signed(@package.plan, @transfers, request, month + 1)
+    and were_prices_given(@package.plan, request)
+    and are_caps_tracked(@package.plan, @transfers, request)
     and charge_only_months_held(@transfers)
-    and @deal.catalog.lists(request.titles)
-    and identical(@deal.events, request.events)
-    and identical(@deal.contract, request.contract)
-    and knows_what_left(@deal.catalog, request.events, month)
+    and @package.catalog.lists(request.titles)
+    and identical(@package.events, request.events)
+    and identical(@package.contract, request.contract)
+    and knows_what_left(@package.catalog, request.events, month)
     and is_settled(@rights, request, @invoices, @transfers, month)
-    and is_accounted_for(@deal.plan, request, @invoices, @transfers, month)
+    and is_accounted_for(@package.plan, request, @invoices, @transfers, month)
     and if month_number(request.as_of) <= month {
       are_rights(@holdings, request, @invoices, @transfers, month_number(request.as_of))
     }
@@ -33,7 +39,7 @@ spec fn Progress.is_on_schedule(self, request: Request, month: Int) -> Bool {
   first = request.contract.years[0].year
   january(first + @invoices.size - 1) <= month < january(first + @invoices.size)
     and month >= january(first) - 1
-    and @deal.plan.budgets[0].year == first + max(@invoices.size - 1, 0)
+    and @package.plan.budgets[0].year == first + max(@invoices.size - 1, 0)
     and are_yearly(request, @invoices)
 }
 
@@ -43,89 +49,6 @@ spec fn Progress.has_renewed_fairly(self, request: Request) -> Bool {
     and drop_none_that_left(@decisions, request.events)
     and grant_none_leaving(@decisions, request)
     and bill_none_that_left(@invoices, request.events)
-}
-
-// What the publisher's events do to the budgets, given the transfers among them.
-spec fn is_no_worse_but_for(
-  transfers: [Transfer],
-  plan: Plan,
-  before: Plan,
-  request: Request,
-) -> Bool {
-  plan.budgets.size == before.budgets.size and every at, budget in plan.budgets {
-    was = before.budgets[at]
-    budget.keeps_terms_of(was)
-      and ((any transfer in transfers { january(was.year) < month_number(transfer.event.from) })
-        or budget.spend <= was.spend + added_by(transfers, was.year, request))
-      and has_cap_left(budget.books, was.books, transfers)
-  }
-}
-
-spec fn has_cap_left(books: YearBooks, before: YearBooks, transfers: [Transfer]) -> Bool {
-  cap = before.cap_left else return books.cap_left is none
-  books.cap_left is some(left) and left + joined_in(transfers, books.year) == cap
-}
-
-// No title's price is above the highest that it has been given so far.
-spec fn were_prices_given(plan: Plan, request: Request) -> Bool {
-  opaque
-  every budget in plan.budgets {
-    were_given(budget.books.prices, request, budget.year, plan.budgets[0].year)
-  }
-}
-
-spec fn were_given(
-  prices: SpecMap<TitleId, Money>,
-  request: Request,
-  year: Int,
-  until: Int,
-) -> Bool {
-  opaque
-  every title: TitleId {
-    (prices.get(title) else 0) <= highest_price(request, title, year, until)
-  }
-}
-
-proof fn signed_prices_were_given(plan: Plan, request: Request) {
-  require identical(plan.books(), as_signed(request).years)
-  claim were_prices_given(plan, request)
-}
-
-proof fn past_prices_stand(before: Plan, plan: Plan, request: Request) {
-  require were_prices_given(before, request)
-  require identical(plan, before) or identical(plan.books(), before.books()[1..])
-  claim were_prices_given(plan, request)
-
-  spec then = before.budgets[0].year
-  spec now = plan.budgets[0].year
-  prove then <= now
-  prove every budget in plan.budgets {
-    were_given(budget.books.prices, request, budget.year, now)
-  } by {
-    were_given_earlier(budget.books.prices, request, budget.year, then, now)
-  }
-}
-
-proof fn were_given_earlier(
-  prices: SpecMap<TitleId, Money>,
-  request: Request,
-  year: Int,
-  then: Int,
-  now: Int,
-) {
-  require were_given(prices, request, year, then), then <= now
-  claim were_given(prices, request, year, now)
-
-  prove every title: TitleId {
-    highest_price(request, title, year, then) <= highest_price(request, title, year, now)
-  }
-}
-
-proof fn new_price_is_noted(before: Deal, deal: Deal, event: Event, request: Request) {
-  require were_prices_given(before.plan, request), identical(before.contract, request.contract)
-  require request.events.has(event), event.from.year == before.plan.budgets[0].year
-  require identical(deal.books(), before.books().after_change_and_credit(event))
-  claim were_prices_given(deal.plan, request)
 }
 
 // The years that are billed in `month` or later cost no more than the signed ones and the
@@ -188,12 +111,6 @@ proof fn caps_are_kept(
   require are_caps_tracked(before, earlier, request)
 
   claim are_caps_tracked(plan, earlier + transfers, request)
-}
-
-// In a deal with no transfer, what's refundable covers all the fees, so no credit is ever cut. This
-// says nothing of a deal that has one.
-spec fn Deal.has_transfers_or_can_refund_all(self) -> Bool {
-  has_transfers(@events) or @refundable >= @plan.budgets[0].spend
 }
 
 spec fn is_settled(
@@ -479,10 +396,10 @@ proof fn credits_are_covered(
   after: Progress,
   now: YearMonth,
 ) {
-  spec year = before.deal.plan.budgets[0].year
+  spec year = before.package.plan.budgets[0].year
 
   require are_covered(
-    before.credits, before.invoices, before.transfers, year, before.deal.refundable,
+    before.credits, before.invoices, before.transfers, year, before.package.refundable,
   )
   require identical(after.credits[..], before.credits + credits)
   require identical(after.transfers[..], before.transfers + transfers)
@@ -492,16 +409,18 @@ proof fn credits_are_covered(
     and invoice.year == now.year
     and if now.month == 1 {
       identical(after.invoices[..], before.invoices + [invoice])
-        and invoice.title_fees == after.deal.refundable
+        and invoice.title_fees == after.package.refundable
         and every other in before.invoices { other.year < now.year }
     } else {
       identical(after.invoices, before.invoices)
         and year == now.year
-        and after.deal.refundable
-          == before.deal.refundable
+        and after.package.refundable
+          == before.package.refundable
             + transfers.sum(transfer => transfer.charge)
             - credits.sum(credit => credit.amount)
     }
 
-  claim are_covered(after.credits, after.invoices, after.transfers, now.year, after.deal.refundable)
+  claim are_covered(
+    after.credits, after.invoices, after.transfers, now.year, after.package.refundable,
+  )
 }
