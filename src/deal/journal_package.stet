@@ -354,7 +354,12 @@ pub fn Package.earn_volumes(self, edit rights: Rights) {
   }
 }
 
-pub fn Package.open_free_volumes(edit self) { @catalog.open_free_volumes(@plan.this_year().year) }
+pub fn Package.open_free_volumes(edit self) {
+  claim identical(self, Package { ..old self, catalog: @catalog })
+  claim identical(@catalog.standing, (old @catalog).standing)
+
+  @catalog.open_free_volumes(@plan.this_year().year)
+}
 
 pub fn Package.holdings(self, rights: Rights) -> List<Holding> {
   claim every title, _ in @catalog.journals {
