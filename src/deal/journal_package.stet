@@ -131,49 +131,77 @@ pub fn Package.apply_all(
         or any transfer in transfers { transfer.has_joined and transfer.event.title == title }
     }
 
-    spec before = self
-    if @apply(event) is some(credit) { credits.push(credit) }
-    proof new_price_is_noted(before, self, event, request)
-    if event.change is :transferred_in { transfers.push(@admit(event, request)) }
+    Outcome { credit, transfer } = @apply(event, request)
+    if take credit is some(earned) { credits.push(earned) }
+    if take transfer is some(tried) { transfers.push(tried) }
   }
 
   (credits, transfers)
 }
 
-fn Package.apply(edit self, event: Event) -> Credit? fails Problem {
+// What an event adds to the statement.
+data Outcome { credit: Credit? = none, transfer: Transfer? = none }
+
+fn Package.apply(edit self, event: Event, request: ProofOnly<Request>) -> Outcome fails Problem {
+  spec before = old self
+  spec is_transfer = event.change is :transferred_in
+
+  proved require identical(@contract, request.contract) and request.events.has(event)
+  proved require were_prices_given(@plan, request)
   proved require @has_transfers_or_can_refund_all() or event.from.month == 1
   proved require event.from.year == @plan.budgets[0].year
 
+  // The books, the credit and the transfer are the replay's.
+  claim if succeeds { identical(@books(), before.books().after_event(event)) }
+  claim if succeeds { identical(result.credit, before.books().credit_for(event)) }
   claim if succeeds {
-    identical(@books(), (old self).books().after_change_and_credit(event))
+    if result.transfer is some(transfer) {
+      is_transfer
+        and identical(transfer, before.books().after_change_and_credit(event).transfer_for(event))
+    } else {
+      not is_transfer
+    }
   }
 
-  claim if succeeds { identical(result, (old self).books().credit_for(event)) }
-  claim @plan.is_no_worse_than(old @plan)
+  // Only a transfer costs us anything.
+  claim is_transfer or @plan.is_no_worse_than(before.plan)
+  claim if succeeds and result.transfer is some(transfer) {
+    is_no_worse_but_for([transfer], @plan, before.plan, request)
+      and charge_only_months_held([transfer])
+      and transfer.event == event
+  }
+
+  claim if succeeds { were_prices_given(@plan, request) }
+
+  // A credit is never for more than the fees that the event took away.
+  claim if succeeds and result.credit is some(credit) {
+    credit.amount <= before.plan.budgets[0].spend - @plan.budgets[0].spend
+  }
+
+  claim if succeeds {
+    @refundable
+      == before.refundable + (result.transfer?.charge else 0) - (result.credit?.amount else 0)
+  }
+
+  // A title that's taken out is off the bill, and only a merger or a transfer brings one in.
   claim if succeeds and event.change is :withdrawn | :moved_to(_) | :free | :free_back_to(_) {
     @plan.never_bills(event.title)
   }
 
+  claim every title, _ in @plan.budgets[0].fees {
+    before.plan.budgets[0].fees.has(title)
+      or event.change == :merged_into(title)
+      or (is_transfer and title == event.title and (fails or result.transfer?.has_joined == true))
+  }
+
+  claim if succeeds and is_transfer { @catalog.offers(event.title) }
   claim if succeeds {
     every title: TitleId {
       @catalog.has_lost(title)
         == (event.takes_out(title)
-          or ((old @catalog).has_lost(title) and not event.brings_back(title)))
+          or (before.catalog.has_lost(title) and not event.brings_back(title)))
     }
   }
-
-  // Here only a merger can bring a title into the package.
-  claim every title, _ in @plan.budgets[0].fees {
-    (old @plan).budgets[0].fees.has(title) or event.change == :merged_into(title)
-  }
-
-  // A credit is never for more than the fees that the event took away.
-  claim if succeeds and result is some(credit) {
-    credit.amount <= (old @plan).budgets[0].spend - @plan.budgets[0].spend
-  }
-
-  claim if succeeds { @refundable == old @refundable - (result?.amount else 0) }
-  claim if succeeds and event.change is :transferred_in { @catalog.offers(event.title) }
 
   @catalog.apply(event)
   spend_before = @plan.this_year().spend
@@ -185,12 +213,20 @@ fn Package.apply(edit self, event: Event) -> Credit? fails Problem {
       @plan.release(event.title)
     }
     :repriced_to(price) => @plan.reprice(event.title, price, @contract)
-    :arrived | :transferred_in | :renamed_to(_) => {}
+    :transferred_in => return Outcome { transfer: @admit(event, request) }
+    :arrived | :renamed_to(_) => {}
   }
 
+  credit = @refund(event, spend_before - @plan.this_year().spend)
+  proof new_price_is_noted(before, self, event, request)
+  Outcome { credit }
+}
+
+// `saving` is what the event took off the whole of this year's fees.
+fn Package.refund(edit self, event: Event, saving: Amount) -> Credit? {
   // January's events come before the invoice, so nothing has been paid that could be refunded.
   if event.from.month == 1 { return none }
-  lost = money.rest_of_year(Money(spend_before - @plan.this_year().spend), event.from.month)
+  lost = money.rest_of_year(Money(saving), event.from.month)
 
   // Each credit is rounded on its own, so together they could come to more than a charge.
   amount = Money(min(lost, @refundable))
@@ -198,8 +234,7 @@ fn Package.apply(edit self, event: Event) -> Credit? fails Problem {
   if amount > 0 { Credit { event, amount } } else { none }
 }
 
-// The second half of a transfer. The title has just arrived, and joins the package if it fits the
-// cap.
+// A title that has transferred to this publisher joins the package if it fits the cap.
 fn Package.admit(edit self, event: Event, request: ProofOnly<Request>) -> Transfer fails Problem {
   proved require were_prices_given(@plan, request)
   proved require @catalog.offers(event.title) and event.from.year == @plan.budgets[0].year
