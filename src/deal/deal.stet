@@ -101,6 +101,7 @@ pub fn adjust(request: Request) -> Statement fails Problem {
   for at, terms in request.contract.years {
     invariant progress.has_played(request, january(request.contract.years[0].year + at) - 1)
 
+    prove terms.year == request.contract.years[0].year + at
     for month in 1..13 {
       invariant progress.has_played(request, january(terms.year) + month - 2)
 

@@ -58,56 +58,48 @@ pub fn Progress.play(edit self, request: Request, now: YearMonth, this_year: [Ev
   proved require identical(this_year, request.events.filter(event => event.from.year == now.year))
   claim if succeeds { @has_played(request, month_number(now)) }
 
-  spec before = self
+  @apply_events(request, now, this_year)
+  if now.month == 1 { @renew(request, now.year, this_year) }
+  @earn_rights(request, now)
+}
+
+fn Progress.apply_events(edit self, request: Request, now: YearMonth, this_year: [Event])
+    fails Problem {
+  spec before = old self
   spec month = month_number(now)
+
+  proved require @has_played(request, month - 1) and month <= last_month_of(request)
+  proved require identical(this_year, request.events.filter(event => event.from.year == now.year))
+  claim if succeeds {
+    @has_applied_events(request, month) and @has_rights(request, month - 1)
+  }
+
+  claim if succeeds and now.month == 1 { @is_due_to_renew(request, now.year) }
+  claim if succeeds and now.month > 1 { @is_billed_through(request, month) }
+
   if now.year > @package.plan.this_year().year { @package.start_next_year() }
   spec opening = @package.plan
   proof past_prices_stand(before.package.plan, opening, request)
+
   events = in_turn(this_year, now, proof_only(request))
   (credits, transfers) = @package.apply_all(events, proof_only(request))
   @credits += credits
   @transfers += transfers
-  proof losses_are_noted(before.package.catalog, @package.catalog, request.events, events, now)
 
-  // The month's events have left the books, the credits and the transfers as the replay has them.
+  // Each lemma carries one of last month's facts over these events.
+  spec plan = @package.plan
   proof month_is_replayed(request, month)
   prove identical(@package.books(), before_wishes(request, month))
   prove identical(@credits[..], credits_until(request, month))
   prove identical(@transfers[..], transfers_until(request, month))
-  proof caps_are_kept(opening, @package.plan, before.transfers, transfers, request, now)
-  proof costs_are_bounded(
-    opening, @package.plan, @invoices, before.transfers, transfers, request, now,
-  )
-
+  proof losses_are_noted(before.package.catalog, @package.catalog, request.events, events, now)
+  proof caps_are_kept(opening, plan, before.transfers, transfers, request, now)
+  proof costs_are_bounded(opening, plan, @invoices, before.transfers, transfers, request, now)
   proof entries_are_noted(
-    opening, @package.plan, request, @invoices, before.transfers, transfers, events, now,
+    opening, plan, request, @invoices, before.transfers, transfers, events, now,
   )
-
-  prove every budget in @package.plan.budgets {
-    if january(budget.year) >= month { budget.allowance_used == 0 }
-  }
-
-  if now.month == 1 { @renew(request, now.year, this_year) }
-  prove every budget in @package.plan.budgets {
-    if january(budget.year) > month { budget.allowance_used == 0 }
-  }
-
-  prove identical(@package.books(), after_month(request, month))
-  prove @is_on_schedule(request, month) and @package.plan.budgets[0].year == now.year
   proof credits_are_covered(before, credits, transfers, self, now)
-
-  @package.earn_volumes(edit @rights)
-  proof earning_is_fair(
-    before.rights, @rights, @package.plan, request, before.invoices, @invoices, before.transfers,
-    @transfers, month,
-  )
-  proof past_rights_stand(
-    @holdings, request, before.invoices, @invoices, before.transfers, @transfers, month,
-  )
-
-  @package.open_free_volumes()
-  prove (now == request.as_of) == (month == month_number(request.as_of))
-  if now == request.as_of { @holdings = @package.holdings(@rights) }
+  proof past_rights_stand(before, self, request, month)
 }
 
 // The month's events, with the new prices first, so that a merger or a transfer goes by them.
@@ -122,45 +114,52 @@ fn in_turn(this_year: [Event], now: YearMonth, request: ProofOnly<Request>) -> L
 
 // Tries the year's wishes, and bills the package that they leave.
 fn Progress.renew(edit self, request: Request, year: Int, events: [Event]) {
-  proved require identical(events, request.events.filter(event => event.from.year == year))
-  proved require year == @package.plan.budgets[0].year
-  proved require every invoice in @invoices { invoice.year < year }
-  proved require every budget in @package.plan.budgets { budget.allowance_used == 0 }
-  proved require identical(@package.books(), before_wishes(request, january(year)))
-  proved require identical(@package.events, request.events)
-  proved require knows_what_left(@package.catalog, request.events, january(year))
-  proved require @has_renewed_fairly(request)
-  proved require cost_no_more(@invoices, @transfers, request)
-  proved require are_as_good_as_signed(@package.plan, @transfers, request, january(year))
-  proved require are_caps_tracked(@package.plan, @transfers, request)
-  proved require were_prices_given(@package.plan, request)
+  spec before = old self
+  spec month = january(year)
 
-  claim @has_renewed_fairly(request)
-  claim cost_no_more(@invoices, @transfers, request)
-  claim are_as_good_as_signed(@package.plan, @transfers, request, january(year) + 1)
-  claim are_caps_tracked(@package.plan, @transfers, request)
-  claim were_prices_given(@package.plan, request)
-  claim @invoices.last() is some(invoice)
-    and identical(@invoices[..], old @invoices + [invoice])
-    and invoice.year == year
-    and invoice.is_paid == (year <= request.as_of.year)
-    and invoice.is_within_terms()
-    and invoice.title_fees == invoice.lines.sum(line => line.fee)
-    and invoice.title_fees == @package.refundable
-    and is_invoice_for(invoice, @package.plan.budgets[0].books)
-  claim identical(@package.catalog, (old @package).catalog)
-    and @package.plan.budgets[0].year == year
-  claim every at in 1..@package.plan.budgets.size { @package.plan.budgets[at].allowance_used == 0 }
-  claim identical(
-    @package.books(),
-    (old @package).books().after_wishes(wishes_in(request, year)).billed(),
-  )
+  proved require identical(events, request.events.filter(event => event.from.year == year))
+  proved require @has_applied_events(request, month) and @has_rights(request, month - 1)
+  proved require @is_due_to_renew(request, year)
+  claim @has_applied_events(request, month) and @has_rights(request, month - 1)
+  claim @is_billed_through(request, month)
 
   notices = Notices.new(year, events, @package.catalog, proof_only(@package.books().outlook(year)))
   decisions = @package.decide_all(request.wishes.filter(wish => wish.year == year), notices)
-  invoice = @package.bill(request.as_of)
-  proof renewal_is_added(@invoices, @decisions, invoice, decisions, request)
-  proof allowance_use_is_added(@invoices, @decisions, invoice, decisions)
+  spec added = decisions
   @decisions += decisions
-  @invoices.push(invoice)
+  @invoices.push(@package.bill(request.as_of))
+
+  // Each lemma adds this year to what's known of the earlier ones.
+  spec invoice = @invoices[before.invoices.size]
+  prove identical(@invoices[..], before.invoices + [invoice])
+  proof month_is_replayed(request, month)
+  prove identical(@package.books(), after_month(request, month))
+  proof renewal_is_added(before.invoices, before.decisions, invoice, added, request)
+  proof allowance_use_is_added(before.invoices, before.decisions, invoice, added)
+  prove drop_none_that_left(@decisions, request.events)
+  prove grant_none_leaving(@decisions, request)
+  prove bill_none_that_left(@invoices, request.events)
+  prove are_yearly(request, @invoices)
+  prove are_caps_tracked(@package.plan, @transfers, request)
+  prove were_prices_given(@package.plan, request)
+  prove are_as_good_as_signed(@package.plan, @transfers, request, month)
+  prove cost_no_more(@invoices, @transfers, request)
+  proof new_year_is_covered(@credits, before.invoices, invoice, @transfers)
+  proof past_rights_stand(before, self, request, month)
+}
+
+// At the end of a month, the year's volume is ours if a title is in the package, and anyone's if
+// it's free.
+fn Progress.earn_rights(edit self, request: Request, now: YearMonth) {
+  spec month = month_number(now)
+
+  proved require @has_applied_events(request, month) and @has_rights(request, month - 1)
+  proved require @is_billed_through(request, month) and month >= first_month_of(request)
+  claim @has_played(request, month)
+
+  @package.earn_volumes(edit @rights)
+  proof earning_is_fair(old @rights, @rights, @package.plan, request, @invoices, @transfers, month)
+  @package.open_free_volumes()
+  prove (now == request.as_of) == (month == month_number(request.as_of))
+  if now == request.as_of { @holdings = @package.holdings(@rights) }
 }

@@ -3,14 +3,45 @@
 part of progress
 
 pub spec fn Progress.has_played(self, request: Request, month: Int) -> Bool {
+  @has_applied_events(request, month)
+    and @is_billed_through(request, month)
+    and @has_rights(request, month)
+}
+
+// What holds once the month's events have been applied, whether or not its invoice is written yet.
+spec fn Progress.has_applied_events(self, request: Request, month: Int) -> Bool {
+  identical(@package.events, request.events)
+    and identical(@package.contract, request.contract)
+    and @package.catalog.lists(request.titles)
+    and knows_what_left(@package.catalog, request.events, month)
+    and identical(@credits[..], credits_until(request, month))
+    and identical(@transfers[..], transfers_until(request, month))
+    and charge_only_months_held(@transfers)
+    and are_caps_tracked(@package.plan, @transfers, request)
+    and were_prices_given(@package.plan, request)
+    and are_yearly(request, @invoices)
+    and cost_no_more(@invoices, @transfers, request)
+    and @has_renewed_fairly(request)
+}
+
+// It's January, and the year's wishes are still to be tried.
+spec fn Progress.is_due_to_renew(self, request: Request, year: Int) -> Bool {
+  year == request.contract.years[0].year + @invoices.size
+    and year == @package.plan.budgets[0].year
+    and identical(@package.books(), before_wishes(request, january(year)))
+    and (every budget in @package.plan.budgets { budget.allowance_used == 0 })
+    and are_as_good_as_signed(@package.plan, @transfers, request, january(year))
+    and refund_only_fees(@credits, @invoices, @transfers)
+}
+
+// Each year that has begun by `month` has had its wishes tried and its invoice written.
+spec fn Progress.is_billed_through(self, request: Request, month: Int) -> Bool {
   @is_on_schedule(request, month)
     and identical(@package.books(), after_month(request, month))
-    and @has_renewed_fairly(request)
     and (every budget in @package.plan.budgets {
       if january(budget.year) > month { budget.allowance_used == 0 }
     })
-    and identical(@credits[..], credits_until(request, month))
-    and identical(@transfers[..], transfers_until(request, month))
+    and are_as_good_as_signed(@package.plan, @transfers, request, month + 1)
     and are_covered(
       @credits,
       @invoices,
@@ -19,17 +50,15 @@ pub spec fn Progress.has_played(self, request: Request, month: Int) -> Bool {
       @package.refundable,
     )
     and (@invoices.size == 0 or @package.has_transfers_or_can_refund_all())
-    and cost_no_more(@invoices, @transfers, request)
-    and are_as_good_as_signed(@package.plan, @transfers, request, month + 1)
-    and were_prices_given(@package.plan, request)
-    and are_caps_tracked(@package.plan, @transfers, request)
-    and charge_only_months_held(@transfers)
-    and @package.catalog.lists(request.titles)
-    and identical(@package.events, request.events)
-    and identical(@package.contract, request.contract)
-    and knows_what_left(@package.catalog, request.events, month)
-    and is_settled(@rights, request, @invoices, @transfers, month)
     and is_accounted_for(@package.plan, request, @invoices, @transfers, month)
+    and if @invoices.last() is some(invoice) and month == january(invoice.year) {
+      is_invoice_for(invoice, @package.plan.budgets[0].books)
+    }
+}
+
+// The volumes up to the end of `month` have been earned.
+spec fn Progress.has_rights(self, request: Request, month: Int) -> Bool {
+  is_settled(@rights, request, @invoices, @transfers, month)
     and if month_number(request.as_of) <= month {
       are_rights(@holdings, request, @invoices, @transfers, month_number(request.as_of))
     }
@@ -40,7 +69,6 @@ spec fn Progress.is_on_schedule(self, request: Request, month: Int) -> Bool {
   january(first + @invoices.size - 1) <= month < january(first + @invoices.size)
     and month >= january(first) - 1
     and @package.plan.budgets[0].year == first + max(@invoices.size - 1, 0)
-    and are_yearly(request, @invoices)
 }
 
 spec fn Progress.has_renewed_fairly(self, request: Request) -> Bool {
@@ -180,20 +208,13 @@ spec fn are_continued(earlier: [Invoice], invoices: [Invoice], month: Int) -> Bo
     and every at in earlier.size..invoices.size { january(invoices[at].year) >= month }
 }
 
-proof fn past_rights_stand(
-  holdings: [Holding],
-  request: Request,
-  earlier: [Invoice],
-  invoices: [Invoice],
-  tried: [Transfer],
-  transfers: [Transfer],
-  month: Int,
-) {
-  require are_continued(earlier, invoices, month), tried.is_prefix_of(transfers)
-  claim if month_number(request.as_of) < month
-      and are_rights(holdings, request, earlier, tried, month_number(request.as_of)) {
-    are_rights(holdings, request, invoices, transfers, month_number(request.as_of))
-  }
+// This month's invoice and transfers don't bear on what was earned before it.
+proof fn past_rights_stand(before: Progress, after: Progress, request: Request, month: Int) {
+  require before.has_rights(request, month - 1)
+  require identical(after.rights, before.rights), identical(after.holdings, before.holdings)
+  require are_continued(before.invoices, after.invoices, month)
+  require before.transfers.is_prefix_of(after.transfers)
+  claim after.has_rights(request, month - 1)
 }
 
 proof fn earning_is_fair(
@@ -201,16 +222,13 @@ proof fn earning_is_fair(
   rights: Rights,
   plan: Plan,
   request: Request,
-  earlier: [Invoice],
   invoices: [Invoice],
-  tried: [Transfer],
   transfers: [Transfer],
   month: Int,
 ) {
   spec budget = plan.budgets[0]
 
-  require is_settled(before, request, earlier, tried, month - 1)
-  require are_continued(earlier, invoices, month), tried.is_prefix_of(transfers)
+  require is_settled(before, request, invoices, transfers, month - 1)
   require january(budget.year) <= month < january(budget.year + 1)
   require invoices.last() is some(invoice) and invoice.year == budget.year
   require is_accounted_for(plan, request, invoices, transfers, month)
@@ -375,22 +393,31 @@ proof fn credits_are_covered(
   require identical(after.transfers[..], before.transfers + transfers)
   require every transfer in transfers { transfer.event.from == now }
   require every credit in credits { credit.event.from == now and now.month > 1 }
-  require after.invoices.last() is some(invoice)
-    and invoice.year == now.year
-    and if now.month == 1 {
-      identical(after.invoices[..], before.invoices + [invoice])
-        and invoice.title_fees == after.package.refundable
-        and every other in before.invoices { other.year < now.year }
-    } else {
-      identical(after.invoices, before.invoices)
-        and year == now.year
-        and after.package.refundable
-          == before.package.refundable
-            + transfers.sum(transfer => transfer.charge)
-            - credits.sum(credit => credit.amount)
-    }
+  require identical(after.invoices, before.invoices)
+  require if now.month == 1 {
+    every invoice in before.invoices { invoice.year < now.year }
+  } else {
+    before.invoices.last() is some(invoice)
+      and invoice.year == now.year
+      and year == now.year
+      and after.package.refundable
+        == before.package.refundable
+          + transfers.sum(transfer => transfer.charge)
+          - credits.sum(credit => credit.amount)
+  }
 
   claim are_covered(
     after.credits, after.invoices, after.transfers, now.year, after.package.refundable,
   )
+}
+
+proof fn new_year_is_covered(
+  credits: [Credit],
+  invoices: [Invoice],
+  invoice: Invoice,
+  transfers: [Transfer],
+) {
+  require refund_only_fees(credits, invoices, transfers), invoice.title_fees >= 0
+  require every other in invoices { other.year < invoice.year }
+  claim are_covered(credits, invoices + [invoice], transfers, invoice.year, invoice.title_fees)
 }
