@@ -157,6 +157,13 @@ pub fn Request.check(self) fails Problem {
     every wish in @wishes { @contract.term().has(wish.year) }
   }
 
+  ids = @check_titles()
+  @check_events(ids)
+  @check_wishes(ids)
+}
+
+// Returns the titles' ids.
+fn Request.check_titles(self) -> Set<TitleId> fails Problem {
   var ids = Set<TitleId>()
   for title in @titles {
     if ids.has(title.id) { fail :repeated_id(title.id) }
@@ -167,6 +174,10 @@ pub fn Request.check(self) fails Problem {
     }
   }
 
+  ids
+}
+
+fn Request.check_events(self, ids: Set<TitleId>) fails Problem {
   var repriced = Set<(TitleId, Int)>()
   for at, event in @events {
     invariant every past in @events[..at] {
@@ -192,7 +203,9 @@ pub fn Request.check(self) fails Problem {
       if successor == event.title { fail :merged_into_itself(successor) }
     }
   }
+}
 
+fn Request.check_wishes(self, ids: Set<TitleId>) fails Problem {
   for wish in @wishes {
     for title in wish.drop + wish.add { check_known(ids, title) }
     @check_year(wish.drop[0], wish.year)
