@@ -335,20 +335,6 @@ pub spec fn transfers_until(request: Request, month: Int) -> [Transfer] {
   transfers_until(request, month - 1) + books.transfers_for(events)
 }
 
-// The replay is the same whatever month is asked for, and so are the figures that it gives.
-pub proof fn as_of_is_ignored(request: Request, as_of: YearMonth, month: Int) {
-  spec other = Request { ..request, as_of }
-
-  claim identical(before_wishes(other, month), before_wishes(request, month))
-  claim identical(after_month(other, month), after_month(request, month))
-  claim identical(credits_until(other, month), credits_until(request, month))
-  claim identical(transfers_until(other, month), transfers_until(request, month))
-
-  decreases max(month - first_month_of(request) + 1, 0)
-
-  if month >= first_month_of(request) { as_of_is_ignored(request, as_of, month - 1) }
-}
-
 pub spec fn wishes_in(request: Request, year: Int) -> [Wish] {
   request.wishes.filter(wish => wish.year == year)
 }

@@ -1,7 +1,19 @@
-// A new price has no effect on the replay before its month, so it changes no earlier invoice. Nor
-// does it matter where it's listed among the other kinds of event.
+// What the replay doesn't depend on: the month that's asked for, the new prices of later months,
+// and where a new price is listed among the other kinds of event.
 
 part of replay
+
+// The replay is the same whatever month is asked for, and so are the figures that it gives.
+pub proof fn as_of_is_ignored(request: Request, as_of: YearMonth, month: Int) {
+  spec other = Request { ..request, as_of }
+
+  claim identical(before_wishes(other, month), before_wishes(request, month))
+  claim identical(after_month(other, month), after_month(request, month))
+  claim identical(credits_until(other, month), credits_until(request, month))
+  claim identical(transfers_until(other, month), transfers_until(request, month))
+
+  replays_agree(request, other, month)
+}
 
 // `known` is the same deal, without the new prices that come after the month `until`.
 pub proof fn later_prices_are_ignored(request: Request, known: Request, until: Int, month: Int) {
@@ -16,17 +28,15 @@ pub proof fn later_prices_are_ignored(request: Request, known: Request, until: I
 
   claim identical(after_month(request, month).events, request.events)
 
-  decreases max(month - first_month_of(request) + 1, 0)
-
-  if month >= first_month_of(request) {
-    later_prices_are_ignored(request, known, until, month - 1)
-    spec books = after_month(request, month - 1).carried_into(request, month)
-    spec events = events_in(request.events, month)
-    months_agree(request.events, until, month)
-    prove identical(events_in(known.events, month), events)
-    events_agree(books, known.events, events)
-    wishes_agree(books.after_events(events), known.events, wishes_in(request, month / 12))
+  prove every past: Int {
+    if past <= until {
+      identical(events_in(known.events, past), events_in(request.events, past))
+    }
+  } by {
+    months_agree(request.events, until, past)
   }
+
+  replays_agree(request, known, month)
 }
 
 // `moved` is the same deal, with its new prices listed elsewhere among the other events.
@@ -41,15 +51,44 @@ pub proof fn place_of_prices_is_ignored(request: Request, moved: Request, month:
 
   claim identical(after_month(request, month).events, request.events)
 
+  prove every past: Int {
+    identical(events_in(moved.events, past), events_in(request.events, past))
+  } by {
+    listings_agree(moved.events, request.events, past)
+  }
+
+  listings_agree(moved.events, request.events, month)
+  replays_agree(request, moved, month)
+}
+
+// The induction behind all three. Two deals that differ only in `as_of` and their new prices are
+// replayed alike, for as long as each month has the same events in both.
+proof fn replays_agree(request: Request, other: Request, month: Int) {
+  spec events = other.events
+
+  require identical(other, Request { ..request, as_of: other.as_of, events })
+  require differ_only_in_prices(events, request.events)
+  require every past: Int {
+    if past <= month {
+      identical(events_in(events, past), events_in(request.events, past))
+    }
+  }
+
+  claim identical(before_wishes(other, month), Books { ..before_wishes(request, month), events })
+  claim identical(after_month(other, month), Books { ..after_month(request, month), events })
+  claim identical(credits_until(other, month), credits_until(request, month))
+  claim identical(transfers_until(other, month), transfers_until(request, month))
+  claim identical(before_wishes(request, month).events, request.events)
+  claim identical(after_month(request, month).events, request.events)
+
   decreases max(month - first_month_of(request) + 1, 0)
 
   if month >= first_month_of(request) {
-    place_of_prices_is_ignored(request, moved, month - 1)
+    replays_agree(request, other, month - 1)
     spec books = after_month(request, month - 1).carried_into(request, month)
-    spec events = events_in(request.events, month)
-    listings_agree(moved.events, request.events, month)
-    events_agree(books, moved.events, events)
-    wishes_agree(books.after_events(events), moved.events, wishes_in(request, month / 12))
+    spec news = events_in(request.events, month)
+    events_agree(books, events, news)
+    wishes_agree(books.after_events(news), events, wishes_in(request, month / 12))
   }
 }
 
@@ -111,12 +150,13 @@ proof fn months_agree(events: [Event], until: Int, month: Int) {
 }
 
 proof fn events_agree(books: Books, known: List<Event>, events: [Event]) {
-  require differ_only_in_prices(known, books.events)
-  claim identical(Books { ..books, events: known }.after_events(events), Books {
-    ..books.after_events(events),
-    events: known,
-  })
+  spec other = Books { ..books, events: known }
 
+  require differ_only_in_prices(known, books.events)
+
+  claim identical(other.after_events(events), Books { ..books.after_events(events), events: known })
+  claim identical(other.credits_for(events), books.credits_for(events))
+  claim identical(other.transfers_for(events), books.transfers_for(events))
   claim identical(books.after_events(events).events, books.events)
 
   decreases events.size
