@@ -20,7 +20,7 @@ import ./promises {
 }
 import ./replay {
   after_month, are_renewals, as_signed, before_wishes, credits_until, events_in, is_invoice_for,
-  is_renewal, transfers_until, wishes_in,
+  is_renewal, other_months_are_ignored, transfers_until, wishes_in,
 }
 import ./request { Event, Problem, Request, TitleId, have_own_ids }
 import ./rights { Rights }
@@ -107,7 +107,11 @@ fn in_turn(this_year: [Event], now: YearMonth, request: ProofOnly<Request>) -> L
   proved require identical(this_year, request.events.filter(event => event.from.year == now.year))
   claim identical(result[..], events_in(request.events, month_number(now)))
 
-  proof month_is_in_year(request.events, now)
+  proof other_months_are_ignored(
+    request.events,
+    month_number(now),
+    event => event.from.year == now.year,
+  )
   this_year.filter(event => event.from == now and event.change is :repriced_to(_))
     + this_year.filter(event => event.from == now and event.change is not :repriced_to(_))
 }

@@ -299,10 +299,15 @@ pub spec fn events_in(events: [Event], month: Int) -> [Event] {
     if month_number(event.from) == month { result.has(event) }
   }
 
-  events.filter(event => month_number(event.from) == month and event.change is :repriced_to(_))
-    + events.filter(
-      event => month_number(event.from) == month and event.change is not :repriced_to(_)
-    )
+  of_kind(events, month, is_new_price: true) + of_kind(events, month, is_new_price: false)
+}
+
+spec fn of_kind(events: [Event], month: Int, is_new_price: Bool) -> [Event] {
+  events.filter(event => is_of_kind(event, month, is_new_price))
+}
+
+spec fn is_of_kind(event: Event, month: Int, is_new_price: Bool) -> Bool {
+  month_number(event.from) == month and (event.change is :repriced_to(_)) == is_new_price
 }
 
 pub spec fn Books.carried_into(self, request: Request, month: Int) -> Books {

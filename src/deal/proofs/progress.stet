@@ -300,26 +300,6 @@ proof fn month_is_replayed(request: Request, month: Int) {
   )
 }
 
-proof fn month_is_in_year(events: [Event], now: YearMonth) {
-  spec this_year = events.filter(event => event.from.year == now.year)
-  spec month = month_number(now)
-
-  claim identical(
-    this_year.filter(event => event.from == now and event.change is :repriced_to(_)),
-    events.filter(event => month_number(event.from) == month and event.change is :repriced_to(_)),
-  )
-  claim identical(
-    this_year.filter(event => event.from == now and event.change is not :repriced_to(_)),
-    events.filter(
-      event => month_number(event.from) == month and event.change is not :repriced_to(_)
-    ),
-  )
-
-  decreases events.size
-
-  if events.size > 0 { month_is_in_year(events[..events.size - 1], now) }
-}
-
 proof fn renewal_is_added(
   invoices: [Invoice],
   earlier: [Decision],

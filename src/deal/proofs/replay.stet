@@ -18,7 +18,10 @@ pub proof fn as_of_is_ignored(request: Request, as_of: YearMonth, month: Int) {
 // `known` is the same deal, without the new prices that come after the month `until`.
 pub proof fn later_prices_are_ignored(request: Request, known: Request, until: Int, month: Int) {
   require identical(known, Request { ..request, events: known.events })
-  require identical(known.events[..], without_later_prices(request.events, until))
+  require identical(
+    known.events[..],
+    request.events.filter(event => is_no_later_price(event, until)),
+  )
   require month <= until
 
   claim identical(after_month(known, month), Books {
@@ -33,7 +36,7 @@ pub proof fn later_prices_are_ignored(request: Request, known: Request, until: I
       identical(events_in(known.events, past), events_in(request.events, past))
     }
   } by {
-    months_agree(request.events, until, past)
+    other_months_are_ignored(request.events, past, event => is_no_later_price(event, until))
   }
 
   replays_agree(request, known, month)
@@ -57,7 +60,6 @@ pub proof fn place_of_prices_is_ignored(request: Request, moved: Request, month:
     listings_agree(moved.events, request.events, past)
   }
 
-  listings_agree(moved.events, request.events, month)
   replays_agree(request, moved, month)
 }
 
@@ -110,43 +112,41 @@ spec fn differ_only_in_prices(events: [Event], others: [Event]) -> Bool {
     and every event in others { event.change is :repriced_to(_) or events.has(event) }
 }
 
+spec fn is_no_later_price(event: Event, until: Int) -> Bool {
+  event.change is not :repriced_to(_) or month_number(event.from) <= until
+}
+
+// Leaving out some events of other months doesn't change this month's.
+pub proof fn other_months_are_ignored(events: [Event], month: Int, is_kept: fn(Event) -> Bool) {
+  require every event in events {
+    if month_number(event.from) == month { is_kept(event) }
+  }
+
+  claim identical(events_in(events.filter(is_kept), month), events_in(events, month))
+
+  kind_is_kept(events, month, true, is_kept)
+  kind_is_kept(events, month, false, is_kept)
+}
+
 proof fn listings_agree(moved: [Event], events: [Event], month: Int) {
   require is_relisting(moved, events)
   claim identical(events_in(moved, month), events_in(events, month))
-  claim differ_only_in_prices(moved, events)
 
-  month_by_kind(moved, month)
-  month_by_kind(events, month)
+  kind_is_kept(moved, month, true, event => event.change is :repriced_to(_))
+  kind_is_kept(events, month, true, event => event.change is :repriced_to(_))
+  kind_is_kept(moved, month, false, event => event.change is not :repriced_to(_))
+  kind_is_kept(events, month, false, event => event.change is not :repriced_to(_))
 }
 
-proof fn month_by_kind(events: [Event], month: Int) {
+proof fn kind_is_kept(events: [Event], month: Int, is_new_price: Bool, is_kept: fn(Event) -> Bool) {
+  require every event in events {
+    if is_of_kind(event, month, is_new_price) { is_kept(event) }
+  }
+
   claim identical(
-    new_prices(events).filter(event => month_number(event.from) == month),
-    events.filter(event => month_number(event.from) == month and event.change is :repriced_to(_)),
+    of_kind(events.filter(is_kept), month, is_new_price),
+    of_kind(events, month, is_new_price),
   )
-  claim identical(
-    other_events(events).filter(event => month_number(event.from) == month),
-    events.filter(
-      event => month_number(event.from) == month and event.change is not :repriced_to(_)
-    ),
-  )
-
-  decreases events.size
-
-  if events.size > 0 { month_by_kind(events[..events.size - 1], month) }
-}
-
-spec fn without_later_prices(events: [Event], until: Int) -> [Event] {
-  events.filter(event => event.change is not :repriced_to(_) or month_number(event.from) <= until)
-}
-
-proof fn months_agree(events: [Event], until: Int, month: Int) {
-  require month <= until
-  claim identical(events_in(without_later_prices(events, until), month), events_in(events, month))
-
-  decreases events.size
-
-  if events.size > 0 { months_agree(events[..events.size - 1], until, month) }
 }
 
 proof fn events_agree(books: Books, known: List<Event>, events: [Event]) {
