@@ -4,7 +4,6 @@
 import ./books { YearBooks, new_price_in }
 import ./money { Amount, Money, twelfths }
 import ./months { january, last_month_of, month_number }
-import ./outlook { Outlook }
 import ./replay { as_signed, before_wishes }
 import ./request { Change, Event, Request, TitleId, Wish }
 import ./rights { was_bought }
@@ -142,12 +141,7 @@ pub spec fn drop_none_that_left(decisions: [Decision], events: [Event]) -> Bool 
 pub spec fn grant_none_leaving(decisions: [Decision], request: Request) -> Bool {
   every decision in decisions {
     year = decision.wish.year
-    outlook = Outlook {
-      year,
-      events: request.events,
-      standing: before_wishes(request, january(year)).standing,
-    }
-
+    outlook = before_wishes(request, january(year)).outlook(year)
     if outlook.names_leaving(decision.wish) { decision.verdict is not :granted(_) }
   }
 }

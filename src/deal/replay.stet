@@ -127,6 +127,8 @@ pub spec fn Books.after_wish(self, wish: Wish) -> Books {
 }
 
 pub spec fn Books.after_wishes(self, wishes: [Wish]) -> Books {
+  claim identical(result.events, @events)
+
   last = wishes.last() else return self
   @after_wishes(wishes[..wishes.size - 1]).after_wish(last)
 }
@@ -174,6 +176,8 @@ pub spec fn Books.after_event(self, event: Event) -> Books {
 }
 
 pub spec fn Books.after_events(self, events: [Event]) -> Books {
+  claim identical(result.events, @events)
+
   last = events.last() else return self
   @after_events(events[..events.size - 1]).after_event(last)
 }
@@ -273,6 +277,7 @@ pub spec fn as_signed(request: Request) -> Books {
 pub spec fn after_month(request: Request, month: Int) -> Books {
   opaque
 
+  claim identical(result.events, request.events)
   decreases (max(month - first_month_of(request) + 1, 0), 1)
 
   if month < first_month_of(request) { return as_signed(request) }
@@ -283,6 +288,7 @@ pub spec fn after_month(request: Request, month: Int) -> Books {
 pub spec fn before_wishes(request: Request, month: Int) -> Books {
   opaque
 
+  claim identical(result.events, request.events)
   decreases (max(month - first_month_of(request) + 1, 0), 0)
 
   if month < first_month_of(request) { return as_signed(request) }

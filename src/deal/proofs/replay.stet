@@ -29,8 +29,6 @@ pub proof fn later_prices_are_ignored(request: Request, known: Request, until: I
     events: known.events,
   })
 
-  claim identical(after_month(request, month).events, request.events)
-
   prove every past: Int {
     if past <= until {
       identical(events_in(known.events, past), events_in(request.events, past))
@@ -51,8 +49,6 @@ pub proof fn place_of_prices_is_ignored(request: Request, moved: Request, month:
     ..after_month(request, month),
     events: moved.events,
   })
-
-  claim identical(after_month(request, month).events, request.events)
 
   prove every past: Int {
     identical(events_in(moved.events, past), events_in(request.events, past))
@@ -80,8 +76,6 @@ proof fn replays_agree(request: Request, other: Request, month: Int) {
   claim identical(after_month(other, month), Books { ..after_month(request, month), events })
   claim identical(credits_until(other, month), credits_until(request, month))
   claim identical(transfers_until(other, month), transfers_until(request, month))
-  claim identical(before_wishes(request, month).events, request.events)
-  claim identical(after_month(request, month).events, request.events)
 
   decreases max(month - first_month_of(request) + 1, 0)
 
@@ -157,7 +151,6 @@ proof fn events_agree(books: Books, known: List<Event>, events: [Event]) {
   claim identical(other.after_events(events), Books { ..books.after_events(events), events: known })
   claim identical(other.credits_for(events), books.credits_for(events))
   claim identical(other.transfers_for(events), books.transfers_for(events))
-  claim identical(books.after_events(events).events, books.events)
 
   decreases events.size
 
@@ -172,8 +165,6 @@ proof fn wishes_agree(books: Books, known: List<Event>, wishes: [Wish]) {
     ..books.after_wishes(wishes),
     events: known,
   })
-
-  claim identical(books.after_wishes(wishes).events, books.events)
 
   decreases wishes.size
 
