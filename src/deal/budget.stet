@@ -93,16 +93,21 @@ pub fn Budget.top_up(self) -> Amount { max(@minimum - @spend, 0) }
 // What the year costs, if the package stays as it is.
 pub fn Budget.total(self) -> Amount { @spend + @top_up() }
 
-// The publisher takes a title out. The minimum falls with the fees, and the allowance isn't
-// touched.
+// What the publisher takes off the fees comes off the minimum too, and uses no allowance. This
+// takes the two fields, since a Budget's claims don't hold partway through a change.
+fn take_off(saving: Amount, edit spend: Amount, edit minimum: Money) {
+  spend -= saving
+  minimum = max(minimum - saving, 0)
+}
+
+// The publisher takes a title out.
 pub fn Budget.release(edit self, title: TitleId) {
   claim @is_no_worse_than(old self) and not @fees.has(title)
   claim every other: TitleId { other == title or @fees.get(other) == (old @fees).get(other) }
   claim identical(@books, (old @books).after_exit(title))
 
   fee = @fees.swap_remove(title) else return
-  @spend -= fee
-  @minimum = max(@minimum - fee, 0)
+  take_off(fee, edit @spend, edit @minimum)
   @books = proof_only(@books.after_exit(title))
 }
 
@@ -120,15 +125,12 @@ pub fn Budget.merge(edit self, title: TitleId, successor: TitleId) {
   both = Amount(fee) + (@fees.get(successor) else 0)
   merged_fee = Money(min(both, @prices[successor]))
   @fees[successor] = merged_fee
-
-  saving = both - merged_fee
-  @spend -= saving
-  @minimum = max(@minimum - saving, 0)
+  take_off(both - merged_fee, edit @spend, edit @minimum)
   @books = proof_only(@books.after_merger(title, successor))
 }
 
-// The publisher gives a title a new price. If it's in the package, a saving comes off the fees and
-// the minimum, but its fee never rises.
+// The publisher gives a title a new price. If it's in the package, its fee can fall but never
+// rises.
 pub fn Budget.reprice(edit self, title: TitleId, price: Money) fails Problem {
   claim @is_no_worse_than(old self)
   claim if succeeds {
@@ -144,10 +146,8 @@ pub fn Budget.reprice(edit self, title: TitleId, price: Money) fails Problem {
   @list_total = Money.of(Amount(@list_total) - @prices[title] + price) else fail :prices_too_large
   @prices[title] = price
   if @fees.get(title) is some(fee) and price < fee {
-    saving = fee - price
+    take_off(fee - price, edit @spend, edit @minimum)
     @fees[title] = price
-    @spend -= saving
-    @minimum = max(@minimum - saving, 0)
   }
 
   @books = proof_only(@books.after_repricing(title, price))
