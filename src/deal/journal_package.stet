@@ -282,17 +282,7 @@ pub fn Package.decide_all(edit self, wishes: [Wish], notices: Notices) -> List<D
   claim identical(@books(), (old self).books().after_wishes(wishes))
   claim @plan.budgets[0].allowance_used
     == (old @plan).budgets[0].allowance_used + allowance_granted(result)
-  claim @plan.budgets.size == (old @plan).budgets.size and every at in 1..@plan.budgets.size {
-    @plan.budgets[at].allowance_used == (old @plan).budgets[at].allowance_used
-  }
-
-  claim every at, budget in @plan.budgets {
-    budget.allowance == (old @plan).budgets[at].allowance
-      and budget.cap_left == (old @plan).budgets[at].cap_left
-      and identical(budget.books.prices, (old @plan).budgets[at].books.prices)
-      and budget.under_minimum() <= (old @plan).budgets[at].under_minimum()
-      and (budget.spend <= (old @plan).budgets[at].spend or has_swaps(wishes))
-  }
+  claim @plan.keeps_terms_after_wishes(old @plan, has_swaps(wishes))
 
   claim every decision in result {
     if any title in decision.wish.drop { not @catalog.offers(title) } {
@@ -304,21 +294,12 @@ pub fn Package.decide_all(edit self, wishes: [Wish], notices: Notices) -> List<D
     if notices.outlook.names_leaving(decision.wish) { decision.verdict is not :granted(_) }
   }
 
-  claim identical(@catalog, old @catalog) and @plan.budgets[0].year == (old @plan).budgets[0].year
+  claim identical(@catalog, old @catalog)
 
   var decisions = List<Decision>()
   for at, wish in wishes {
     invariant identical(@books(), (old self).books().after_wishes(wishes[..at]))
-    invariant @plan.budgets.size == (old @plan).budgets.size and every i, budget in @plan.budgets {
-      was = (old @plan).budgets[i]
-      budget.year == was.year
-        and budget.allowance == was.allowance
-        and (i == 0 or budget.allowance_used == was.allowance_used)
-        and budget.cap_left == was.cap_left
-        and identical(budget.books.prices, was.books.prices)
-        and budget.under_minimum() <= was.under_minimum()
-        and (budget.spend <= was.spend or has_swaps(wishes))
-    }
+    invariant @plan.keeps_terms_after_wishes(old @plan, has_swaps(wishes))
 
     decisions.push(Decision { wish, verdict: @decide(wish, notices) })
   }
@@ -330,6 +311,7 @@ fn Package.decide(edit self, wish: Wish, notices: Notices) -> Verdict {
   proved require identical(notices.outlook, @books().outlook(wish.year))
   claim (old self).books().is_answer(wish, result)
   claim identical(@books(), (old self).books().after_wish(wish))
+  claim @plan.keeps_terms_after_wishes(old @plan, has_swap: wish.add.size > 0)
 
   // A wish to drop a title that has already left uses no allowance.
   claim if any title in wish.drop { not (old @plan).budgets[0].fees.has(title) } {

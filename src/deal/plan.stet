@@ -19,6 +19,21 @@ pub spec fn Plan.is_no_worse_than(self, before: Plan) -> Bool {
     and every at in 0..@budgets.size { @budgets[at].is_no_worse_than(before.budgets[at]) }
 }
 
+// Wishes never cost the library a top-up, or use a later year's allowance. They leave the other
+// terms alone, and only a swap raises the fees.
+pub spec fn Plan.keeps_terms_after_wishes(self, before: Plan, has_swap: Bool) -> Bool {
+  @budgets.size == before.budgets.size and every at, budget in @budgets {
+    was = before.budgets[at]
+    budget.year == was.year
+      and budget.under_minimum() <= was.under_minimum()
+      and (at == 0 or budget.allowance_used == was.allowance_used)
+      and budget.allowance == was.allowance
+      and budget.cap_left == was.cap_left
+      and identical(budget.books.prices, was.books.prices)
+      and (budget.spend <= was.spend or has_swap)
+  }
+}
+
 pub spec fn Plan.books(self) -> [YearBooks] { @budgets.map(budget => budget.books) }
 
 pub spec fn Plan.never_bills(self, title: TitleId) -> Bool {
@@ -244,54 +259,42 @@ pub fn Plan.decide(edit self, wish: Wish, leaving: Departure?) -> Verdict {
   spec before = old @budgets
   spec is_breach = any budget in before { budget.books.is_breached_by(wish) }
   spec saving = before[0].spend - before[0].books.spend_after(wish)
+  spec room = before[0].allowance - before[0].allowance_used
 
-  claim (result is :below_minimum(_)) == is_breach
-  claim if result is :below_minimum(breach) {
-    are_shortfalls(breach.shortfalls, (old self).books(), wish)
+  // The answer is the first of these that applies, with its exact figures.
+  claim match result {
+    :below_minimum(breach) =>
+      is_breach and are_shortfalls(breach.shortfalls, (old self).books(), wish)
+    :leaving(departure) => not is_breach and leaving == departure
+    :over_allowance(excess) => not is_breach
+      and leaving is none
+      and saving > room
+      and excess.needed == saving
+      and excess.left == room
+    :granted(grant) => not is_breach
+      and leaving is none
+      and saving <= room
+      and grant.allowance_used == max(saving, 0)
+    :not_in_package(_) | :already_in_package(_) | :not_on_offer(_) => false
   }
 
-  claim (result is :granted(_))
-    == (not is_breach
-      and leaving is none
-      and before[0].allowance_used + saving <= before[0].allowance)
-  claim result is :granted(_) | :below_minimum(_) | :leaving(_) | :over_allowance(_)
-  claim (result is :leaving(_)) == (not is_breach and leaving is not none)
-  claim if result is :leaving(departure) { leaving == departure }
-  claim if result is :over_allowance(excess) {
-    excess.needed == saving and excess.left == before[0].allowance - before[0].allowance_used
+  // A grant does what the plain rules say, and a refusal changes nothing.
+  claim if result is :granted(_) { identical(@books(), after_grant((old self).books(), wish)) }
+  claim if result is :granted(_) {
+    every at, budget in @budgets { budget.spend == before[at].books.spend_after(wish) }
   }
 
   claim result is :granted(_) or identical(self, old self)
-  claim if result is :granted(grant) {
-    grant.allowance_used == max(saving, 0)
-      and identical(@books(), after_grant((old self).books(), wish))
-  }
 
-  claim if result is :granted(_) {
-    every at in 0..before.size { @budgets[at].spend == before[at].books.spend_after(wish) }
-  }
-
+  // Either way, each year keeps its terms, and gains no title that the wish doesn't add.
+  claim @keeps_terms_after_wishes(old self, has_swap: wish.add.size > 0)
   claim every at, budget in @budgets {
-    every title, _ in budget.fees {
-      before[at].fees.has(title) or (result is :granted(_) and wish.add.has(title))
-    }
+    every title, _ in budget.fees { before[at].fees.has(title) or wish.add.has(title) }
   }
 
-  // A wish never costs the library a top-up, and all that it saves counts against the allowance.
-  claim @budgets.size == before.size and @budgets[0].year == before[0].year
-  claim every at in 0..before.size { @budgets[at].under_minimum() <= before[at].under_minimum() }
-  claim @budgets[0].allowance == before[0].allowance
+  // All that it saves this year counts against the allowance.
   claim @budgets[0].allowance_used
     == before[0].allowance_used + max(before[0].spend - @budgets[0].spend, 0)
-
-  // It leaves the other terms alone, including the transfer cap, and only a swap raises the fees.
-  claim every at, budget in @budgets {
-    budget.allowance == before[at].allowance
-      and budget.cap_left == before[at].cap_left
-      and identical(budget.books.prices, before[at].books.prices)
-      and (at == 0 or budget.allowance_used == before[at].allowance_used)
-      and (budget.spend <= before[at].spend or wish.add.size > 0)
-  }
 
   // A later year counts too, since its minimum may have risen faster than the prices.
   shortfalls = @budgets.filter_map(budget => {
@@ -318,6 +321,11 @@ pub fn Plan.decide(edit self, wish: Wish, leaving: Departure?) -> Verdict {
     }
 
     @budgets[at].exchange(wish)
+  }
+
+  // Without this step, the claim about `after_grant` needs the prover's longer search.
+  prove every at, budget in @budgets {
+    identical(budget.books, after_grant((old self).books(), wish)[at])
   }
 
   :granted(Grant { allowance_used: needed })
