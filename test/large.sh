@@ -1,25 +1,74 @@
 #!/bin/sh
-# Runs a ten-year deal of 20,000 titles, several times the size of the largest real packages, and a
-# deal with the longest term and the largest fees that can be written.
+# Runs eight large deals through the built program, $PROGRAM:
+# - five of ten years and 20,000 titles, several times the size of the largest real packages, which
+#   between them have departures, mergers, cancellations, notices, transfers and new prices
+# - two with the longest term and the largest fee that can be written
+# - one whose charges come to the most that can be added up.
 set -eu
 
-# Of every four titles, one is withdrawn, one merges into the next, and the last is canceled.
-awk -v count=20000 'BEGIN {
-  printf "{\"as_of\": \"2030-12\", \"contract\": {\"years\": ["
-  for (year = 2025; year < 2035; year++)
-    printf "%s{\"year\": %d, \"allowance\": {\"percent\": 25}}", (year > 2025 ? "," : ""), year
-  printf "]}, \"titles\": ["
-  for (i = 0; i < count; i++)
-    printf "%s{\"id\": \"t%d\", \"name\": \"Title %d\", \"price\": 100}", (i ? "," : ""), i, i
-  printf "], \"events\": ["
-  for (i = 0; i < count; i += 4) {
-    printf "%s{\"from\": \"2026-07\", \"title\": \"t%d\", \"change\": \"withdrawn\"},", (i ? "," : ""), i
-    printf "{\"from\": \"2027-10\", \"title\": \"t%d\", \"change\": {\"merged_into\": \"t%d\"}}", i + 1, i + 2
-  }
-  printf "], \"wishes\": ["
-  for (i = 3; i < count; i += 4) printf "%s{\"year\": 2028, \"drop\": [\"t%d\"]}", (i > 3 ? "," : ""), i
-  print "]}"
-}' > wide.json
+# Prints a deal as JSON. The argument is awk code that describes it by calling these functions.
+deal() {
+  awk '
+    function field(name, value) { return "\"" name "\": " value }
+    function text(value) { return "\"" value "\"" }
+    function object(fields) { return "{" fields "}" }
+    function also(name, value) { return value == "" ? "" : ", " field(name, value) }
+    function add(list, fields) { items[++size] = object(fields); list_of[size] = list }
+
+    function print_list(list,  at, listed) {
+      printf "%s", field(list, "[")
+      for (at = 1; at <= size; at++)
+        if (list_of[at] == list) printf "%s%s", (listed++ ? "," : ""), items[at]
+      printf "]"
+    }
+
+    # Each year gets the field that `term` names, if there is one.
+    function years(first, last, term, value,  year) {
+      for (year = first; year <= last; year++) add("years", field("year", year) also(term, value))
+    }
+
+    # Their ids are t0, t1 and so on.
+    function titles(count, price, status,  at) {
+      for (at = 0; at < count; at++)
+        add("titles", field("id", text("t" at)) also("name", text("Title " at)) \
+          also("price", price) also("status", text(status)))
+    }
+
+    function event(from, title, change, announced) {
+      add("events", field("from", text(from)) also("title", text("t" title)) \
+        also("change", change) (announced ? also("announced", text(announced)) : ""))
+    }
+
+    function merged_into(title) { return object(field("merged_into", text("t" title))) }
+    function repriced_to(price) { return object(field("repriced_to", price)) }
+
+    function cancel(year, title) {
+      add("wishes", field("year", year) also("drop", "[" text("t" title) "]"))
+    }
+
+    BEGIN {
+      '"$1"'
+      printf "{%s, \"contract\": {", field("as_of", text(as_of))
+      print_list("years"); printf "}, "
+      print_list("titles"); printf ", "
+      print_list("events"); printf ", "
+      print_list("wishes"); print "}"
+    }'
+}
+
+# 1. Of every four titles, one is withdrawn, one merges into the next, and the last is canceled.
+shrinking_package='
+  years(2025, 2034, "allowance", object(field("percent", 25)))
+  titles(20000, 100, "subscribed")
+  for (t = 0; t < 20000; t += 4) {
+    event("2026-07", t, text("withdrawn"))
+    event("2027-10", t + 1, merged_into(t + 2))
+    cancel(2028, t + 3)
+  }'
+
+deal "$shrinking_package"'
+  as_of = "2030-12"
+' > wide.json
 
 "$PROGRAM" wide.json > out
 grep -qxF 'Future fees: 2,000,000.00' out
@@ -28,103 +77,87 @@ grep -qxF 'Total credits: 375,000.00' out
 "$PROGRAM" --json wide.json > out
 grep -qF '"future_fees": 2000000.00' out
 
-# The same deal, long after its end. Each canceled title is now known to be leaving that year.
-awk 'BEGIN {
-  for (i = 3; i < 20000; i += 4)
-    printf "{\"from\": \"2028-07\", \"announced\": \"2027-09\", \"title\": \"t%d\", \"change\": \"withdrawn\"},", i
-}' > notices
-{
-  sed 's/2030-12/9999-12/; s/"events": \[.*/"events": [/' wide.json
-  cat notices
-  sed 's/.*"events": \[//' wide.json
-} > ended.json
+# 2. That package long after its end, if each title that we cancel is known to be leaving that year.
+deal '
+  as_of = "9999-12"
+  for (t = 3; t < 20000; t += 4) event("2028-07", t, text("withdrawn"), "2027-09")
+'"$shrinking_package" > ended.json
 
 "$PROGRAM" ended.json > out
 [ "$(grep -c 'is leaving from 2028-07' out)" = 5000 ]
 [ "$(grep -c 'package ended' out)" = 5000 ]
 grep -qxF 'Total credits: 625,000.00' out
 
-# Those titles now leave by merging into t0, which was withdrawn in 2026.
-sed 's/\("2027-09", "title": "t[0-9]*", "change": \)"withdrawn"/\1{"merged_into": "t0"}/g' ended.json > merging.json
+# 3. The same, if they leave by merging into t0, which was withdrawn in 2026.
+deal '
+  as_of = "9999-12"
+  for (t = 3; t < 20000; t += 4) event("2028-07", t, merged_into(0), "2027-09")
+'"$shrinking_package" > merging.json
 
 "$PROGRAM" merging.json > out
 [ "$(grep -c 'is leaving from 2028-07' out)" = 5000 ]
 [ "$(grep -c '^2028-07 .* merged into t0 ' out)" = 5000 ]
 grep -qxF 'Total credits: 625,000.00' out
 
-awk 'BEGIN {
-  printf "{\"as_of\": \"0001-01\", \"contract\": {\"years\": [{\"year\": 1}"
-  for (year = 2; year <= 9999; year++) printf ",{\"year\": %d}", year
-  print "]}, \"titles\": [{\"id\": \"a\", \"name\": \"A\", \"price\": 1000000000000}]}"
-}' > long.json
-
-"$PROGRAM" long.json > out
-grep -qxF 'Future fees: 9,998,000,000,000,000.00' out
-tail -n 1 out | grep -q ' 1-9999$'
-
-# Ten years in which 20,000 titles transfer in, and the cap has room for half of each year's.
-awk 'BEGIN {
-  printf "{\"as_of\": \"2030-12\", \"contract\": {\"years\": ["
-  for (year = 2025; year < 2035; year++)
-    printf "%s{\"year\": %d, \"transfer_cap\": {\"amount\": 100000}}", (year > 2025 ? "," : ""), year
-  printf "]}, \"titles\": ["
-  for (i = 0; i < 20000; i++)
-    printf "%s{\"id\": \"t%d\", \"name\": \"T\", \"price\": 100, \"status\": \"elsewhere\"}", (i ? "," : ""), i
-  printf "], \"events\": ["
-  for (i = 0; i < 20000; i++)
-    printf "%s{\"from\": \"%d-07\", \"title\": \"t%d\", \"change\": \"transferred_in\"}", (i ? "," : ""), 2025 + i % 10, i
-  print "]}"
-}' > transfers.json
+# 4. Every title transfers in, and the cap has room for half of each year's.
+deal '
+  as_of = "2030-12"
+  years(2025, 2034, "transfer_cap", object(field("amount", 100000)))
+  titles(20000, 100, "elsewhere")
+  for (t = 0; t < 20000; t++) event((2025 + t % 10) "-07", t, text("transferred_in"))
+' > transfers.json
 
 "$PROGRAM" transfers.json > out
 [ "$(grep -c 'not joined: over the cap by 100.00' out)" = 10000 ]
 grep -qxF 'Total charges: 500,000.00, of which 200,000.00 is in the future fees' out
 grep -qxF 'Future fees: 3,200,000.00' out
 
-# Ten years in which each of 20,000 titles is repriced twice: down to 80, and later up to 90.
-awk 'BEGIN {
-  printf "{\"as_of\": \"2030-12\", \"contract\": {\"years\": ["
-  for (year = 2025; year < 2035; year++)
-    printf "%s{\"year\": %d, \"minimum_spend\": 2000000}", (year > 2025 ? "," : ""), year
-  printf "]}, \"titles\": ["
-  for (i = 0; i < 20000; i++)
-    printf "%s{\"id\": \"t%d\", \"name\": \"T\", \"price\": 100}", (i ? "," : ""), i
-  printf "], \"events\": ["
-  for (i = 0; i < 20000; i++) {
-    printf "%s{\"from\": \"2026-01\", \"title\": \"t%d\", \"change\": {\"repriced_to\": 80}},", (i ? "," : ""), i
-    printf "{\"from\": \"2032-01\", \"title\": \"t%d\", \"change\": {\"repriced_to\": 90}}", i
+# 5. Every title is repriced twice: down to 80, and later up to 90.
+deal '
+  as_of = "2030-12"
+  years(2025, 2034, "minimum_spend", 2000000)
+  titles(20000, 100, "subscribed")
+  for (t = 0; t < 20000; t++) {
+    event("2026-01", t, repriced_to(80))
+    event("2032-01", t, repriced_to(90))
   }
-  print "]}"
-}' > new_prices.json
+' > new_prices.json
 
 "$PROGRAM" new_prices.json > out
 grep -qxF 'Future fees: 6,400,000.00' out
 grep -qxF 'Total credits: 0.00' out
 
-# The longest term, in which the dearest title's price falls by 1 in every tenth year.
-{
-  sed 's/}$/, "events": [/' long.json
-  awk 'BEGIN {
-    for (i = 1; i <= 999; i++)
-      printf "%s{\"from\": \"%04d-01\", \"title\": \"a\", \"change\": {\"repriced_to\": 999999999%03d}}", (i > 1 ? "," : ""), 10 * i, 1000 - i
-    print "]}"
-  }'
-} > falling.json
+# 6. The longest term, with the dearest title. Its price is text, since awk may round a number.
+longest_term='
+  as_of = "0001-01"
+  years(1, 9999)
+  titles(1, "1000000000000", "subscribed")'
+
+deal "$longest_term" > long.json
+
+"$PROGRAM" long.json > out
+grep -qxF 'Future fees: 9,998,000,000,000,000.00' out
+tail -n 1 out | grep -q ' 1-9999$'
+
+# 7. That term, if the title's price falls by 1 in every tenth year.
+deal "$longest_term"'
+  for (cut = 1; cut <= 999; cut++)
+    event(sprintf("%04d-01", 10 * cut), 0, repriced_to(sprintf("999999999%03d", 1000 - cut)))
+' > falling.json
 
 "$PROGRAM" falling.json > out
 grep -qxF 'Future fees: 9,997,999,995,005,000.00' out
 
-# The dearest title joins and leaves so many times, and is charged for half a year each time.
+# 8. The dearest title joins and leaves so many times, and is charged for half a year each time.
 revolving_deal() {
-  awk -v count="$1" 'BEGIN {
-    printf "{\"as_of\": \"2025-01\", \"contract\": {\"years\": [{\"year\": 2025}]}, \"titles\": ["
-    printf "{\"id\": \"a\", \"name\": \"A\", \"price\": 1000000000000, \"status\": \"elsewhere\"}], \"events\": ["
-    for (i = 0; i < count; i++) {
-      printf "%s{\"from\": \"2025-07\", \"title\": \"a\", \"change\": \"transferred_in\"},", (i ? "," : "")
-      printf "{\"from\": \"2025-07\", \"title\": \"a\", \"change\": \"withdrawn\"}"
-    }
-    print "]}"
-  }'
+  deal '
+    as_of = "2025-01"
+    years(2025, 2025)
+    titles(1, "1000000000000", "elsewhere")
+    for (turn = 0; turn < '"$1"'; turn++) {
+      event("2025-07", 0, text("transferred_in"))
+      event("2025-07", 0, text("withdrawn"))
+    }'
 }
 
 revolving_deal 184467 | "$PROGRAM" > out
