@@ -95,7 +95,7 @@ pub fn Budget.total(self) -> Amount { @spend + @top_up() }
 
 // What the publisher takes off the fees comes off the minimum too, and uses no allowance. This
 // takes the two fields, since a Budget's claims don't hold partway through a change.
-fn take_off(saving: Amount, edit spend: Amount, edit minimum: Money) {
+inline fn take_off(saving: Amount, edit spend: Amount, edit minimum: Money) {
   spend -= saving
   minimum = max(minimum - saving, 0)
 }
