@@ -43,6 +43,20 @@ test "the JSON is the whole of the library's statement" (seed: u64) with scenari
   })
 }
 
+const readme: [u8] = embed "../README.md"
+
+fn readme_between(start: Str, end: Str) -> Text {
+  rest = readme.utf8_lossy().split_text(start).list()[1]
+  Text(rest.cut_text(end).0)
+}
+
+test "the deal in README.md gives the report that's shown there" with scenarios {
+  with_tool(() => {
+    expect run_command("", input: readme_between("<<'END'\n", "END\n"))
+      == CommandResult { stdout: readme_between("```text\n", "```") }
+  })
+}
+
 const example: [u8] = embed "../examples/riverside.json"
 const example_report: [u8] = embed "../examples/riverside.txt"
 
