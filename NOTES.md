@@ -54,8 +54,7 @@
 ### The minimum spend
 - A wish has to keep to the minimum of every remaining year, and not just its own. A swap that
   doesn't lower the fees isn't refused for the minimum.
-- An invoice that's under the minimum is topped up to it, and that top-up stays even if the
-  publisher takes every title out.
+- A top-up stays even if the publisher takes every title out.
 - What the publisher takes off a year's fees, by taking a title out, merging it or repricing it,
   comes off that year's minimum too, down to 0.
 - A title that joins by transfer raises the minimum of each year that's not yet billed by its price
@@ -95,7 +94,7 @@
 - For a month before the contract, the journals are shown as they were signed.
 - A row with a cell of over 100 characters is printed whole, but isn't lined up.
 
-### Mistakes that reject the whole deal
+### Mistakes that reject the whole deal, besides those in README.md
 - An unknown field or id, or a repeated id.
 - A date outside the contract, other than `as_of`, `announced` and volume years.
 - A wish that drops nothing, or names a title twice.
