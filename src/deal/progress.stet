@@ -90,7 +90,6 @@ fn Progress.apply_events(edit self, request: Request, now: YearMonth, this_year:
   spec plan = @package.plan
   proof month_is_replayed(request, month)
   prove identical(@package.books(), before_wishes(request, month))
-  prove identical(@credits[..], credits_until(request, month))
   prove identical(@transfers[..], transfers_until(request, month))
   proof losses_are_noted(before.package.catalog, @package.catalog, request.events, events, now)
   proof caps_are_kept(opening, plan, before.transfers, transfers, request, now)

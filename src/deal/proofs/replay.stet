@@ -12,6 +12,7 @@ pub proof fn as_of_is_ignored(request: Request, as_of: YearMonth, month: Int) {
   claim identical(credits_until(other, month), credits_until(request, month))
   claim identical(transfers_until(other, month), transfers_until(request, month))
 
+  // The two deals have the same events in every month.
   replays_agree(request, other, month)
 }
 
